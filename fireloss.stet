@@ -1,0 +1,1 @@
+// Estimates the largest loss that one fire could cause at a site.
