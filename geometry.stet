@@ -1,0 +1,113 @@
+// Measures the gaps between outlines. All of the arithmetic is on integers and is exact, so a gap
+// that equals a safe distance gets the same answer on every machine.
+
+// Millimeters from an origin that the caller chooses. The limit of 1,000 km keeps the square of any
+// distance within 64 bits.
+pub type Coordinate = Int where -1_000_000_000 <= it <= 1_000_000_000
+
+pub data Point { x: Coordinate, y: Coordinate }
+
+data Edge { start: Point, end: Point }
+
+// The smallest upright rectangle around an outline.
+pub type Bounds { low: Point, high: Point }
+
+pub fn Bounds.around(outline: [Point]) -> Bounds {
+  require outline.size > 0
+
+  var low = outline[0], high = outline[0]
+  for corner in outline {
+    low = Point { x: min(low.x, corner.x), y: min(low.y, corner.y) }
+    high = Point { x: max(high.x, corner.x), y: max(high.y, corner.y) }
+  }
+
+  Bounds { low, high }
+}
+
+// A quick estimate, which is never more than the gap between the two outlines.
+pub fn Bounds.least_gap_mm(self, other: Bounds) -> Int {
+  across = max(@low.x - other.high.x, other.low.x - @high.x)
+  along = max(@low.y - other.high.y, other.low.y - @high.y)
+  max(max(across, along), 0)
+}
+
+// The shortest distance between two outlines, rounded down. It's 0 if they touch or overlap, or if
+// one is inside the other.
+pub fn gap_mm(first: [Point], second: [Point]) -> Int {
+  require first.size > 0, second.size > 0
+
+  if encloses(first, second[0]) or encloses(second, first[0]) { return 0 }
+
+  var least = squared_distance(first[0], second[0])
+  for i in 0..first.size {
+    for j in 0..second.size {
+      a = edge_from(first, i)
+      b = edge_from(second, j)
+      if a.crosses(b) { return 0 }
+      least = min(least, min(a.squared_distance_to(b.start), b.squared_distance_to(a.start)))
+    }
+  }
+
+  least.isqrt()
+}
+
+// Whether two edges pass through each other, as they do when corners are listed out of order.
+pub fn crosses_itself(outline: [Point]) -> Bool {
+  for i in 0..outline.size {
+    for j in 0..i {
+      if edge_from(outline, i).crosses(edge_from(outline, j)) { return true }
+    }
+  }
+
+  false
+}
+
+// Whether the outline has no floor area, as when its corners are all on one line.
+pub fn is_flat(outline: [Point]) -> Bool {
+  var twice_area = i128(0)
+  for i in 0..outline.size { twice_area += edge_from(outline, i).side_of(outline[0]) }
+  twice_area == 0
+}
+
+fn edge_from(outline: [Point], corner: Int) -> Edge {
+  Edge { start: outline[corner], end: outline[(corner + 1) % outline.size] }
+}
+
+// Counts how often the outline winds around the point. A point on an edge may go either way.
+fn encloses(outline: [Point], point: Point) -> Bool {
+  var windings = 0
+  for i in 0..outline.size {
+    edge = edge_from(outline, i)
+    if edge.start.y <= point.y < edge.end.y and edge.side_of(point) > 0 { windings += 1 }
+    if edge.end.y <= point.y < edge.start.y and edge.side_of(point) < 0 { windings -= 1 }
+  }
+
+  windings != 0
+}
+
+// The cross product, which is positive on the edge's left, negative on its right and 0 on its line.
+fn Edge.side_of(self, point: Point) -> Int {
+  (@end.x - @start.x) * (point.y - @start.y) - (@end.y - @start.y) * (point.x - @start.x)
+}
+
+// Edges that only touch don't cross.
+fn Edge.crosses(self, other: Edge) -> Bool { @divides(other) and other.divides(self) }
+
+fn Edge.divides(self, other: Edge) -> Bool {
+  @side_of(other.start).sign() * @side_of(other.end).sign() < 0
+}
+
+// The square of the distance to the nearest part of the edge, rounded down.
+fn Edge.squared_distance_to(self, point: Point) -> Int {
+  squared_length = squared_distance(@start, @end)
+  along = (@end.x - @start.x) * (point.x - @start.x) + (@end.y - @start.y) * (point.y - @start.y)
+  if along <= 0 { return squared_distance(@start, point) }
+  if along >= squared_length { return squared_distance(@end, point) }
+
+  side = i128(@side_of(point))
+  Int(side * side / squared_length)
+}
+
+fn squared_distance(a: Point, b: Point) -> Int {
+  (a.x - b.x) * (a.x - b.x) + (a.y - b.y) * (a.y - b.y)
+}
