@@ -64,6 +64,8 @@ pub fn crosses_itself(outline: [Point]) -> Bool {
 
 // Whether the outline has no floor area, as when its corners are all on one line.
 pub fn is_flat(outline: [Point]) -> Bool {
+  claim if outline.is_empty() { result }
+
   var twice_area = i128(0)
   for i in 0..outline.size { twice_area += edge_from(outline, i).side_of(outline[0]) }
   twice_area == 0

@@ -1,0 +1,114 @@
+// Refuses a survey that has a mistake in it, since an estimate from it could be too low.
+
+import ./geometry
+import ./survey { Area, Hazard, Link, Site, Wall }
+
+pub table Fault          | complaint: Str {
+  no_areas               | "has no areas"
+  too_valuable           | "is worth more than a 64-bit total can hold, so use a larger unit"
+  no_separation          | "has a safe gap or a wall rating of 0"
+  sprinklers_need_more   | "needs more separation with sprinklers than without"
+  unknown_hazard         | "refers to a hazard that isn't in the table"
+  outline_crosses_itself | "has an outline that crosses itself"
+  outline_is_flat        | "has an outline that encloses nothing"
+  unknown_area           | "refers to an area that isn't on the site"
+  empty_side             | "has no area on one of its sides"
+  area_on_both_sides     | "has the same area on both sides"
+  unknown_department     | "refers to a department that isn't on the site"
+}
+
+// The part of the survey that has a fault, by its position.
+pub type Subject = site | hazard(Size) | area(Size) | wall(Size) | department(Size) | link(Size)
+
+pub data Refusal { fault: Fault, subject: Subject, message: Text }
+
+// Fails with the first fault that it finds.
+pub fn check(site: Site) fails Refusal {
+  claim if succeeds { site.is_consistent() and site.areas.size > 0 }
+
+  if site.areas.is_empty() { fail refusal(site, :site, :no_areas) }
+
+  for at, hazard in site.hazards {
+    if hazard_fault(hazard) is some(fault) { fail refusal(site, :hazard(at), fault) }
+  }
+
+  for at, area in site.areas {
+    if area_fault(site, area) is some(fault) { fail refusal(site, :area(at), fault) }
+  }
+
+  for at, wall in site.walls {
+    if wall_fault(site, wall) is some(fault) { fail refusal(site, :wall(at), fault) }
+  }
+
+  for at, department in site.departments {
+    if not has_areas(site, department.areas) { fail refusal(site, :department(at), :unknown_area) }
+  }
+
+  for at, link in site.links {
+    if link_fault(site, link) is some(fault) { fail refusal(site, :link(at), fault) }
+  }
+
+  if loss_ceiling(site) is none { fail refusal(site, :site, :too_valuable) }
+}
+
+// A 0 is what C++ leaves in a field that was forgotten, and it would stop every fire.
+fn hazard_fault(hazard: Hazard) -> Fault? {
+  (wet, dry) = (hazard.sprinklered, hazard.unsprinklered)
+  if [wet.gap_mm, wet.wall_minutes, dry.gap_mm, dry.wall_minutes].has(0) { return :no_separation }
+  if wet.gap_mm > dry.gap_mm or wet.wall_minutes > dry.wall_minutes { return :sprinklers_need_more }
+  none
+}
+
+fn area_fault(site: Site, area: Area) -> Fault? {
+  claim if result is none { area.hazard < site.hazards.size and area.outline.size > 0 }
+
+  if area.hazard >= site.hazards.size { return :unknown_hazard }
+  if geometry.crosses_itself(area.outline) { return :outline_crosses_itself }
+  if geometry.is_flat(area.outline) { return :outline_is_flat }
+  none
+}
+
+fn wall_fault(site: Site, wall: Wall) -> Fault? {
+  if not has_areas(site, wall.one_side + wall.other_side) { return :unknown_area }
+  if wall.one_side.is_empty() or wall.other_side.is_empty() { return :empty_side }
+  if wall.one_side.any(area => wall.other_side.has(area)) { return :area_on_both_sides }
+  none
+}
+
+fn link_fault(site: Site, link: Link) -> Fault? {
+  if max(link.supplier, link.customer) >= site.departments.size { return :unknown_department }
+  if link.stock is some(stock) and stock.area >= site.areas.size { return :unknown_area }
+  none
+}
+
+fn has_areas(site: Site, areas: [Size]) -> Bool { areas.all(area => area < site.areas.size) }
+
+// The loss if everything burned, and every department stopped for the longest rebuild. No scenario
+// is worse, so if this fits in an Int, so does every amount that's worked out later.
+fn loss_ceiling(site: Site) -> Int? {
+  var total = 0, longest_days = 0
+  for area in site.areas {
+    longest_days = max(longest_days, area.rebuild_days)
+    total = try total.checked_add(area.building_value)
+    for contents in area.contents { total = try total.checked_add(contents.value) }
+  }
+
+  for department in site.departments {
+    total = try total.checked_add(try department.daily_value.checked_mul(longest_days))
+  }
+
+  total
+}
+
+fn refusal(site: Site, subject: Subject, fault: Fault) -> Refusal {
+  name = match subject {
+    :site => "the site"
+    :hazard(at) => "hazard {at} ({site.hazards[at].name})"
+    :area(at) => "area {at} ({site.areas[at].name})"
+    :wall(at) => "wall {at} ({site.walls[at].name})"
+    :department(at) => "department {at} ({site.departments[at].name})"
+    :link(at) => "link {at}"
+  }
+
+  Refusal { fault, subject, message: "{name} {fault.complaint}" }
+}

@@ -1,0 +1,96 @@
+import ./samples { department, link, shed, site_of, wall }
+import ./survey { Contents, Stock }
+
+fn sound_site() -> Site {
+  var site = site_of([shed(0), shed(10_000)], [wall([0], [1], none)])
+  site.departments = [department([0]), department([])]
+  site.links = [link(0, 1, Stock { days: 5, area: 1 })]
+  site
+}
+
+test "a sound survey is accepted" { check(sound_site()) }
+
+expect check(site_of([])) fails Refusal { fault: :no_areas, subject: :site, .. }
+
+test "a refusal says where the mistake is" {
+  var site = sound_site()
+  site.areas[1].hazard = 2
+  expect check(site) fails Refusal {
+    fault: :unknown_hazard,
+    subject: :area(1),
+    message: "area 1 (shed) refers to a hazard that isn't in the table",
+  }
+}
+
+test "a separation of 0 is refused" {
+  var site = sound_site()
+  edit hazard = site.hazards[1]
+  match each(0..4) {
+    0 => hazard.sprinklered.gap_mm = 0
+    1 => hazard.sprinklered.wall_minutes = 0
+    2 => hazard.unsprinklered.gap_mm = 0
+    else => hazard.unsprinklered.wall_minutes = 0
+  }
+
+  expect check(site) fails Refusal { fault: :no_separation, subject: :hazard(1), .. }
+}
+
+test "sprinklers may make no difference, but can't call for more" {
+  var site = sound_site()
+  site.hazards[0].sprinklered = site.hazards[0].unsprinklered
+  check(site)
+
+  edit separation = site.hazards[0].sprinklered
+  if each(true, false) { separation.gap_mm += 1 } else { separation.wall_minutes += 1 }
+  expect check(site) fails Refusal { fault: :sprinklers_need_more, subject: :hazard(0), .. }
+}
+
+test "an outline needs three corners, in order" {
+  var site = sound_site()
+  site.areas[0].outline.swap(0, 1)
+  expect check(site) fails Refusal { fault: :outline_crosses_itself, subject: :area(0), .. }
+
+  site.areas[0].outline.truncate(each(0..3))
+  expect check(site) fails Refusal { fault: :outline_is_flat, subject: :area(0), .. }
+}
+
+test "a wall needs different areas on its two sides" {
+  (bad_wall, expected) = each(
+    (wall([0], [2], 60), Fault.unknown_area),
+    (wall([2], [0], 60), Fault.unknown_area),
+    (wall([], [0], 60), Fault.empty_side),
+    (wall([0], [], 60), Fault.empty_side),
+    (wall([0, 1], [1], 60), Fault.area_on_both_sides),
+  )
+  var site = sound_site()
+  site.walls.push(bad_wall)
+  expect check(site) fails Refusal { fault, subject: :wall(1), .. } and fault == expected
+}
+
+test "production can only refer to what's there" {
+  var site = sound_site()
+  site.links.push(each(link(0, 2), link(2, 0)))
+  expect check(site) fails Refusal { fault: :unknown_department, subject: :link(1), .. }
+
+  site.links[1] = link(0, 1, Stock { days: 1, area: 2 })
+  expect check(site) fails Refusal { fault: :unknown_area, subject: :link(1), .. }
+
+  site.departments[1].areas = [2]
+  expect check(site) fails Refusal { fault: :unknown_area, subject: :department(1), .. }
+}
+
+test "a site is refused just when its whole value wouldn't fit" {
+  var site = sound_site()
+
+  // The sheds are worth 200, and the two departments 60 over the 30 days.
+  site.areas[0].contents = [Contents { name: "gold", value: Int.max_value() - 260 }]
+  check(site)
+
+  match each(0..3) {
+    0 => site.areas[0].contents[0].value += 1
+    1 => site.areas[1].rebuild_days += 1
+    else => site.departments[1].daily_value = Int.max_value()
+  }
+
+  expect check(site) fails Refusal { fault: :too_valuable, subject: :site, .. }
+}

@@ -1,0 +1,50 @@
+// Builds sites for the other tests.
+
+import ./geometry { Point }
+import ./survey { Area, Department, Hazard, Link, Separation, Site, Stock, Wall }
+
+// Position 0 is a light hazard, and 1 is a heavy one.
+pub fn hazards() -> List<Hazard> {
+  [
+    Hazard {
+      name: "light",
+      unsprinklered: Separation { gap_mm: 10_000, wall_minutes: 120 },
+      sprinklered: Separation { gap_mm: 5_000, wall_minutes: 60 },
+    },
+    Hazard {
+      name: "heavy",
+      unsprinklered: Separation { gap_mm: 20_000, wall_minutes: 240 },
+      sprinklered: Separation { gap_mm: 10_000, wall_minutes: 120 },
+    },
+  ]
+}
+
+// A light hazard 10 m square, with its lower left corner at the given millimeters.
+pub fn shed(x: Int, y: Int = 0, value: Int = 100, rebuild_days: Int = 30) -> Area {
+  corners = [(x, y), (x + 10_000, y), (x + 10_000, y + 10_000), (x, y + 10_000)]
+  Area {
+    name: "shed",
+    outline: corners.map(corner => Point { x: corner.0, y: corner.1 }),
+    hazard: 0,
+    has_sprinklers: false,
+    building_value: value,
+    contents: [],
+    rebuild_days,
+  }
+}
+
+pub fn site_of(areas: [Area], walls: [Wall] = []) -> Site {
+  Site { hazards: hazards(), areas, walls, departments: [], links: [] }
+}
+
+pub fn wall(one_side: [Size], other_side: [Size], rating_minutes: Int?) -> Wall {
+  Wall { name: "wall", one_side, other_side, rating_minutes }
+}
+
+pub fn department(areas: [Size], daily_value: Int = 1) -> Department {
+  Department { name: "department", areas, daily_value }
+}
+
+pub fn link(supplier: Size, customer: Size, stock: Stock? = none) -> Link {
+  Link { supplier, customer, stock }
+}

@@ -1,0 +1,82 @@
+// What the surveyor passes in. Its parts refer to each other by their positions in the Site's
+// lists, counted from 0. Names are only labels, for messages and for the caller's reports.
+
+import ./geometry { Point }
+
+// An amount in one unit of the caller's choice, such as pounds or cents.
+pub type Money = Int where 0 <= it
+pub type Days = Int where 0 <= it
+pub type Minutes = Int where 0 <= it
+pub type Millimeters = Int where 0 <= it
+
+// What stops a fire: either a gap of at least this width, or a wall of at least this rating.
+pub data Separation { gap_mm: Millimeters, wall_minutes: Minutes }
+
+// One row of the insurer's table, such as "offices" or "plastics in racks".
+pub data Hazard {
+  name: Text,
+  // For an area whose sprinklers are missing or have failed.
+  unsprinklered: Separation,
+  // For an area whose sprinklers work.
+  sprinklered: Separation,
+}
+
+pub data Contents { name: Text, value: Money }
+
+// A building, or a part of one, that's lost as a whole once a fire is in it.
+pub data Area {
+  name: Text,
+  // The corners, in order, either way around.
+  outline: List<Point>,
+  hazard: Size,
+  has_sprinklers: Bool,
+  building_value: Money,
+  contents: List<Contents>,
+  // How long after a fire until work can start here again.
+  rebuild_days: Days,
+}
+
+// A wall or a floor that stands between each area on one side and each area on the other.
+pub data Wall {
+  name: Text,
+  one_side: List<Size>,
+  other_side: List<Size>,
+  // Leave this out if it isn't known, and the wall then offers no protection.
+  rating_minutes: Minutes?,
+}
+
+// A part of production, which stops if any of its areas burns.
+pub data Department {
+  name: Text,
+  areas: List<Size>,
+  // What each stopped day costs. This is the department's own share of the gross profit, since the
+  // shares of all that stop are added up.
+  daily_value: Money,
+}
+
+// Goods that keep a customer working for some days without its supplier, unless their area burns.
+pub data Stock { days: Days, area: Size }
+
+// Says that one department can't work without another.
+pub data Link { supplier: Size, customer: Size, stock: Stock? }
+
+pub data Site {
+  hazards: List<Hazard>,
+  areas: List<Area>,
+  walls: List<Wall>,
+  departments: List<Department>,
+  links: List<Link>,
+}
+
+// Every position in the site refers to something that's there.
+pub spec fn Site.is_consistent(self) -> Bool {
+  (every area in @areas { area.hazard < @hazards.size and area.outline.size > 0 })
+    and (every department in @departments {
+      every area in department.areas { area < @areas.size }
+    })
+    and (every link in @links {
+      link.supplier < @departments.size
+        and link.customer < @departments.size
+        and (if link.stock is some(stock) { stock.area < @areas.size })
+    })
+}
