@@ -1,0 +1,75 @@
+// Decides where a fire can pass from one area to another.
+
+import ./geometry { Bounds }
+import ./survey { Area, Hazard, Millimeters, Minutes, Separation, Site, Wall }
+
+pub type Sprinklers = working | failed
+
+// Two areas that are close enough to matter, and the shortest distance between them.
+pub data Neighbors { first: Size, second: Size, gap_mm: Millimeters }
+
+// Lists each two areas that are nearer than their safe distance without sprinklers. It isn't given
+// the walls, so no change to a wall can alter the list.
+pub fn find_neighbors(areas: [Area], hazards: [Hazard]) -> List<Neighbors> {
+  claim are_among(result, areas.size)
+
+  bounds = areas.map(area => Bounds.around(area.outline))
+  safe_mm = areas.map(area => hazards[area.hazard].unsprinklered.gap_mm)
+  var found = List<Neighbors>()
+  for first in 0..areas.size {
+    for second in first + 1..areas.size {
+      reach_mm = max(safe_mm[first], safe_mm[second])
+      if bounds[first].least_gap_mm(bounds[second]) >= reach_mm { continue }
+
+      gap_mm = geometry.gap_mm(areas[first].outline, areas[second].outline)
+      if gap_mm < reach_mm { found.push(Neighbors { first, second, gap_mm }) }
+    }
+  }
+
+  found
+}
+
+pub spec fn are_among(pairs: [Neighbors], area_count: Int) -> Bool {
+  every pair in pairs { pair.first < area_count and pair.second < area_count }
+}
+
+// The neighbors that a fire can pass between.
+pub fn find_crossings(site: Site, pairs: [Neighbors], sprinklers: Sprinklers) -> List<Neighbors> {
+  pairs.filter(pair => fire_crosses(site, pair, sprinklers))
+}
+
+pub fn fire_crosses(site: Site, pair: Neighbors, sprinklers: Sprinklers) -> Bool {
+  needed = needed_between(site, pair, sprinklers)
+  pair.gap_mm < needed.gap_mm and not is_walled_off(site.walls, pair, needed.wall_minutes)
+}
+
+// A fire could start on either side, so the more demanding area decides.
+pub fn needed_between(site: Site, pair: Neighbors, sprinklers: Sprinklers) -> Separation {
+  a = needed_by(site, site.areas[pair.first], sprinklers)
+  b = needed_by(site, site.areas[pair.second], sprinklers)
+  Separation { gap_mm: max(a.gap_mm, b.gap_mm), wall_minutes: max(a.wall_minutes, b.wall_minutes) }
+}
+
+fn needed_by(site: Site, area: Area, sprinklers: Sprinklers) -> Separation {
+  hazard = site.hazards[area.hazard]
+  is_protected = area.has_sprinklers and sprinklers is :working
+  if is_protected { hazard.sprinklered } else { hazard.unsprinklered }
+}
+
+// Several walls between the same two areas are sections of one boundary, so each has to hold.
+fn is_walled_off(walls: [Wall], pair: Neighbors, minutes: Minutes) -> Bool {
+  // One wall of unknown rating is enough to let the fire through.
+  claim if walls.any(wall => separates(wall, pair) and wall.rating_minutes is none) { not result }
+
+  walls.any(wall => separates(wall, pair))
+    and walls.all(wall => withstands(wall, minutes) or not separates(wall, pair))
+}
+
+pub fn separates(wall: Wall, pair: Neighbors) -> Bool {
+  (wall.one_side.has(pair.first) and wall.other_side.has(pair.second))
+    or (wall.one_side.has(pair.second) and wall.other_side.has(pair.first))
+}
+
+pub fn withstands(wall: Wall, minutes: Minutes) -> Bool {
+  wall.rating_minutes is some(rating) and rating >= minutes
+}
