@@ -40,7 +40,7 @@ spec fn covers_link(link: Link, is_burned: [Bool], stoppages: [Stoppage]) -> Boo
   days_of(stoppages, link.customer) + covered >= days_of(stoppages, link.supplier)
 }
 
-spec fn days_of(stoppages: [Stoppage], at: Int) -> Int { stoppages.get(at)?.days else 0 }
+pub spec fn days_of(stoppages: [Stoppage], at: Int) -> Int { stoppages.get(at)?.days else 0 }
 
 // A department whose customers have yet to hear how long it's stopped for.
 data Notice { department: Size, days: Days }

@@ -1,0 +1,153 @@
+// Prices a fire that destroys some areas.
+
+import ./production { Stoppage }
+import ./survey { Area, Days, Money, Site }
+
+// What's lost in one burned area. `contents` is the sum of all that the area holds.
+pub data PropertyLoss { area: Size, building: Money, contents: Money }
+
+// What's lost in one stopped department.
+pub data ProductionLoss {
+  department: Size,
+  days: Days,
+  // The supplier that keeps the department stopped longest, or none if its own damage does.
+  waits_for: Size?,
+  amount: Money,
+}
+
+// The items are in the order of the site's areas and departments.
+pub data Loss {
+  property: List<PropertyLoss>,
+  production: List<ProductionLoss>,
+  property_total: Money,
+  production_total: Money,
+  total: Money,
+}
+
+// No area or department has two items, and the items sum to the totals.
+pub spec fn Loss.adds_up(self) -> Bool {
+  (every j in 0..@property.size {
+    every i in 0..j { @property[i].area < @property[j].area }
+  })
+    and (every j in 0..@production.size {
+      every i in 0..j { @production[i].department < @production[j].department }
+    })
+    and @property_total == @property.sum(item => item.building + item.contents)
+    and @production_total == @production.sum(item => item.amount)
+    and @total == @property_total + @production_total
+}
+
+// The loss is the whole value of the burned areas, and of the shortest stoppages that are possible.
+pub spec fn Loss.is_for(self, site: Site, burned: [Size]) -> Bool {
+  is_burned = range_list(0, site.areas.size).map(area => burned.has(area))
+  lists_property(@property, site, is_burned)
+    and @property_total == property_value(site, is_burned)
+    and any stoppages: List<Stoppage> {
+      production.is_long_enough(site, is_burned, stoppages)
+        and production.is_forced(site, is_burned, stoppages)
+        and lists_production(@production, site, stoppages)
+        and @production_total == production_value(site, stoppages)
+    }
+}
+
+spec fn lists_property(items: [PropertyLoss], site: Site, is_burned: [Bool]) -> Bool {
+  every item in items {
+    is_burned.get(item.area) == true
+      and site.areas.get(item.area) is some(area)
+      and item.building == area.building_value
+      and item.contents == area.contents.sum(contents => contents.value)
+  }
+}
+
+spec fn lists_production(items: [ProductionLoss], site: Site, stoppages: [Stoppage]) -> Bool {
+  every item in items {
+    item.days == production.days_of(stoppages, item.department)
+      and item.amount == stoppage_value(site, stoppages, item.department)
+  }
+}
+
+spec fn property_value(site: Site, is_burned: [Bool]) -> Int {
+  range_list(0, site.areas.size).sum(at => burned_value(site, is_burned, at))
+}
+
+spec fn burned_value(site: Site, is_burned: [Bool], at: Int) -> Int {
+  area = site.areas.get(at) else return 0
+  whole = area.building_value + area.contents.sum(contents => contents.value)
+  if is_burned.get(at) == true { whole } else { 0 }
+}
+
+spec fn production_value(site: Site, stoppages: [Stoppage]) -> Int {
+  range_list(0, site.departments.size).sum(at => stoppage_value(site, stoppages, at))
+}
+
+spec fn stoppage_value(site: Site, stoppages: [Stoppage], at: Int) -> Int {
+  (site.departments.get(at)?.daily_value else 0) * production.days_of(stoppages, at)
+}
+
+// No sum here overflows for a site that has passed its checks.
+pub fn assess(site: Site, burned: [Size]) -> Loss {
+  proved require site.is_consistent()
+  claim result.adds_up()
+  claim result.is_for(site, burned)
+
+  var is_burned = List.filled(site.areas.size, false)
+  for at, area in burned {
+    invariant is_burned.size == site.areas.size
+    invariant every i in 0..is_burned.size { is_burned[i] == burned[..at].has(i) }
+
+    is_burned[area] = true
+  }
+
+  prove is_burned == range_list(0, site.areas.size).map(area => burned.has(area))
+  property = property_items(site, is_burned)
+  stopped = production_items(site, production.follow_stoppages(site, is_burned))
+  property_total = property.sum(item => item.building + item.contents)
+  production_total = stopped.sum(item => item.amount)
+  total = property_total + production_total
+  Loss { property, production: stopped, property_total, production_total, total }
+}
+
+fn property_items(site: Site, is_burned: [Bool]) -> List<PropertyLoss> {
+  claim lists_property(result, site, is_burned)
+  claim every j in 0..result.size {
+    every i in 0..j { result[i].area < result[j].area }
+  }
+
+  claim result.sum(item => item.building + item.contents) == property_value(site, is_burned)
+
+  var items = List<PropertyLoss>()
+  for at, area in site.areas {
+    invariant every item in items { item.area < at }
+    invariant items.sum(item => item.building + item.contents)
+      == range_list(0, at).sum(done => burned_value(site, is_burned, done))
+
+    if not is_burned[at] { continue }
+    contents = area.contents.sum(contents => contents.value)
+    items.push(PropertyLoss { area: at, building: area.building_value, contents })
+  }
+
+  items
+}
+
+fn production_items(site: Site, stoppages: [Stoppage]) -> List<ProductionLoss> {
+  claim lists_production(result, site, stoppages)
+  claim every j in 0..result.size {
+    every i in 0..j { result[i].department < result[j].department }
+  }
+
+  claim result.sum(item => item.amount) == production_value(site, stoppages)
+
+  var items = List<ProductionLoss>()
+  for at, department in site.departments {
+    invariant every item in items { item.department < at }
+    invariant items.sum(item => item.amount)
+      == range_list(0, at).sum(done => stoppage_value(site, stoppages, done))
+
+    Stoppage { days, waits_for } = stoppages[at]
+    if days == 0 { continue }
+    amount = days * department.daily_value
+    items.push(ProductionLoss { department: at, days, waits_for, amount })
+  }
+
+  items
+}

@@ -1,0 +1,33 @@
+import ./samples { department, link, shed, site_of }
+import ./survey { Contents, Stock }
+
+fn factory() -> Site {
+  var site = site_of([shed(0, value: 100), shed(0, value: 200), shed(0, value: 400)])
+  site.areas[0].contents = [
+    Contents { name: "press", value: 7 },
+    Contents { name: "steel", value: 1 },
+  ]
+  site.departments = [department([0, 1], 10), department([2], 3), department([2], 1_000)]
+  site.links = [link(0, 1, Stock { days: 4, area: 2 })]
+  site
+}
+
+test "a loss lists the burned areas and the stopped departments" {
+  expect assess(factory(), [0, 1]) == Loss {
+    property: [
+      PropertyLoss { area: 0, building: 100, contents: 8 },
+      PropertyLoss { area: 1, building: 200, contents: 0 },
+    ],
+    production: [
+      ProductionLoss { department: 0, days: 30, waits_for: none, amount: 300 },
+      ProductionLoss { department: 1, days: 26, waits_for: 0, amount: 78 },
+    ],
+    property_total: 308,
+    production_total: 378,
+    total: 686,
+  }
+}
+
+test "an area that's reached twice is counted once" {
+  expect assess(factory(), [1, 0, 1]) == assess(factory(), [0, 1])
+}
