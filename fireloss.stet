@@ -1,1 +1,66 @@
 // Estimates the largest loss that one fire could cause at a site.
+
+import ./checks { Refusal }
+import ./groups
+import ./losses { Loss }
+import ./spread { Neighbors, Sprinklers }
+import ./survey { Site }
+
+// A fire that starts in any of these areas, and destroys them all.
+pub data Scenario { areas: List<Size>, loss: Loss }
+
+// Each list has the worst scenario first, and has every area in exactly one scenario. Of two equal
+// losses, the one with the earlier area comes first.
+pub data Estimate { sprinklers_working: List<Scenario>, sprinklers_failed: List<Scenario> }
+
+// Works out every fire that the site could have, with its sprinklers working and without.
+export fn estimate(site: Site) -> Estimate fails Refusal {
+  claim if succeeds {
+    pairs = spread.find_neighbors(site.areas, site.hazards)
+    site.is_consistent()
+      and are_ranked(site, spread.find_crossings(site, pairs, :working), result.sprinklers_working)
+      and are_ranked(site, spread.find_crossings(site, pairs, :failed), result.sprinklers_failed)
+  }
+
+  checks.check(site)
+  pairs = spread.find_neighbors(site.areas, site.hazards)
+  Estimate {
+    sprinklers_working: rank_scenarios(site, pairs, :working),
+    sprinklers_failed: rank_scenarios(site, pairs, :failed),
+  }
+}
+
+// These are all of the fires that the crossings allow, correctly priced, with the worst first.
+pub spec fn are_ranked(site: Site, crossings: [Neighbors], scenarios: [Scenario]) -> Bool {
+  scenarios.size > 0
+    and (every area in 0..site.areas.size {
+      any scenario in scenarios { scenario.areas.has(area) }
+    })
+    and (every scenario in scenarios { is_scenario(site, crossings, scenario) })
+    and every j in 0..scenarios.size {
+      every i in 0..j { scenarios[i].loss.total >= scenarios[j].loss.total }
+    }
+}
+
+pub spec fn is_scenario(site: Site, crossings: [Neighbors], scenario: Scenario) -> Bool {
+  scenario.areas.size > 0
+    and (every area in scenario.areas { area < site.areas.size })
+    and groups.holds_fire(crossings, scenario.areas)
+    and groups.burns_as_one(crossings, scenario.areas)
+    and scenario.loss.is_for(site, scenario.areas)
+    and scenario.loss.adds_up()
+}
+
+fn rank_scenarios(site: Site, pairs: [Neighbors], sprinklers: Sprinklers) -> List<Scenario> {
+  proved require site.is_consistent(), site.areas.size > 0, spread.are_among(pairs, site.areas.size)
+  claim are_ranked(site, spread.find_crossings(site, pairs, sprinklers), result)
+
+  crossings = spread.find_crossings(site, pairs, sprinklers)
+  var scenarios = List<Scenario>()
+  for areas in groups.group_areas(site.areas.size, crossings) {
+    scenarios.push(Scenario { areas, loss: losses.assess(site, areas) })
+  }
+
+  scenarios.sort_by(scenario => -scenario.loss.total)
+  scenarios
+}

@@ -1,0 +1,61 @@
+import ./model { Sketch }
+import ./samples { department, link, shed, site_of, wall }
+
+fn Estimate.scenarios(self, sprinklers_work: Bool) -> List<Scenario> {
+  if sprinklers_work { @sprinklers_working } else { @sprinklers_failed }
+}
+
+fn summary(scenarios: [Scenario]) -> List<Text> {
+  scenarios.map(scenario => "{scenario.areas} {scenario.loss.total}")
+}
+
+test "scenarios are ranked, with sprinklers and without" {
+  var site = site_of([shed(0, value: 100), shed(17_000, value: 200), shed(50_000, value: 250)])
+  for edit area in site.areas { area.has_sprinklers = true }
+
+  found = estimate(site)
+  expect summary(found.sprinklers_working) == ["[2] 250", "[1] 200", "[0] 100"]
+  expect summary(found.sprinklers_failed) == ["[0, 1] 300", "[2] 250"]
+}
+
+test "a cheap area is the worst fire if production depends on it" {
+  var site = site_of([shed(0, value: 1_000), shed(50_000, value: 1, rebuild_days: 200)])
+  site.departments = [department([0], 10), department([1], 0)]
+  site.links = [link(1, 0)]
+  expect summary(estimate(site).sprinklers_failed) == ["[1] 2001", "[0] 1300"]
+}
+
+test "equal losses are in the order of their areas" {
+  site = site_of([shed(90_000), shed(0), shed(50_000)])
+  expect summary(estimate(site).sprinklers_failed) == ["[0] 100", "[1] 100", "[2] 100"]
+}
+
+test "the largest total that fits is exact" {
+  site = site_of([shed(0, value: Int.max_value() - 1), shed(0, value: 1)])
+  expect estimate(site).sprinklers_failed[0].loss.total == Int.max_value()
+}
+
+expect estimate(site_of([shed(0)], [wall([0], [1], 60)])) fails Refusal { fault: :unknown_area, .. }
+
+test "any survey is estimated or refused, and never panics" (site: Site) {
+  _ = estimate(site) catch _ { return }
+}
+
+test "every fire agrees with the model" (sketch: Sketch, sprinklers_work: Bool) {
+  site = sketch.site()
+  scenarios = estimate(site).scenarios(sprinklers_work)
+  for origin in 0..site.areas.size {
+    [scenario] = scenarios.filter(scenario => scenario.areas.has(origin)) else {
+      panic("area {origin} should be in one scenario")
+    }
+
+    burned = model.burned_from(site, origin, sprinklers_work)
+    expect scenario.areas.map(area => Int(area)) == burned
+    expect scenario.loss.property.map(item => Int(item.area)) == burned
+    expect scenario.loss.total == model.loss_from(site, origin, sprinklers_work)
+
+    var days = List.filled(site.departments.size, 0)
+    for item in scenario.loss.production { days[item.department] += item.days }
+    expect days == model.idle_days(site, burned)
+  }
+}

@@ -1,0 +1,140 @@
+// Small generated sites, and a slow model of a fire on one that shares no code with the library.
+
+import ./geometry { Point }
+import ./samples
+import ./survey { Area, Contents, Department, Link, Site, Stock, Wall }
+
+type Few = Int where 0 <= it <= 5
+type Value = Int where 0 <= it <= 1_000
+type Span = Int where 0 <= it <= 12
+
+pub table Rating | minutes: Int? {
+  unknown        | none
+  poor           | 30
+  fair           | 60
+  good           | 120
+  best           | 240
+}
+
+// A 10 m square on a grid, whose lines are spaced to make gaps on each side of each safe distance.
+data Plot {
+  column: Few,
+  row: Few,
+  is_heavy: Bool,
+  has_sprinklers: Bool,
+  values: (Value, Value, Value),
+  rebuild_days: Span,
+}
+
+const grid_mm = [0, 10_000, 24_000, 39_000, 59_000, 76_000]
+
+// Any sketch makes a valid site.
+pub data Sketch {
+  plots: [Plot; 6],
+  walls: List<(Few, Few, Few, Rating)>,
+  departments: [(Few, Few, Value); 4],
+  links: List<(Few, Few, (Span, Few)?)>,
+}
+
+pub fn Sketch.site(self) -> Site {
+  var site = samples.site_of(@plots.map(area_on))
+  for (a, b, c, rating) in @walls {
+    if a != b and a != c { site.walls.push(samples.wall([a], [b, c], rating.minutes)) }
+  }
+
+  site.departments = @departments.map(((a, b, value)) => samples.department([a, b], value))
+  for (supplier, customer, kept) in @links {
+    stock = kept.map(((days, area)) => Stock { days, area })
+    site.links.push(samples.link(supplier % 4, customer % 4, stock))
+  }
+
+  site
+}
+
+fn area_on(plot: Plot) -> Area {
+  (building, machines, goods) = plot.values
+  Area {
+    ..samples.shed(grid_mm[plot.column], grid_mm[plot.row % 3], building, plot.rebuild_days),
+    hazard: if plot.is_heavy { 1 } else { 0 },
+    has_sprinklers: plot.has_sprinklers,
+    contents: [machines, goods].map(value => Contents { name: "contents", value }),
+  }
+}
+
+// The areas that burn in a fire that starts in `origin`.
+pub fn burned_from(site: Site, origin: Int, sprinklers_work: Bool) -> List<Int> {
+  var burned: List<Int> = [origin]
+  for _ in site.areas {
+    for area in 0..site.areas.size {
+      if burned.any(alight => ignites(site, alight, area, sprinklers_work)) {
+        burned.push_unique(area)
+      }
+    }
+  }
+
+  burned.sorted()
+}
+
+fn ignites(site: Site, a: Int, b: Int, sprinklers_work: Bool) -> Bool {
+  needs = [site.areas[a], site.areas[b]].map(area => {
+    row = site.hazards[area.hazard]
+    if sprinklers_work and area.has_sprinklers { row.sprinklered } else { row.unsprinklered }
+  })
+
+  between = site.walls.filter(wall => {
+    [(a, b), (b, a)].any(((x, y)) => wall.one_side.has(x) and wall.other_side.has(y))
+  })
+
+  weakest = between.map(wall => Int(wall.rating_minutes else 0)).min() else 0
+  gap = squared_gap(site.areas[a].outline[0], site.areas[b].outline[0])
+  needs.any(need => gap < need.gap_mm * need.gap_mm)
+    and needs.any(need => weakest < need.wall_minutes)
+}
+
+// Takes the lower left corners of two plots.
+fn squared_gap(a: Point, b: Point) -> Int {
+  max((a.x - b.x).abs() - 10_000, 0).pow(2) + max((a.y - b.y).abs() - 10_000, 0).pow(2)
+}
+
+// Runs the factory a day at a time, and counts the days on which each department is idle.
+pub fn idle_days(site: Site, burned: [Int]) -> List<Int> {
+  var idle = List.filled(site.departments.size, 0)
+  var stocks = site.links.map(link => {
+    if link.stock is some(stock) and not burned.has(stock.area) { Int(stock.days) } else { 0 }
+  })
+
+  for day in 0..20 {
+    var works = site.departments.map(department => {
+      not department.areas.any(area => burned.has(area) and day < site.areas[area].rebuild_days)
+    })
+
+    for _ in site.departments {
+      for at, link in site.links {
+        if stocks[at] == 0 and not works[link.supplier] { works[link.customer] = false }
+      }
+    }
+
+    for at, link in site.links {
+      if works[link.supplier] { stocks[at] += 1 }
+      if works[link.customer] { stocks[at] -= 1 }
+    }
+
+    for at, is_working in works {
+      if not is_working { idle[at] += 1 }
+    }
+  }
+
+  idle
+}
+
+pub fn loss_from(site: Site, origin: Int, sprinklers_work: Bool) -> Int {
+  burned = burned_from(site, origin, sprinklers_work)
+  var total = 0
+  for area in burned {
+    total += site.areas[area].building_value
+    for contents in site.areas[area].contents { total += contents.value }
+  }
+
+  for at, days in idle_days(site, burned) { total += days * site.departments[at].daily_value }
+  total
+}
