@@ -18,8 +18,8 @@ export fn estimate(site: Site) -> Estimate fails Refusal {
   claim if succeeds {
     pairs = spread.find_neighbors(site.areas, site.hazards)
     site.is_consistent()
-      and are_ranked(site, spread.find_crossings(site, pairs, :working), result.sprinklers_working)
-      and are_ranked(site, spread.find_crossings(site, pairs, :failed), result.sprinklers_failed)
+      and are_ranked(site, spread.crossings_among(site, pairs, :working), result.sprinklers_working)
+      and are_ranked(site, spread.crossings_among(site, pairs, :failed), result.sprinklers_failed)
   }
 
   checks.check(site)
@@ -53,7 +53,7 @@ pub spec fn is_scenario(site: Site, crossings: [Neighbors], scenario: Scenario) 
 
 fn rank_scenarios(site: Site, pairs: [Neighbors], sprinklers: Sprinklers) -> List<Scenario> {
   proved require site.is_consistent(), site.areas.size > 0, spread.are_among(pairs, site.areas.size)
-  claim are_ranked(site, spread.find_crossings(site, pairs, sprinklers), result)
+  claim are_ranked(site, spread.crossings_among(site, pairs, sprinklers), result)
 
   crossings = spread.find_crossings(site, pairs, sprinklers)
   var scenarios = List<Scenario>()

@@ -59,3 +59,15 @@ test "every fire agrees with the model" (sketch: Sketch, sprinklers_work: Bool) 
     expect days == model.idle_days(site, burned)
   }
 }
+
+test "giving a wall a higher rating never raises the worst loss" (sketch: Sketch, extra: u8) {
+  before = sketch.site()
+  worst = estimate(before)
+  for at, section in before.walls {
+    var after = copy before
+    after.walls[at].rating_minutes = (section.rating_minutes else 0) + extra
+    improved = estimate(after)
+    expect improved.sprinklers_working[0].loss.total <= worst.sprinklers_working[0].loss.total
+    expect improved.sprinklers_failed[0].loss.total <= worst.sprinklers_failed[0].loss.total
+  }
+}

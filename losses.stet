@@ -151,3 +151,41 @@ fn production_items(site: Site, stoppages: [Stoppage]) -> List<ProductionLoss> {
 
   items
 }
+
+pub proof fn less_fire_costs_no_more(
+  site: Site,
+  burned: [Size],
+  loss: Loss,
+  other_site: Site,
+  more: [Size],
+  other: Loss,
+) {
+  require other_site.differs_only_in_walls(site), every area in burned { more.has(area) }
+  require loss.is_for(site, burned), loss.adds_up(), other.is_for(other_site, more), other.adds_up()
+  claim loss.total <= other.total
+
+  is_burned = range_list(0, site.areas.size).map(area => burned.has(area))
+  is_more = range_list(0, site.areas.size).map(area => more.has(area))
+  sum_le(
+    range_list(0, site.areas.size),
+    at => burned_value(site, is_burned, at),
+    at => burned_value(other_site, is_more, at),
+  )
+
+  // Stoppages that are long enough for the larger fire are long enough for the smaller one.
+  prove every longer: List<Stoppage> {
+    if production.is_long_enough(other_site, is_more, longer) {
+      production.is_long_enough(site, is_burned, longer)
+    }
+  }
+
+  prove every shorter: List<Stoppage> {
+    every longer: List<Stoppage> {
+      if shorter.size == site.departments.size
+          and production.is_forced(site, is_burned, shorter)
+          and production.is_long_enough(site, is_burned, longer) {
+        production_value(site, shorter) <= production_value(other_site, longer)
+      }
+    }
+  }
+}

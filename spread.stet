@@ -35,10 +35,47 @@ pub spec fn are_among(pairs: [Neighbors], area_count: Int) -> Bool {
 
 // The neighbors that a fire can pass between.
 pub fn find_crossings(site: Site, pairs: [Neighbors], sprinklers: Sprinklers) -> List<Neighbors> {
+  claim result == crossings_among(site, pairs, sprinklers)
+
   pairs.filter(pair => fire_crosses(site, pair, sprinklers))
 }
 
+pub spec fn crossings_among(site: Site, pairs: [Neighbors], sprinklers: Sprinklers) -> [Neighbors] {
+  pairs.filter(pair => is_crossing(site, pair, sprinklers))
+}
+
+// The gap is too narrow for one of the areas, and there's no wall or a section of it is too weak.
+pub spec fn is_crossing(site: Site, pair: Neighbors, sprinklers: Sprinklers) -> Bool {
+  minutes = max(
+    table_entry(site, pair.first, sprinklers)?.wall_minutes else 0,
+    table_entry(site, pair.second, sprinklers)?.wall_minutes else 0,
+  )
+  is_too_close(site, pair, sprinklers)
+    and ((every wall in site.walls { not separates(wall, pair) }) or any wall in site.walls {
+      separates(wall, pair)
+        and (wall.rating_minutes is none
+          or wall.rating_minutes is some(rating) and rating < minutes)
+    })
+}
+
+pub spec fn is_too_close(site: Site, pair: Neighbors, sprinklers: Sprinklers) -> Bool {
+  (table_entry(site, pair.first, sprinklers) is some(a) and pair.gap_mm < a.gap_mm)
+    or (table_entry(site, pair.second, sprinklers) is some(b) and pair.gap_mm < b.gap_mm)
+}
+
+spec fn table_entry(site: Site, at: Size, sprinklers: Sprinklers) -> Separation? {
+  area = try site.areas.get(at)
+  hazard = try site.hazards.get(area.hazard)
+  if sprinklers is :failed or not area.has_sprinklers {
+    hazard.unsprinklered
+  } else {
+    hazard.sprinklered
+  }
+}
+
 pub fn fire_crosses(site: Site, pair: Neighbors, sprinklers: Sprinklers) -> Bool {
+  claim result == is_crossing(site, pair, sprinklers)
+
   needed = needed_between(site, pair, sprinklers)
   pair.gap_mm < needed.gap_mm and not is_walled_off(site.walls, pair, needed.wall_minutes)
 }

@@ -68,9 +68,14 @@ pub data Site {
   links: List<Link>,
 }
 
-// Every position in the site refers to something that's there.
+// What the estimate relies on: its positions refer to things that are there, and sprinklers never
+// call for more separation.
 pub spec fn Site.is_consistent(self) -> Bool {
-  (every area in @areas { area.hazard < @hazards.size and area.outline.size > 0 })
+  (every hazard in @hazards {
+    hazard.sprinklered.gap_mm <= hazard.unsprinklered.gap_mm
+      and hazard.sprinklered.wall_minutes <= hazard.unsprinklered.wall_minutes
+  })
+    and (every area in @areas { area.hazard < @hazards.size and area.outline.size > 0 })
     and (every department in @departments {
       every area in department.areas { area < @areas.size }
     })
@@ -79,4 +84,11 @@ pub spec fn Site.is_consistent(self) -> Bool {
         and link.customer < @departments.size
         and (if link.stock is some(stock) { stock.area < @areas.size })
     })
+}
+
+pub spec fn Site.differs_only_in_walls(self, other: Site) -> Bool {
+  @hazards == other.hazards
+    and @areas == other.areas
+    and @departments == other.departments
+    and @links == other.links
 }

@@ -1,0 +1,137 @@
+// The rules that are about whole estimates, or that compare two of them.
+
+import ./fireloss { Scenario, are_ranked, estimate }
+import ./groups
+import ./losses
+import ./spread { Neighbors, Sprinklers, crossings_among, find_neighbors, is_too_close }
+import ./survey { Site, Wall }
+
+pub proof fn better_walls_never_raise_a_loss(before: Site, after: Site) {
+  require before.differs_only_in_walls(after), are_no_weaker(after.walls, before.walls)
+  claim if estimate(before) returns was and estimate(after) returns now {
+    are_no_worse(now.sprinklers_working, was.sprinklers_working)
+      and are_no_worse(now.sprinklers_failed, was.sprinklers_failed)
+  }
+
+  if estimate(before) returns was and estimate(after) returns now {
+    pairs = find_neighbors(before.areas, before.hazards)
+    better_walls_add_no_crossing(before, after, pairs, :working)
+    better_walls_add_no_crossing(before, after, pairs, :failed)
+    fewer_crossings_cost_no_more(
+      after,
+      crossings_among(after, pairs, :working),
+      now.sprinklers_working,
+      before,
+      crossings_among(before, pairs, :working),
+      was.sprinklers_working,
+    )
+    fewer_crossings_cost_no_more(
+      after,
+      crossings_among(after, pairs, :failed),
+      now.sprinklers_failed,
+      before,
+      crossings_among(before, pairs, :failed),
+      was.sprinklers_failed,
+    )
+  }
+}
+
+pub proof fn sprinklers_never_raise_a_loss(site: Site) {
+  claim if estimate(site) returns found {
+    are_no_worse(found.sprinklers_working, found.sprinklers_failed)
+  }
+
+  if estimate(site) returns found {
+    pairs = find_neighbors(site.areas, site.hazards)
+    fewer_crossings_cost_no_more(
+      site,
+      crossings_among(site, pairs, :working),
+      found.sprinklers_working,
+      site,
+      crossings_among(site, pairs, :failed),
+      found.sprinklers_failed,
+    )
+  }
+}
+
+// If two areas are too close, and a wall between them has no known rating, they burn together
+// whatever other walls there are.
+pub proof fn an_unrated_wall_stops_no_fire(site: Site, wall: Wall, pair: Neighbors) {
+  require site.walls.has(wall), wall.rating_minutes is none, spread.separates(wall, pair)
+  claim if estimate(site) returns found and find_neighbors(site.areas, site.hazards).has(pair) {
+    (if is_too_close(site, pair, :working) { burn_together(found.sprinklers_working, pair) })
+      and (if is_too_close(site, pair, :failed) { burn_together(found.sprinklers_failed, pair) })
+  }
+}
+
+// The same walls stand in the same places, and each known rating is still known, and no lower.
+pub spec fn are_no_weaker(walls: [Wall], others: [Wall]) -> Bool {
+  walls.size == others.size and every at, wall in walls {
+    wall.one_side == others[at].one_side
+      and wall.other_side == others[at].other_side
+      and if others[at].rating_minutes is some(was) {
+        wall.rating_minutes is some(now) and now >= was
+      }
+  }
+}
+
+// The worst loss is no higher, and nor is the loss from a fire in any one area.
+pub spec fn are_no_worse(scenarios: [Scenario], others: [Scenario]) -> Bool {
+  scenarios.size > 0
+    and others.size > 0
+    and scenarios[0].loss.total <= others[0].loss.total
+    and every scenario in scenarios {
+      every other in others {
+        if share_an_area(scenario, other) { scenario.loss.total <= other.loss.total }
+      }
+    }
+}
+
+spec fn share_an_area(a: Scenario, b: Scenario) -> Bool {
+  any area in a.areas { b.areas.has(area) }
+}
+
+spec fn burn_together(scenarios: [Scenario], pair: Neighbors) -> Bool {
+  any scenario in scenarios {
+    scenario.areas.has(pair.first) and scenario.areas.has(pair.second)
+  }
+}
+
+proof fn better_walls_add_no_crossing(
+  before: Site,
+  after: Site,
+  pairs: [Neighbors],
+  sprinklers: Sprinklers,
+) {
+  require before.differs_only_in_walls(after), are_no_weaker(after.walls, before.walls)
+  claim every pair in pairs {
+    if spread.is_crossing(after, pair, sprinklers) { spread.is_crossing(before, pair, sprinklers) }
+  }
+}
+
+proof fn fewer_crossings_cost_no_more(
+  site: Site,
+  fewer: [Neighbors],
+  scenarios: [Scenario],
+  other_site: Site,
+  more: [Neighbors],
+  others: [Scenario],
+) {
+  require other_site.differs_only_in_walls(site), every pair in fewer { more.has(pair) }
+  require are_ranked(site, fewer, scenarios), are_ranked(other_site, more, others)
+  claim are_no_worse(scenarios, others)
+
+  prove every scenario in scenarios {
+    every other in others {
+      if share_an_area(scenario, other) { scenario.loss.total <= other.loss.total }
+    }
+  } by {
+    // What holds a fire that has more ways to spread also holds one that has fewer.
+    prove groups.holds_fire(fewer, other.areas)
+    losses.less_fire_costs_no_more(
+      site, scenario.areas, scenario.loss, other_site, other.areas, other.loss,
+    )
+  }
+
+  prove any other in others { other.areas.has(scenarios[0].areas[0]) }
+}
