@@ -1,0 +1,244 @@
+// The library as C++20 sees it: values that own their contents, and exceptions for failures.
+// The generated header, fireloss.h, says what each field means.
+#pragma once
+
+#include <cstdint>
+#include <memory>
+#include <new>
+#include <optional>
+#include <span>
+#include <stdexcept>
+#include <string>
+#include <vector>
+
+// The C structs would otherwise be hidden, and GCC would warn about each class that holds one.
+#ifndef STET_HIDES_NOTHING
+#define STET_HIDES_NOTHING
+#endif
+#include "fireloss.h"
+
+namespace fireloss {
+
+using Position = std::int64_t;  // In one of the Site's lists, counted from 0.
+using Money = std::int64_t;
+using Point = fireloss_Point;
+using Separation = fireloss_Separation;
+using Stock = fireloss_Stock;
+
+struct Hazard {
+  std::string name;
+  Separation unsprinklered{};
+  Separation sprinklered{};
+};
+
+struct Contents {
+  std::string name;
+  Money value = 0;
+};
+
+struct Area {
+  std::string name;
+  std::vector<Point> outline;
+  Position hazard = -1;  // This is refused, so that an area can't get the first hazard by accident.
+  bool has_sprinklers = false;
+  Money building_value = 0;
+  std::vector<Contents> contents;
+  std::int64_t rebuild_days = 0;
+};
+
+struct Wall {
+  std::string name;
+  std::vector<Position> one_side;
+  std::vector<Position> other_side;
+  std::optional<std::int64_t> rating_minutes;
+};
+
+struct Department {
+  std::string name;
+  std::vector<Position> areas;
+  Money daily_value = 0;
+};
+
+struct Link {
+  Position supplier = -1;
+  Position customer = -1;
+  std::optional<Stock> stock;
+};
+
+struct Site {
+  std::vector<Hazard> hazards;
+  std::vector<Area> areas;
+  std::vector<Wall> walls;
+  std::vector<Department> departments;
+  std::vector<Link> links;
+};
+
+using PropertyLoss = fireloss_PropertyLoss;
+
+struct ProductionLoss {
+  Position department;
+  std::int64_t days;
+  std::optional<Position> waits_for;
+  Money amount;
+};
+
+struct Loss {
+  std::vector<PropertyLoss> property;
+  std::vector<ProductionLoss> production;
+  Money property_total;
+  Money production_total;
+  Money total;
+};
+
+struct Scenario {
+  std::vector<Position> areas;
+  Loss loss;
+};
+
+struct Estimate {
+  std::vector<Scenario> sprinklers_working;
+  std::vector<Scenario> sprinklers_failed;
+};
+
+// A mistake in the survey. `what()` describes it, and names the part that has it.
+struct Refusal : std::invalid_argument {
+  fireloss_Fault fault;
+  fireloss_Subject subject;
+
+  explicit Refusal(const fireloss_Refusal &refusal)
+      : std::invalid_argument(std::string(refusal.message.data, refusal.message.size)),
+        fault(refusal.fault),
+        subject(refusal.subject) {}
+};
+
+// The call was stopped, and `what()` says why. A number that's out of range or a name that isn't
+// UTF-8 does that before any work begins. A bug in the library would too.
+struct Stopped : std::runtime_error {
+  using std::runtime_error::runtime_error;
+};
+
+namespace detail {
+
+// Presents a Site as the C structs, which point into it and into this object. A capacity of 0 tells
+// the library that it only borrows them, so it never writes through the pointers.
+class Lender {
+ public:
+  fireloss_Site lend(const Site &site) {
+    return {.hazards = list<fireloss_HazardList>(site.hazards),
+            .areas = list<fireloss_AreaList>(site.areas),
+            .walls = list<fireloss_WallList>(site.walls),
+            .departments = list<fireloss_DepartmentList>(site.departments),
+            .links = list<fireloss_LinkList>(site.links)};
+  }
+
+ private:
+  std::vector<std::shared_ptr<void>> kept_;
+
+  template <class List, class Item>
+  List list(const std::vector<Item> &items) {
+    auto lent = std::make_shared<std::vector<decltype(lend(items[0]))>>();
+    for (const Item &item : items) lent->push_back(lend(item));
+    kept_.push_back(lent);
+    return {lent->data(), lent->size(), 0};
+  }
+
+  Position lend(Position position) { return position; }
+  Point lend(Point point) { return point; }
+  fireloss_Text lend(const std::string &text) { return {text.data(), text.size(), 0}; }
+
+  fireloss_Hazard lend(const Hazard &hazard) {
+    return {.name = lend(hazard.name),
+            .unsprinklered = hazard.unsprinklered,
+            .sprinklered = hazard.sprinklered};
+  }
+
+  fireloss_Contents lend(const Contents &contents) {
+    return {.name = lend(contents.name), .value = contents.value};
+  }
+
+  fireloss_Area lend(const Area &area) {
+    return {.name = lend(area.name),
+            .outline = list<fireloss_PointList>(area.outline),
+            .hazard = area.hazard,
+            .has_sprinklers = area.has_sprinklers,
+            .building_value = area.building_value,
+            .contents = list<fireloss_ContentsList>(area.contents),
+            .rebuild_days = area.rebuild_days};
+  }
+
+  fireloss_Wall lend(const Wall &wall) {
+    return {.name = lend(wall.name),
+            .one_side = list<fireloss_IntList>(wall.one_side),
+            .other_side = list<fireloss_IntList>(wall.other_side),
+            .rating_minutes = {wall.rating_minutes.has_value(), wall.rating_minutes.value_or(0)}};
+  }
+
+  fireloss_Department lend(const Department &department) {
+    return {.name = lend(department.name),
+            .areas = list<fireloss_IntList>(department.areas),
+            .daily_value = department.daily_value};
+  }
+
+  fireloss_Link lend(const Link &link) {
+    return {.supplier = link.supplier,
+            .customer = link.customer,
+            .stock = {link.stock.has_value(), link.stock.value_or(Stock{})}};
+  }
+};
+
+// Copies the library's answer out of its heap.
+struct Copier {
+  template <class List>
+  static auto list(const List &items) {
+    std::vector<decltype(copy(items.data[0]))> copies;
+    for (const auto &item : std::span(items.data, items.size)) copies.push_back(copy(item));
+    return copies;
+  }
+
+  static Position copy(Position position) { return position; }
+  static PropertyLoss copy(const PropertyLoss &item) { return item; }
+
+  static ProductionLoss copy(const fireloss_ProductionLoss &item) {
+    ProductionLoss copied{item.department, item.days, std::nullopt, item.amount};
+    if (item.waits_for.is_some) copied.waits_for = item.waits_for.value;
+    return copied;
+  }
+
+  static Loss copy(const fireloss_Loss &loss) {
+    return {list(loss.property), list(loss.production), loss.property_total, loss.production_total,
+            loss.total};
+  }
+
+  static Scenario copy(const fireloss_Scenario &scenario) {
+    return {list(scenario.areas), copy(scenario.loss)};
+  }
+
+  static Estimate copy(const fireloss_Estimate &estimate) {
+    return {list(estimate.sprinklers_working), list(estimate.sprinklers_failed)};
+  }
+};
+
+}  // namespace detail
+
+// Works out every fire that the site could have. It keeps no state, so threads can call it at once.
+// It throws Refusal, Stopped or std::bad_alloc.
+inline Estimate estimate(const Site &site) {
+  detail::Lender lender;
+  const fireloss_Site lent = lender.lend(site);
+
+  fireloss_Heap heap{};
+  const std::unique_ptr<fireloss_Heap, void (*)(fireloss_Heap *)> frees_heap(
+      &heap, [](fireloss_Heap *used) { fireloss_free_heap(used); });
+
+  fireloss_EstimateOrRefusal answer;
+  switch (fireloss_try_estimate(&heap, &lent, &answer)) {
+    case fireloss_RETURNED: break;
+    case fireloss_OUT_OF_MEMORY: throw std::bad_alloc();
+    default: throw Stopped(fireloss_stopped());
+  }
+
+  if (answer.kind == fireloss_EstimateOrRefusal_failed) throw Refusal(answer.failed);
+  return detail::Copier::copy(answer.ok);
+}
+
+}  // namespace fireloss

@@ -1,0 +1,122 @@
+// Tests what only a C++ caller can show: that values and failures cross the boundary intact.
+#include <cstdlib>
+#include <future>
+#include <iostream>
+
+#include "fireloss.hpp"
+
+using namespace fireloss;
+
+#define EXPECT(condition)                                                    \
+  do {                                                                       \
+    if (!(condition)) {                                                      \
+      std::cerr << __FILE__ << ":" << __LINE__ << ": " << #condition << "\n"; \
+      std::exit(1);                                                          \
+    }                                                                        \
+  } while (false)
+
+// A sprinklered shed 10 m square.
+static Area shed(std::string name, std::int64_t x, Money value, std::int64_t rebuild_days) {
+  return {.name = name,
+          .outline = {{x, 0}, {x + 10'000, 0}, {x + 10'000, 10'000}, {x, 10'000}},
+          .hazard = 0,
+          .has_sprinklers = true,
+          .building_value = value,
+          .contents = {{"machines", 20}, {"goods", 3}},
+          .rebuild_days = rebuild_days};
+}
+
+// The wall and the 7 m gap are both enough with sprinklers, and neither is without.
+static Site small_site() {
+  return {.hazards = {{.name = "light", .unsprinklered = {10'000, 120}, .sprinklered = {5'000, 60}}},
+          .areas = {shed("mill", 0, 1'000, 30), shed("store", 10'000, 2'000, 20),
+                    shed("kiln", 27'000, 4'000, 10), shed("packing", 90'000, 500, 5)},
+          .walls = {{"mill wall", {0}, {1}, 60}},
+          .departments = {{"milling", {0}, 10}, {"packing", {3}, 2}},
+          .links = {{.supplier = 0, .customer = 1, .stock = Stock{.days = 4, .area = 3}}}};
+}
+
+template <class Error>
+static Error error_from(const Site &site) {
+  try {
+    estimate(site);
+  } catch (const Error &error) {
+    return error;
+  }
+
+  std::cerr << "the site should have been refused\n";
+  std::exit(1);
+}
+
+static void every_field_of_a_scenario_arrives() {
+  const Estimate found = estimate(small_site());
+  EXPECT(found.sprinklers_working.size() == 4 && found.sprinklers_failed.size() == 2);
+  EXPECT(found.sprinklers_working[0].loss.total == 4'023);
+
+  const auto &worst = found.sprinklers_failed[0];
+  const Loss &loss = worst.loss;
+  EXPECT((worst.areas == std::vector<Position>{0, 1, 2}));
+  EXPECT(loss.property.size() == 3 && loss.production.size() == 2);
+  EXPECT(loss.property[1].area == 1 && loss.property[1].building == 2'000);
+  EXPECT(loss.property[1].contents == 23);
+  EXPECT(loss.production[0].days == 30 && !loss.production[0].waits_for);
+  EXPECT(loss.production[1].department == 1 && loss.production[1].days == 26);
+  EXPECT(loss.production[1].waits_for == 0 && loss.production[1].amount == 52);
+  EXPECT(loss.property_total == 7'069 && loss.production_total == 352 && loss.total == 7'421);
+}
+
+static void a_wall_without_a_rating_offers_no_protection() {
+  Site site = small_site();
+  site.walls[0].rating_minutes.reset();
+  EXPECT((estimate(site).sprinklers_working[1].areas == std::vector<Position>{0, 1}));
+}
+
+static void a_mistake_is_thrown_with_its_place() {
+  Site site = small_site();
+  site.areas[2].name = "Brennöfen";
+  site.areas[2].outline.clear();
+  const auto refusal = error_from<Refusal>(site);
+  EXPECT(refusal.fault == fireloss_Fault_outline_is_flat);
+  EXPECT(refusal.subject.kind == fireloss_Subject_area && refusal.subject.area == 2);
+  EXPECT(std::string(refusal.what()) == "area 2 (Brennöfen) has an outline that encloses nothing");
+  EXPECT(error_from<Refusal>(Site{}).fault == fireloss_Fault_no_areas);
+}
+
+static void a_bad_value_is_thrown_and_the_next_call_works() {
+  std::vector<Site> sites(6, small_site());
+  sites[0].areas[1].contents[0].value = -1;
+  sites[1].areas[0].outline[0].x = 1'000'000'001;
+  sites[2].areas[0].hazard = Area{}.hazard;
+  sites[3].walls[0].rating_minutes = -60;
+  sites[4].links[0].stock->days = -1;
+  sites[5].areas[0].name = "Brenn\xf6" "fen";
+  const char *mentions[] = {"Money", "Coordinate", "Size", "Minutes", "Days", "isn't of its type"};
+  for (std::size_t at = 0; at < sites.size(); at++) {
+    const std::string message = error_from<Stopped>(sites[at]).what();
+    EXPECT(message.find(mentions[at]) != std::string::npos);
+    EXPECT(estimate(small_site()).sprinklers_failed[0].loss.total == 7'421);
+  }
+}
+
+static void threads_can_estimate_one_site_at_once() {
+  const Site site = small_site();
+  std::vector<std::future<void>> threads;
+  for (int thread = 0; thread < 4; thread++) {
+    threads.push_back(std::async(std::launch::async, [&site] {
+      for (int call = 0; call < 200; call++) {
+        EXPECT(estimate(site).sprinklers_failed[0].loss.total == 7'421);
+        EXPECT(error_from<Refusal>(Site{}).fault == fireloss_Fault_no_areas);
+      }
+    }));
+  }
+
+  for (auto &thread : threads) thread.get();
+}
+
+int main() {
+  every_field_of_a_scenario_arrives();
+  a_wall_without_a_rating_offers_no_protection();
+  a_mistake_is_thrown_with_its_place();
+  a_bad_value_is_thrown_and_the_next_call_works();
+  threads_can_estimate_one_site_at_once();
+}
