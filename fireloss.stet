@@ -1,5 +1,6 @@
 // Estimates the largest loss that one fire could cause at a site.
 
+import ./barriers { Findings }
 import ./checks { Refusal }
 import ./groups
 import ./losses { Loss }
@@ -7,7 +8,13 @@ import ./spread { Neighbors, Sprinklers }
 import ./survey { Site }
 
 // A fire that starts in any of these areas, and destroys them all.
-pub data Scenario { areas: List<Size>, loss: Loss }
+pub data Scenario {
+  areas: List<Size>,
+  loss: Loss,
+  // The gaps and walls that the fire passes through. `loss_if_changed` is the worst fire that would
+  // be left among these areas if that one were made safe.
+  breached: Findings,
+}
 
 // Each list has the worst scenario first, and has every area in exactly one scenario. Of two equal
 // losses, the one with the earlier area comes first.
@@ -56,9 +63,12 @@ fn rank_scenarios(site: Site, pairs: [Neighbors], sprinklers: Sprinklers) -> Lis
   claim are_ranked(site, spread.crossings_among(site, pairs, sprinklers), result)
 
   crossings = spread.find_crossings(site, pairs, sprinklers)
+  boundaries = barriers.find_boundaries(site, pairs, sprinklers)
   var scenarios = List<Scenario>()
   for areas in groups.group_areas(site.areas.size, crossings) {
-    scenarios.push(Scenario { areas, loss: losses.assess(site, areas) })
+    loss = losses.assess(site, areas)
+    breached = barriers.find_breached(site, boundaries, areas)
+    scenarios.push(Scenario { areas, loss, breached })
   }
 
   scenarios.sort_by(scenario => -scenario.loss.total)

@@ -90,9 +90,18 @@ struct Loss {
   Money total;
 };
 
+using GapFinding = fireloss_GapFinding;
+using WallFinding = fireloss_WallFinding;
+
+struct Findings {
+  std::vector<GapFinding> gaps;
+  std::vector<WallFinding> walls;
+};
+
 struct Scenario {
   std::vector<Position> areas;
   Loss loss;
+  Findings breached;
 };
 
 struct Estimate {
@@ -197,6 +206,8 @@ struct Copier {
 
   static Position copy(Position position) { return position; }
   static PropertyLoss copy(const PropertyLoss &item) { return item; }
+  static GapFinding copy(const GapFinding &gap) { return gap; }
+  static WallFinding copy(const WallFinding &wall) { return wall; }
 
   static ProductionLoss copy(const fireloss_ProductionLoss &item) {
     ProductionLoss copied{item.department, item.days, std::nullopt, item.amount};
@@ -209,8 +220,12 @@ struct Copier {
             loss.total};
   }
 
+  static Findings copy(const fireloss_Findings &found) {
+    return {list(found.gaps), list(found.walls)};
+  }
+
   static Scenario copy(const fireloss_Scenario &scenario) {
-    return {list(scenario.areas), copy(scenario.loss)};
+    return {list(scenario.areas), copy(scenario.loss), copy(scenario.breached)};
   }
 
   static Estimate copy(const fireloss_Estimate &estimate) {

@@ -65,6 +65,18 @@ static void every_field_of_a_scenario_arrives() {
   EXPECT(loss.property_total == 7'069 && loss.production_total == 352 && loss.total == 7'421);
 }
 
+static void breached_gaps_and_walls_arrive() {
+  const Findings found = estimate(small_site()).sprinklers_failed[0].breached;
+  EXPECT(found.gaps.size() == 1 && found.walls.size() == 1);
+
+  const GapFinding &gap = found.gaps[0];
+  EXPECT(gap.first == 1 && gap.second == 2 && gap.gap_mm == 7'000 && gap.safe_mm == 10'000);
+  EXPECT(gap.loss_if_changed == 4'023);
+
+  const WallFinding &wall = found.walls[0];
+  EXPECT(wall.wall == 0 && wall.needed_minutes == 120 && wall.loss_if_changed == 6'046);
+}
+
 static void a_wall_without_a_rating_offers_no_protection() {
   Site site = small_site();
   site.walls[0].rating_minutes.reset();
@@ -115,6 +127,7 @@ static void threads_can_estimate_one_site_at_once() {
 
 int main() {
   every_field_of_a_scenario_arrives();
+  breached_gaps_and_walls_arrive();
   a_wall_without_a_rating_offers_no_protection();
   a_mistake_is_thrown_with_its_place();
   a_bad_value_is_thrown_and_the_next_call_works();

@@ -1,0 +1,77 @@
+import ./fireloss { Scenario, estimate }
+import ./model { Sketch }
+import ./samples { shed, site_of, wall }
+
+fn worst(site: Site) -> Scenario { estimate(site).sprinklers_failed[0] }
+
+test "each weak place is priced alone, and the best repair comes first" {
+  areas = [(0, 1), (10_000, 2), (24_000, 4), (34_000, 8), (53_999, 16)]
+  walls = [wall([0], [1], 90), wall([2], [3], none)]
+  found = worst(site_of(areas.map(((x, value)) => shed(x, value: value)), walls)).breached
+  expect found.walls == [
+    WallFinding { wall: 1, needed_minutes: 120, loss_if_changed: 24 },
+    WallFinding { wall: 0, needed_minutes: 120, loss_if_changed: 30 },
+  ]
+  expect found.gaps == [
+    GapFinding { first: 3, second: 4, gap_mm: 9_999, safe_mm: 10_000, loss_if_changed: 16 },
+    GapFinding { first: 1, second: 2, gap_mm: 4_000, safe_mm: 10_000, loss_if_changed: 28 },
+  ]
+}
+
+test "a repair saves nothing if the fire has another way around" {
+  found = worst(site_of([shed(0), shed(10_000), shed(5_000, 12_000)], [wall([0], [1], 30)]))
+  expect found.loss.total == 300
+  expect found.breached.walls.map(finding => finding.loss_if_changed) == [300]
+  expect found.breached.gaps.map(finding => finding.loss_if_changed) == [300, 300]
+}
+
+test "only the weak sections of a boundary are listed" {
+  sections = [wall([0], [1], 240), wall([0], [1], none)]
+  found = worst(site_of([shed(0), shed(10_000)], sections)).breached
+  expect found.walls == [WallFinding { wall: 1, needed_minutes: 120, loss_if_changed: 100 }]
+}
+
+fn scenarios_on(site: Site, sprinklers_work: Bool) -> List<Scenario> {
+  found = estimate(site)
+  if sprinklers_work { found.sprinklers_working } else { found.sprinklers_failed }
+}
+
+fn modeled_worst(site: Site, areas: [Size], sprinklers_work: Bool) -> Int? {
+  areas.map(area => model.loss_from(site, area, sprinklers_work)).max()
+}
+
+test "a repair saves what the model says it would" (sketch: Sketch, sprinklers_work: Bool) {
+  site = sketch.site()
+  for scenario in scenarios_on(site, sprinklers_work) {
+    for at in 0..site.walls.size {
+      // A wall that isn't listed saves nothing, however high its rating.
+      finding = scenario.breached.walls.first_where(finding => finding.wall == at)
+      var repaired = copy site
+      repaired.walls[at].rating_minutes = finding?.needed_minutes else 1_000
+      promised = finding?.loss_if_changed else scenario.loss.total
+      expect modeled_worst(repaired, scenario.areas, sprinklers_work) == promised
+    }
+
+    for gap in scenario.breached.gaps {
+      var repaired = copy site
+      repaired.walls.push(wall([gap.first], [gap.second], 1_000))
+      expect modeled_worst(repaired, scenario.areas, sprinklers_work) == gap.loss_if_changed
+    }
+  }
+}
+
+test "repairing all that's listed leaves each area alone" (sketch: Sketch, sprinklers_work: Bool) {
+  var site = sketch.site()
+  scenarios = scenarios_on(site, sprinklers_work)
+  for scenario in scenarios {
+    for gap in scenario.breached.gaps { site.walls.push(wall([gap.first], [gap.second], 1_000)) }
+    for finding in scenario.breached.walls {
+      edit rating = site.walls[finding.wall].rating_minutes
+      rating = max(rating else 0, finding.needed_minutes)
+    }
+  }
+
+  for area in 0..site.areas.size {
+    expect model.burned_from(site, area, sprinklers_work) == [area]
+  }
+}
