@@ -69,6 +69,53 @@ pub fn find_breached(site: Site, boundaries: [Boundary], areas: [Size]) -> Findi
   Findings { gaps, walls }
 }
 
+// The gaps and walls that keep the fire in these areas out of the other groups, each with what the
+// fire would cost without it.
+pub fn find_holding(
+  site: Site,
+  boundaries: [Boundary],
+  groups: [List<Size>],
+  areas: [Size],
+) -> Findings {
+  proved require site.is_consistent()
+
+  burned = Set.of(areas)
+  var gaps = List<GapFinding>(), needs = Map<Size, Minutes>()
+  for boundary in boundaries {
+    if not boundary.leads_out_of(burned) { continue }
+
+    if boundary.spare_mm() < 0 {
+      for wall in boundary.walls { note_need(edit needs, wall, boundary) }
+    } else if boundary.spare_mm() < site.gap_margin_mm and not boundary.is_walled_off(site) {
+      gaps.push(boundary.gap_finding(wider_loss(site, groups, areas, [boundary])))
+    }
+  }
+
+  var walls = List<WallFinding>()
+  for wall, needed_minutes in needs {
+    opened = boundaries.filter(boundary => boundary.walls.has(wall) and boundary.spare_mm() < 0)
+    loss_if_changed = wider_loss(site, groups, areas, opened)
+    walls.push(WallFinding { wall, needed_minutes, loss_if_changed })
+  }
+
+  gaps.sort_by(gap => -gap.loss_if_changed)
+  walls.sort_by(wall => (-wall.loss_if_changed, wall.wall))
+  Findings { gaps, walls }
+}
+
+// The loss once the fire in these areas has taken each group that the opened boundaries lead it to.
+fn wider_loss(site: Site, groups: [List<Size>], areas: [Size], opened: [Boundary]) -> Money {
+  proved require site.is_consistent()
+
+  var burned = Set.of(areas)
+  while opened.first_where(boundary => boundary.leads_out_of(burned)) is some(way_out) {
+    next = if burned.has(way_out.pair.first) { way_out.pair.second } else { way_out.pair.first }
+    burned.extend(groups.first_where(group => group.has(next)) else panic("each area has a group"))
+  }
+
+  losses.assess(site, burned.keys()).total
+}
+
 // The worst fire among the areas, once the boundaries that are made safe can't be crossed.
 fn worst_loss(
   site: Site,
@@ -94,6 +141,17 @@ fn worst_loss(
 fn note_need(edit needs: Map<Size, Minutes>, wall: Size, boundary: Boundary) {
   edit minutes = needs.get_or_insert(wall, 0)
   minutes = max(minutes, boundary.needed.wall_minutes)
+}
+
+fn Boundary.leads_out_of(self, areas: Set<Size>) -> Bool {
+  areas.has(@pair.first) != areas.has(@pair.second)
+}
+
+// How much wider the gap is than it has to be. This is negative if it's too narrow.
+fn Boundary.spare_mm(self) -> Int { @pair.gap_mm - @needed.gap_mm }
+
+fn Boundary.is_walled_off(self, site: Site) -> Bool {
+  not @walls.is_empty() and @walls.all(wall => @is_held_by(site, wall))
 }
 
 fn Boundary.is_held_by(self, site: Site, wall: Size) -> Bool {

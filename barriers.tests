@@ -31,6 +31,38 @@ test "only the weak sections of a boundary are listed" {
   expect found.walls == [WallFinding { wall: 1, needed_minutes: 120, loss_if_changed: 100 }]
 }
 
+test "the walls that hold are listed, with the one that saves most first" {
+  areas = [shed(0, value: 1), shed(10_000, value: 8), shed(20_000, value: 2)]
+  found = worst(site_of(areas, [wall([0], [1], 120), wall([1], [2], 240)]))
+  expect found.areas == [1]
+  expect found.holding.walls == [
+    WallFinding { wall: 1, needed_minutes: 120, loss_if_changed: 10 },
+    WallFinding { wall: 0, needed_minutes: 120, loss_if_changed: 9 },
+  ]
+}
+
+test "a wall that fails does so along its whole length" {
+  areas = [shed(0, value: 4), shed(10_000, value: 2), shed(20_000, value: 1)]
+  found = worst(site_of(areas, [wall([0, 2], [1], 120)])).holding
+  expect found.walls == [WallFinding { wall: 0, needed_minutes: 120, loss_if_changed: 7 }]
+}
+
+test "a safe gap is listed if it has less than the margin to spare, and no wall makes up for it" {
+  var site = site_of([shed(0, value: 1), shed(20_000, value: 8), shed(41_000, value: 2)])
+  expect worst(site).holding.gaps == []
+
+  left = GapFinding { first: 0, second: 1, gap_mm: 10_000, safe_mm: 10_000, loss_if_changed: 9 }
+  right = GapFinding { first: 1, second: 2, gap_mm: 11_000, safe_mm: 10_000, loss_if_changed: 10 }
+  site.gap_margin_mm = 1_000
+  expect worst(site).holding.gaps == [left]
+
+  site.gap_margin_mm = each(1_001, Int.max_value())
+  expect worst(site).holding.gaps == [right, left]
+
+  site.walls = [wall([0], [1], 120), wall([1], [2], none)]
+  expect worst(site).holding == Findings { gaps: [right], walls: [] }
+}
+
 fn scenarios_on(site: Site, sprinklers_work: Bool) -> List<Scenario> {
   found = estimate(site)
   if sprinklers_work { found.sprinklers_working } else { found.sprinklers_failed }
@@ -73,5 +105,22 @@ test "repairing all that's listed leaves each area alone" (sketch: Sketch, sprin
 
   for area in 0..site.areas.size {
     expect model.burned_from(site, area, sprinklers_work) == [area]
+  }
+}
+
+test "a wall's failure costs what the model says it would" (sketch: Sketch, sprinklers_work: Bool) {
+  site = sketch.site()
+  for scenario in scenarios_on(site, sprinklers_work) {
+    origin = scenario.areas[0]
+    for at in 0..site.walls.size {
+      var failed = copy site
+      failed.walls[at].rating_minutes = none
+      is_wider = model.burned_from(failed, origin, sprinklers_work).size > scenario.areas.size
+      finding = scenario.holding.walls.first_where(finding => finding.wall == at)
+      expect (finding is not none) == is_wider
+
+      promised = finding?.loss_if_changed else scenario.loss.total
+      expect model.loss_from(failed, origin, sprinklers_work) == promised
+    }
   }
 }

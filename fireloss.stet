@@ -14,6 +14,9 @@ pub data Scenario {
   // The gaps and walls that the fire passes through. `loss_if_changed` is the worst fire that would
   // be left among these areas if that one were made safe.
   breached: Findings,
+  // The walls that stop the fire, and the gaps that stop it with less than the site's margin to
+  // spare. `loss_if_changed` is what this fire would cost if that one gave no protection.
+  holding: Findings,
 }
 
 // Each list has the worst scenario first, and has every area in exactly one scenario. Of two equal
@@ -23,14 +26,14 @@ pub data Estimate { sprinklers_working: List<Scenario>, sprinklers_failed: List<
 // Works out every fire that the site could have, with its sprinklers working and without.
 export fn estimate(site: Site) -> Estimate fails Refusal {
   claim if succeeds {
-    pairs = spread.find_neighbors(site.areas, site.hazards)
+    pairs = spread.find_neighbors(site.areas, site.hazards, site.gap_margin_mm)
     site.is_consistent()
       and are_ranked(site, spread.crossings_among(site, pairs, :working), result.sprinklers_working)
       and are_ranked(site, spread.crossings_among(site, pairs, :failed), result.sprinklers_failed)
   }
 
   checks.check(site)
-  pairs = spread.find_neighbors(site.areas, site.hazards)
+  pairs = spread.find_neighbors(site.areas, site.hazards, site.gap_margin_mm)
   Estimate {
     sprinklers_working: rank_scenarios(site, pairs, :working),
     sprinklers_failed: rank_scenarios(site, pairs, :failed),
@@ -64,11 +67,13 @@ fn rank_scenarios(site: Site, pairs: [Neighbors], sprinklers: Sprinklers) -> Lis
 
   crossings = spread.find_crossings(site, pairs, sprinklers)
   boundaries = barriers.find_boundaries(site, pairs, sprinklers)
+  fires = groups.group_areas(site.areas.size, crossings)
   var scenarios = List<Scenario>()
-  for areas in groups.group_areas(site.areas.size, crossings) {
+  for areas in fires {
     loss = losses.assess(site, areas)
     breached = barriers.find_breached(site, boundaries, areas)
-    scenarios.push(Scenario { areas, loss, breached })
+    holding = barriers.find_holding(site, boundaries, fires, areas)
+    scenarios.push(Scenario { areas, loss, breached, holding })
   }
 
   scenarios.sort_by(scenario => -scenario.loss.total)

@@ -34,10 +34,12 @@ pub data Sketch {
   walls: List<(Few, Few, Few, Rating)>,
   departments: [(Few, Few, Value); 4],
   links: List<(Few, Few, (Span, Few)?)>,
+  margin_meters: Span,
 }
 
 pub fn Sketch.site(self) -> Site {
   var site = samples.site_of(@plots.map(area_on))
+  site.gap_margin_mm = @margin_meters * 1_000
   for (a, b, c, rating) in @walls {
     if a != b and a != c { site.walls.push(samples.wall([a], [b, c], rating.minutes)) }
   }

@@ -14,7 +14,7 @@ pub proof fn better_walls_never_raise_a_loss(before: Site, after: Site) {
   }
 
   if estimate(before) returns was and estimate(after) returns now {
-    pairs = find_neighbors(before.areas, before.hazards)
+    pairs = find_neighbors(before.areas, before.hazards, before.gap_margin_mm)
     better_walls_add_no_crossing(before, after, pairs, :working)
     better_walls_add_no_crossing(before, after, pairs, :failed)
     fewer_crossings_cost_no_more(
@@ -42,7 +42,7 @@ pub proof fn sprinklers_never_raise_a_loss(site: Site) {
   }
 
   if estimate(site) returns found {
-    pairs = find_neighbors(site.areas, site.hazards)
+    pairs = find_neighbors(site.areas, site.hazards, site.gap_margin_mm)
     fewer_crossings_cost_no_more(
       site,
       crossings_among(site, pairs, :working),
@@ -58,7 +58,8 @@ pub proof fn sprinklers_never_raise_a_loss(site: Site) {
 // whatever other walls there are.
 pub proof fn an_unrated_wall_stops_no_fire(site: Site, wall: Wall, pair: Neighbors) {
   require site.walls.has(wall), wall.rating_minutes is none, spread.separates(wall, pair)
-  claim if estimate(site) returns found and find_neighbors(site.areas, site.hazards).has(pair) {
+  claim if estimate(site) returns found
+      and find_neighbors(site.areas, site.hazards, site.gap_margin_mm).has(pair) {
     (if is_too_close(site, pair, :working) { burn_together(found.sprinklers_working, pair) })
       and (if is_too_close(site, pair, :failed) { burn_together(found.sprinklers_failed, pair) })
   }

@@ -8,9 +8,9 @@ pub type Sprinklers = working | failed
 // Two areas that are close enough to matter, and the shortest distance between them.
 pub data Neighbors { first: Size, second: Size, gap_mm: Millimeters }
 
-// Lists each two areas that are nearer than their safe distance without sprinklers. It isn't given
-// the walls, so no change to a wall can alter the list.
-pub fn find_neighbors(areas: [Area], hazards: [Hazard]) -> List<Neighbors> {
+// Lists each two areas that are nearer than their safe distance without sprinklers, plus the
+// margin. It isn't given the walls, so no change to a wall can alter the list.
+pub fn find_neighbors(areas: [Area], hazards: [Hazard], margin_mm: Millimeters) -> List<Neighbors> {
   claim are_among(result, areas.size)
 
   bounds = areas.map(area => Bounds.around(area.outline))
@@ -19,10 +19,10 @@ pub fn find_neighbors(areas: [Area], hazards: [Hazard]) -> List<Neighbors> {
   for first in 0..areas.size {
     for second in first + 1..areas.size {
       reach_mm = max(safe_mm[first], safe_mm[second])
-      if bounds[first].least_gap_mm(bounds[second]) >= reach_mm { continue }
+      if bounds[first].least_gap_mm(bounds[second]) - margin_mm >= reach_mm { continue }
 
       gap_mm = geometry.gap_mm(areas[first].outline, areas[second].outline)
-      if gap_mm < reach_mm { found.push(Neighbors { first, second, gap_mm }) }
+      if gap_mm - margin_mm < reach_mm { found.push(Neighbors { first, second, gap_mm }) }
     }
   }
 

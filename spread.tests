@@ -1,7 +1,8 @@
 import ./samples { shed, site_of, wall }
 
 fn spreads(site: Site, sprinklers: Sprinklers = :failed) -> Bool {
-  not find_crossings(site, find_neighbors(site.areas, site.hazards), sprinklers).is_empty()
+  not find_crossings(site, find_neighbors(site.areas, site.hazards, site.gap_margin_mm), sprinklers)
+    .is_empty()
 }
 
 fn two_sheds(gap_mm: Int, walls: [Wall] = []) -> Site {
@@ -49,7 +50,7 @@ test "sprinklers only help an area that has them, and only while they work" {
 test "a wall only protects the areas that it names" {
   // The wall runs between the left and right halves of a square of four.
   square = [shed(0), shed(0, 10_000), shed(10_000), shed(10_000, 10_000)]
-  pairs = find_neighbors(square, samples.hazards())
+  pairs = find_neighbors(square, samples.hazards(), 0)
   whole = find_crossings(site_of(square, [wall([0, 1], [2, 3], 120)]), pairs, :failed)
   expect whole.map(pair => (pair.first, pair.second)) == [(0, 1), (2, 3)]
 

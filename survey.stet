@@ -66,6 +66,9 @@ pub data Site {
   walls: List<Wall>,
   departments: List<Department>,
   links: List<Link>,
+  // A safe gap with less than this to spare is reported, since a little storage in the yard would
+  // bridge it. This changes no loss.
+  gap_margin_mm: Millimeters = 0,
 }
 
 // What the estimate relies on: its positions refer to things that are there, and sprinklers never
@@ -91,4 +94,5 @@ pub spec fn Site.differs_only_in_walls(self, other: Site) -> Bool {
     and @areas == other.areas
     and @departments == other.departments
     and @links == other.links
+    and @gap_margin_mm == other.gap_margin_mm
 }

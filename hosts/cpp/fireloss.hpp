@@ -71,6 +71,7 @@ struct Site {
   std::vector<Wall> walls;
   std::vector<Department> departments;
   std::vector<Link> links;
+  std::int64_t gap_margin_mm = 0;
 };
 
 using PropertyLoss = fireloss_PropertyLoss;
@@ -102,6 +103,7 @@ struct Scenario {
   std::vector<Position> areas;
   Loss loss;
   Findings breached;
+  Findings holding;
 };
 
 struct Estimate {
@@ -137,7 +139,8 @@ class Lender {
             .areas = list<fireloss_AreaList>(site.areas),
             .walls = list<fireloss_WallList>(site.walls),
             .departments = list<fireloss_DepartmentList>(site.departments),
-            .links = list<fireloss_LinkList>(site.links)};
+            .links = list<fireloss_LinkList>(site.links),
+            .gap_margin_mm = site.gap_margin_mm};
   }
 
  private:
@@ -225,7 +228,8 @@ struct Copier {
   }
 
   static Scenario copy(const fireloss_Scenario &scenario) {
-    return {list(scenario.areas), copy(scenario.loss), copy(scenario.breached)};
+    return {list(scenario.areas), copy(scenario.loss), copy(scenario.breached),
+            copy(scenario.holding)};
   }
 
   static Estimate copy(const fireloss_Estimate &estimate) {

@@ -77,6 +77,15 @@ static void breached_gaps_and_walls_arrive() {
   EXPECT(wall.wall == 0 && wall.needed_minutes == 120 && wall.loss_if_changed == 6'046);
 }
 
+static void holding_gaps_and_walls_arrive() {
+  Site site = small_site();
+  site.gap_margin_mm = 2'001;
+  const Scenario store = estimate(site).sprinklers_working[1];
+  EXPECT(store.areas == std::vector<Position>{1});
+  EXPECT(store.holding.gaps.size() == 1 && store.holding.gaps[0].loss_if_changed == 6'046);
+  EXPECT(store.holding.walls.size() == 1 && store.holding.walls[0].loss_if_changed == 3'398);
+}
+
 static void a_wall_without_a_rating_offers_no_protection() {
   Site site = small_site();
   site.walls[0].rating_minutes.reset();
@@ -128,6 +137,7 @@ static void threads_can_estimate_one_site_at_once() {
 int main() {
   every_field_of_a_scenario_arrives();
   breached_gaps_and_walls_arrive();
+  holding_gaps_and_walls_arrive();
   a_wall_without_a_rating_offers_no_protection();
   a_mistake_is_thrown_with_its_place();
   a_bad_value_is_thrown_and_the_next_call_works();
