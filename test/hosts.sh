@@ -13,3 +13,7 @@ compile() {
 
 compile tests
 $out/tests
+
+compile demo
+$out/demo > $out/demo.txt
+diff hosts/cpp/demo.txt $out/demo.txt
