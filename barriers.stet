@@ -46,10 +46,18 @@ pub fn find_breached(site: Site, boundaries: [Boundary], areas: [Size]) -> Findi
   burned = Set.of(areas)
   crossed = boundaries.filter(boundary => boundary.is_crossed and burned.has(boundary.pair.first))
 
-  var gaps = List<GapFinding>(), needs = Map<Size, Minutes>()
+  whole_loss = losses.assess(site, areas).total
+  var gaps = List<GapFinding>(), needs = Map<Size, Minutes>(), joined = graph.UnionFind.new()
   for boundary in crossed {
+    // Most gaps join areas that earlier boundaries have joined already, and those need no trial.
+    has_way_around = not joined.union(boundary.pair.first, boundary.pair.second)
     if boundary.walls.is_empty() {
-      loss = worst_loss(site, areas, crossed, other => other.pair == boundary.pair)
+      loss = if has_way_around {
+        whole_loss
+      } else {
+        worst_loss(site, areas, crossed, other => other.pair == boundary.pair)
+      }
+
       gaps.push(boundary.gap_finding(loss))
     }
 

@@ -17,3 +17,6 @@ $out/tests
 compile demo
 $out/demo > $out/demo.txt
 diff hosts/cpp/demo.txt $out/demo.txt
+
+compile large_site
+$out/large_site
