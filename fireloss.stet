@@ -46,6 +46,9 @@ pub spec fn are_ranked(site: Site, crossings: [Neighbors], scenarios: [Scenario]
     and (every area in 0..site.areas.size {
       any scenario in scenarios { scenario.areas.has(area) }
     })
+    and (every j in 0..scenarios.size {
+      every i in 0..j { groups.are_apart(scenarios[i].areas, scenarios[j].areas) }
+    })
     and (every scenario in scenarios { is_scenario(site, crossings, scenario) })
     and every j in 0..scenarios.size {
       every i in 0..j { scenarios[i].loss.total >= scenarios[j].loss.total }
@@ -55,6 +58,7 @@ pub spec fn are_ranked(site: Site, crossings: [Neighbors], scenarios: [Scenario]
 pub spec fn is_scenario(site: Site, crossings: [Neighbors], scenario: Scenario) -> Bool {
   scenario.areas.size > 0
     and (every area in scenario.areas { area < site.areas.size })
+    and groups.is_ascending(scenario.areas)
     and groups.holds_fire(crossings, scenario.areas)
     and groups.burns_as_one(crossings, scenario.areas)
     and scenario.loss.is_for(site, scenario.areas)

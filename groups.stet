@@ -19,6 +19,10 @@ pub spec fn burns_as_one(crossings: [Neighbors], areas: [Size]) -> Bool {
   }
 }
 
+pub spec fn are_apart(a: [Size], b: [Size]) -> Bool {
+  every area in a { not b.has(area) }
+}
+
 pub spec fn is_ascending(areas: [Size]) -> Bool {
   every j in 0..areas.size {
     every i in 0..j { areas[i] < areas[j] }
@@ -30,6 +34,10 @@ pub fn group_areas(area_count: Size, crossings: [Neighbors]) -> List<List<Size>>
   proved require spread.are_among(crossings, area_count)
   claim every area in 0..area_count {
     any group in result { group.has(area) }
+  }
+
+  claim every j in 0..result.size {
+    every i in 0..j { are_apart(result[i], result[j]) }
   }
 
   claim every group in result {

@@ -103,6 +103,12 @@ fn is_walled_off(walls: [Wall], pair: Neighbors, minutes: Minutes) -> Bool {
 }
 
 pub fn separates(wall: Wall, pair: Neighbors) -> Bool {
+  claim result == any a in wall.one_side {
+    any b in wall.other_side {
+      (a == pair.first and b == pair.second) or (b == pair.first and a == pair.second)
+    }
+  }
+
   (wall.one_side.has(pair.first) and wall.other_side.has(pair.second))
     or (wall.one_side.has(pair.second) and wall.other_side.has(pair.first))
 }
