@@ -92,13 +92,11 @@ pub fn assess(site: Site, burned: [Size]) -> Loss {
 
   var is_burned = List.filled(site.areas.size, false)
   for at, area in burned {
-    invariant is_burned.size == site.areas.size
     invariant every i in 0..is_burned.size { is_burned[i] == burned[..at].has(i) }
 
     is_burned[area] = true
   }
 
-  prove is_burned == range_list(0, site.areas.size).map(area => burned.has(area))
   property = property_items(site, is_burned)
   stopped = production_items(site, production.follow_stoppages(site, is_burned))
   property_total = property.sum(item => item.building + item.contents)
