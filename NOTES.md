@@ -20,3 +20,21 @@ The spec is a brief. Where it leaves a choice, the library takes the one that gi
 5. A department stops for as long as its own damage or its suppliers force it to, and no longer.
 6. The first scenario is the worst, and working sprinklers never make it worse.
 7. A survey that makes no sense is refused, and never turned into a low estimate.
+
+## Other rules
+- A gap is the shortest distance between two outlines, rounded down to a millimeter. A gap or a
+  rating that equals the insurer's figure is enough. Another building in between gives no shelter.
+- An outline may run either way, and may repeat a corner. One that crosses itself or encloses
+  nothing is refused.
+- A hazard is refused if a gap or a rating in it is 0, or is higher with sprinklers than without.
+- A wall is refused if one side is empty, or if an area is on both sides.
+- A site is refused if it has no areas, or if all its property, plus all its production for the
+  longest rebuild, wouldn't fit in a signed 64-bit number.
+- A department may have no areas, as a sister plant would. Only its links can then stop it.
+- Burned areas are rebuilt at the same time, and lost production is never made up later.
+- If a department's own damage and a supplier stop it equally long, its own damage is the cause.
+- Of two scenarios with equal losses, the one with the earlier area comes first.
+- Where a fire passes through a wall, the wall is listed and not the gap. A breach is listed even if
+  mending it alone would save nothing.
+- A wall that's tried as failed fails along its whole length.
+- A barely safe gap isn't listed if a wall between the same areas would hold the fire anyway.

@@ -1,4 +1,93 @@
 # fireloss
 
 Traces how far a fire could spread across an insured site, and itemizes the property and production
-that would be lost. It's a library, written in Stet, for a survey program in C++.
+that would be lost. It's a library, written in Stet, for a survey program in C++20. One call takes
+the survey, and returns the ranked scenarios with sprinklers working and with them failed.
+
+## Build it, and run the demo
+
+    stet release fireloss.stet --lib c -o out
+    (cd out && cc -O2 -c fireloss_rt.c fireloss_try.c && ar rs libfireloss.a fireloss_rt.o fireloss_try.o)
+    c++ -std=c++20 -O2 -Iout -Ihosts/cpp hosts/cpp/demo.cpp out/libfireloss.a -pthread -o out/demo
+    out/demo
+
+[The demo](hosts/cpp/demo.cpp) surveys a furniture factory, and prints [this report](hosts/cpp/demo.txt).
+Build your own program in the same way. `test/hosts.sh` runs the C++ tests.
+
+```cpp
+#include <iostream>
+
+#include "fireloss.hpp"
+
+int main() {
+  fireloss::Site site;
+
+  // The gap in millimeters and the wall in minutes that stop a fire, without sprinklers and with.
+  site.hazards = {{"ordinary", {15'000, 120}, {8'000, 60}}};
+
+  // Name, outline, hazard, sprinklers, building value, contents and days to rebuild.
+  site.areas = {
+      {"mill", {{0, 0}, {30'000, 0}, {30'000, 20'000}, {0, 20'000}}, 0, true, 500, {{"saws", 200}}, 90},
+      {"store", {{40'000, 0}, {60'000, 0}, {60'000, 20'000}, {40'000, 20'000}}, 0, true, 300, {}, 60},
+  };
+  site.departments = {{.name = "milling", .areas = {0}, .daily_value = 2}};
+
+  const fireloss::Estimate found = fireloss::estimate(site);
+  std::cout << found.sprinklers_working[0].loss.total << "\n";  // 880: the mill, and 90 days' work
+  std::cout << found.sprinklers_failed[0].loss.total << "\n";   // 1180: the store burns too
+}
+```
+
+## What goes in
+Parts refer to each other by their positions in these lists. Amounts are whole numbers in one unit
+of your choice. Coordinates are millimeters, within 1,000 km of an origin of your choice.
+
+| In a `Site` | What it says |
+|-|-|
+| `hazards` | The insurer's table: for each class, the safe gap and the wall rating that's needed, with and without sprinklers |
+| `areas` | Buildings, or parts of them, that burn as a whole. Floors are areas whose outlines overlap |
+| `walls` | The areas on each side of a wall or floor, and its rating if that's known |
+| `departments` | The areas that each works in, and its own share of a day's gross profit |
+| `links` | Which department can't work without which, and the days of stock between them |
+| `gap_margin_mm` | How little a safe gap must have to spare for it to be reported |
+
+**Spread.** A fire passes between two areas that are nearer than the safe gap of either, unless
+there's a wall between them with the rating that both need. A wall only protects the areas that it
+names, so name all that are near it, including those that just meet at a corner. Draw a conveyor
+bridge or a tunnel as a thin area.
+
+**Stoppages.** A department stops until its burned areas are rebuilt. Its customers stop for as long,
+less the days of their stock if that hasn't burned, and so on down the links. If only a part of a
+department depends on a supplier, make that part a department. If a supplier stops when its
+customer does, add a link the other way.
+
+## What comes out
+Each `Scenario` has the `areas` that burn together, and:
+
+- `loss`: an item for each burned area and each stopped department, and their totals.
+- `breached`: the gaps and walls that the fire passes, each with the worst loss that would be left
+  among these areas if that one alone were made safe.
+- `holding`: the walls and barely safe gaps that stop it, each with the loss if that one failed.
+
+A mistake in the survey, such as an outline that crosses itself, throws a `fireloss::Refusal` that
+names the part. A negative amount, a coordinate that's out of range or a name that isn't UTF-8 throws
+`fireloss::Stopped`. The library keeps no state, so threads can call it at once.
+
+Time and memory grow with about the square of a site's size. On a grid of bays with a department in
+each, 100 areas took 0.02 s, 1,000 took 1.5 s, and 5,000 took a minute and 1.3 GB.
+
+## What's proved, and what's tested
+These are proved of every estimate that the library returns:
+
+- Each area is in exactly one scenario, and its value is counted there once. The items sum to the total.
+- Two areas that were found to be too close burn together if a wall between them has no known rating.
+- Raising walls' ratings, or rating a wall that had none, never raises the worst loss, or the loss
+  from a fire in any one area. Nor do working sprinklers.
+- Given the gaps that were found, a scenario has just the areas that its fire can reach.
+- Each stoppage is the shortest that the damage, the links and the unburned stock allow.
+- The scenarios are in order, with the worst first.
+
+These are only tested: finding which areas are near each other and measuring their gaps, the
+`breached` and `holding` lists, the supplier that a stoppage is blamed on, which surveys are accepted
+or refused, and the C++ header. Generated sites are compared with a slow model that runs the factory
+a day at a time. Indexes and sums are checked at run time.
