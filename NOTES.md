@@ -24,8 +24,9 @@ The spec is a brief. Where it leaves a choice, the library takes the one that gi
 ## Other rules
 - A gap is the shortest distance between two outlines, rounded down to a millimeter. A gap or a
   rating that equals the insurer's figure is enough. Another building in between gives no shelter.
-- An outline may run either way, and may repeat a corner. One that crosses itself or encloses
-  nothing is refused.
+- An outline may run either way, repeat a corner, and touch or retrace itself. One that crosses
+  itself is refused, even at a corner or along a stretch that it shares. So a closed courtyard has
+  to be drawn the other way around from the outside. One that encloses nothing is refused too.
 - A hazard is refused if a gap or a rating in it is 0, or is higher with sprinklers than without.
 - A wall is refused if one side is empty, or if an area is on both sides.
 - A site is refused if it has no areas, or if all its property, plus all its production for the

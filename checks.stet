@@ -1,6 +1,6 @@
 // Refuses a survey that has a mistake in it, since an estimate from it could be too low.
 
-import ./geometry
+import ./outlines
 import ./survey { Area, Hazard, Link, Site, Wall }
 
 pub table Fault          | complaint: Str {
@@ -63,8 +63,8 @@ fn area_fault(site: Site, area: Area) -> Fault? {
   claim if result is none { area.hazard < site.hazards.size and area.outline.size > 0 }
 
   if area.hazard >= site.hazards.size { return :unknown_hazard }
-  if geometry.crosses_itself(area.outline) { return :outline_crosses_itself }
-  if geometry.is_flat(area.outline) { return :outline_is_flat }
+  if outlines.crosses_itself(area.outline) { return :outline_crosses_itself }
+  if outlines.is_flat(area.outline) { return :outline_is_flat }
   none
 }
 

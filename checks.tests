@@ -1,4 +1,4 @@
-import ./samples { department, link, shed, site_of, wall }
+import ./samples { department, link, shape, shed, site_of, wall }
 import ./survey { Contents, Stock }
 
 fn sound_site() -> Site {
@@ -52,6 +52,12 @@ test "an outline needs three corners, in order" {
 
   site.areas[0].outline.truncate(each(0..3))
   expect check(site) fails Refusal { fault: :outline_is_flat, subject: :area(0), .. }
+}
+
+test "an outline that crosses itself at one of its corners is refused" {
+  var site = sound_site()
+  site.areas[1].outline = shape([(0, 0), (4, 4), (12, 12), (12, 0), (0, 6)])
+  expect check(site) fails Refusal { fault: :outline_crosses_itself, subject: :area(1), .. }
 }
 
 test "a wall needs different areas on its two sides" {

@@ -7,7 +7,7 @@ pub type Coordinate = Int where -1_000_000_000 <= it <= 1_000_000_000
 
 pub data Point { x: Coordinate, y: Coordinate }
 
-data Edge { start: Point, end: Point }
+pub data Edge { start: Point, end: Point }
 
 // The smallest upright rectangle around an outline.
 pub type Bounds { low: Point, high: Point }
@@ -51,27 +51,7 @@ pub fn gap_mm(first: [Point], second: [Point]) -> Int {
   least.isqrt()
 }
 
-// Whether two edges pass through each other, as they do when corners are listed out of order.
-pub fn crosses_itself(outline: [Point]) -> Bool {
-  for i in 0..outline.size {
-    for j in 0..i {
-      if edge_from(outline, i).crosses(edge_from(outline, j)) { return true }
-    }
-  }
-
-  false
-}
-
-// Whether the outline has no floor area, as when its corners are all on one line.
-pub fn is_flat(outline: [Point]) -> Bool {
-  claim if outline.is_empty() { result }
-
-  var twice_area = i128(0)
-  for i in 0..outline.size { twice_area += edge_from(outline, i).side_of(outline[0]) }
-  twice_area == 0
-}
-
-fn edge_from(outline: [Point], corner: Int) -> Edge {
+pub fn edge_from(outline: [Point], corner: Int) -> Edge {
   Edge { start: outline[corner], end: outline[(corner + 1) % outline.size] }
 }
 
@@ -88,12 +68,12 @@ fn encloses(outline: [Point], point: Point) -> Bool {
 }
 
 // The cross product, which is positive on the edge's left, negative on its right and 0 on its line.
-fn Edge.side_of(self, point: Point) -> Int {
+pub fn Edge.side_of(self, point: Point) -> Int {
   (@end.x - @start.x) * (point.y - @start.y) - (@end.y - @start.y) * (point.x - @start.x)
 }
 
 // Edges that only touch don't cross.
-fn Edge.crosses(self, other: Edge) -> Bool { @divides(other) and other.divides(self) }
+pub fn Edge.crosses(self, other: Edge) -> Bool { @divides(other) and other.divides(self) }
 
 fn Edge.divides(self, other: Edge) -> Bool {
   @side_of(other.start).sign() * @side_of(other.end).sign() < 0
@@ -110,6 +90,6 @@ fn Edge.squared_distance_to(self, point: Point) -> Int {
   Int(side * side / squared_length)
 }
 
-fn squared_distance(a: Point, b: Point) -> Int {
+pub fn squared_distance(a: Point, b: Point) -> Int {
   (a.x - b.x) * (a.x - b.x) + (a.y - b.y) * (a.y - b.y)
 }

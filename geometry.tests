@@ -1,8 +1,4 @@
-fn shape(corners: [(Int, Int)]) -> List<Point> { corners.map(((x, y)) => Point { x, y }) }
-
-fn box(left: Int, bottom: Int, right: Int, top: Int) -> List<Point> {
-  shape([(left, bottom), (right, bottom), (right, top), (left, top)])
-}
+import ./samples { box, shape }
 
 test "a gap is between the nearest parts of two outlines" {
   hall = box(0, 0, 100, 100)
@@ -39,13 +35,6 @@ test "the farthest outlines are measured exactly" {
   expect gap_mm(half, box(far - 1, far - 1, far, far)) == 1_414_213_560
   expect gap_mm(box(-far, -far, 1 - far, 1 - far), box(far - 1, far - 1, far, far)) == 2_828_427_121
 }
-
-test "corners that are out of order cross, and repeated ones don't" {
-  expect crosses_itself(shape([(0, 0), (9, 0), (0, 9), (9, 9)]))
-  expect not crosses_itself(shape([(0, 0), (5, 0), (9, 0), (9, 0), (9, 9), (0, 9), (0, 0)]))
-}
-
-expect is_flat([]) and is_flat(shape([(1, 1), (5, 5), (3, 3)])) and not is_flat(box(0, 0, 1, 1))
 
 type Small = Int where -20 <= it <= 20
 type Length = Int where 1 <= it <= 20

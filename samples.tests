@@ -19,6 +19,12 @@ pub fn hazards() -> List<Hazard> {
   ]
 }
 
+pub fn shape(corners: [(Int, Int)]) -> List<Point> { corners.map(((x, y)) => Point { x, y }) }
+
+pub fn box(left: Int, bottom: Int, right: Int, top: Int) -> List<Point> {
+  shape([(left, bottom), (right, bottom), (right, top), (left, top)])
+}
+
 // A light hazard 10 m square, with its lower left corner at the given millimeters.
 pub fn shed(x: Int, y: Int = 0, value: Int = 100, rebuild_days: Int = 30) -> Area {
   corners = [(x, y), (x + 10_000, y), (x + 10_000, y + 10_000), (x, y + 10_000)]
