@@ -45,25 +45,42 @@ pub spec fn Loss.is_for(self, site: Site, burned: [Size]) -> Bool {
     and any stoppages: List<Stoppage> {
       production.is_long_enough(site, is_burned, stoppages)
         and production.is_forced(site, is_burned, stoppages)
+        and production.names_causes(site, is_burned, stoppages)
+        and production.has_no_circle(stoppages)
         and lists_production(@production, site, stoppages)
         and @production_total == production_value(site, stoppages)
     }
 }
 
+// The items are for just the burned areas, even those that are worth nothing.
 spec fn lists_property(items: [PropertyLoss], site: Site, is_burned: [Bool]) -> Bool {
-  every item in items {
+  (every item in items {
     is_burned.get(item.area) == true
       and site.areas.get(item.area) is some(area)
       and item.building == area.building_value
       and item.contents == area.contents.sum(contents => contents.value)
-  }
+  })
+    and every at in 0..site.areas.size {
+      if is_burned.get(at) == true {
+        any item in items { item.area == at }
+      }
+    }
 }
 
+// The items are for just the stopped departments, even those whose days cost nothing.
 spec fn lists_production(items: [ProductionLoss], site: Site, stoppages: [Stoppage]) -> Bool {
-  every item in items {
-    item.days == production.days_of(stoppages, item.department)
+  (every item in items {
+    stoppages.get(item.department) is some(stoppage)
+      and item.days > 0
+      and item.days == stoppage.days
+      and item.waits_for == stoppage.waits_for
       and item.amount == stoppage_value(site, stoppages, item.department)
-  }
+  })
+    and every at in 0..site.departments.size {
+      if production.days_of(stoppages, at) > 0 {
+        any item in items { item.department == at }
+      }
+    }
 }
 
 spec fn property_value(site: Site, is_burned: [Bool]) -> Int {
@@ -116,6 +133,12 @@ fn property_items(site: Site, is_burned: [Bool]) -> List<PropertyLoss> {
   var items = List<PropertyLoss>()
   for at, area in site.areas {
     invariant every item in items { item.area < at }
+    invariant every done in 0..at {
+      if is_burned.get(done) == true {
+        any item in items { item.area == done }
+      }
+    }
+
     invariant items.sum(item => item.building + item.contents)
       == range_list(0, at).sum(done => burned_value(site, is_burned, done))
 
@@ -138,6 +161,12 @@ fn production_items(site: Site, stoppages: [Stoppage]) -> List<ProductionLoss> {
   var items = List<ProductionLoss>()
   for at, department in site.departments {
     invariant every item in items { item.department < at }
+    invariant every done in 0..at {
+      if production.days_of(stoppages, done) > 0 {
+        any item in items { item.department == done }
+      }
+    }
+
     invariant items.sum(item => item.amount)
       == range_list(0, at).sum(done => stoppage_value(site, stoppages, done))
 

@@ -31,3 +31,12 @@ test "a loss lists the burned areas and the stopped departments" {
 test "an area that's reached twice is counted once" {
   expect assess(factory(), [1, 0, 1]) == assess(factory(), [0, 1])
 }
+
+test "what burns or stops is listed even if it's worth nothing, and nothing else is" {
+  var site = site_of([shed(0, value: 0), shed(0, value: 5, rebuild_days: 0), shed(0)])
+  site.departments = [department([0], 0), department([1], 7), department([2], 7)]
+  site.links = [link(0, 2, Stock { days: 30, area: 2 })]
+  loss = assess(site, [0, 1])
+  expect loss.property.map(item => item.area) == [0, 1]
+  expect loss.production == [ProductionLoss { department: 0, days: 30, waits_for: none, amount: 0 }]
+}

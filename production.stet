@@ -25,6 +25,55 @@ pub spec fn is_forced(site: Site, is_burned: [Bool], stoppages: [Stoppage]) -> B
   }
 }
 
+// Each stoppage is put down to something that accounts for all of it. A supplier is only named if
+// the department's own damage would have stopped it for less time.
+pub spec fn names_causes(site: Site, is_burned: [Bool], stoppages: [Stoppage]) -> Bool {
+  every at, stoppage in stoppages { names_cause(site, is_burned, stoppages, at, stoppage) }
+}
+
+spec fn names_cause(
+  site: Site,
+  is_burned: [Bool],
+  stoppages: [Stoppage],
+  at: Int,
+  stoppage: Stoppage,
+) -> Bool {
+  department = site.departments.get(at) else return false
+  if stoppage.waits_for is some(supplier) {
+    (every area in department.areas { ruin_days(site, is_burned, area) < stoppage.days })
+      and any link in site.links {
+        link.supplier == supplier
+          and link.customer == at
+          and stoppage.days + covered_days(link, is_burned) <= days_of(stoppages, supplier)
+      }
+  } else {
+    stoppage.days == 0
+      or any area in department.areas { ruin_days(site, is_burned, area) == stoppage.days }
+  }
+}
+
+spec fn ruin_days(site: Site, is_burned: [Bool], area: Size) -> Int {
+  if is_burned.get(area) == true { site.areas.get(area)?.rebuild_days else 0 } else { 0 }
+}
+
+// Going from each department to the one that it waits for never leads back to the first, since each
+// step goes to a longer stoppage, or to an equal one that's earlier in some order.
+pub spec fn has_no_circle(stoppages: [Stoppage]) -> Bool {
+  any order: Order { waits_in_order(stoppages, order) }
+}
+
+spec data Order { places: List<Int> }
+
+spec fn waits_in_order(stoppages: [Stoppage], order: Order) -> Bool {
+  order.places.size == stoppages.size and every at, stoppage in stoppages {
+    if stoppage.waits_for is some(supplier) {
+      supplier < stoppages.size
+        and stoppages[supplier].days >= stoppage.days
+        and (stoppages[supplier].days > stoppage.days or order.places[supplier] < order.places[at])
+    }
+  }
+}
+
 spec fn covers_damage(site: Site, is_burned: [Bool], stoppages: [Stoppage]) -> Bool {
   every at, department in site.departments {
     every area in department.areas {
@@ -36,8 +85,12 @@ spec fn covers_damage(site: Site, is_burned: [Bool], stoppages: [Stoppage]) -> B
 }
 
 spec fn covers_link(link: Link, is_burned: [Bool], stoppages: [Stoppage]) -> Bool {
-  covered = if link.stock is some(s) and is_burned.get(s.area) == false { s.days } else { 0 }
-  days_of(stoppages, link.customer) + covered >= days_of(stoppages, link.supplier)
+  days_of(stoppages, link.customer) + covered_days(link, is_burned)
+    >= days_of(stoppages, link.supplier)
+}
+
+spec fn covered_days(link: Link, is_burned: [Bool]) -> Int {
+  if link.stock is some(stock) and is_burned.get(stock.area) == false { stock.days } else { 0 }
 }
 
 pub spec fn days_of(stoppages: [Stoppage], at: Int) -> Int { stoppages.get(at)?.days else 0 }
@@ -50,6 +103,7 @@ pub fn follow_stoppages(site: Site, is_burned: [Bool]) -> List<Stoppage> {
   proved require site.is_consistent(), is_burned.size == site.areas.size
   claim is_long_enough(site, is_burned, result)
   claim is_forced(site, is_burned, result)
+  claim names_causes(site, is_burned, result), has_no_circle(result)
 
   var stoppages = own_stoppages(site, is_burned), notices = Heap<Notice>()
   for at, stoppage in stoppages {
@@ -65,10 +119,12 @@ pub fn follow_stoppages(site: Site, is_burned: [Bool]) -> List<Stoppage> {
 
   // A stoppage never grows as it's passed on. So if the longest goes first, each department only
   // passes one on once, even where the links form a loop.
+  spec var order = Order { places: stoppages.map(_ => 0) }
   links_from = site.links.group_by(link => link.supplier)
   while notices.pop(is_longer) is some(notice) {
     invariant stoppages.size == site.departments.size and are_true(notices.items(), stoppages)
     invariant covers_damage(site, is_burned, stoppages) and is_forced(site, is_burned, stoppages)
+    invariant names_causes(site, is_burned, stoppages) and waits_in_order(stoppages, order)
     invariant every link in site.links {
       covers_link(link, is_burned, stoppages)
         or is_waiting(notices.items(), stoppages, link.supplier)
@@ -80,6 +136,7 @@ pub fn follow_stoppages(site: Site, is_burned: [Bool]) -> List<Stoppage> {
     for at, link in links {
       invariant stoppages.size == site.departments.size and are_true(notices.items(), stoppages)
       invariant covers_damage(site, is_burned, stoppages) and is_forced(site, is_burned, stoppages)
+      invariant names_causes(site, is_burned, stoppages) and waits_in_order(stoppages, order)
       invariant stoppages[notice.department].days == notice.days
       invariant every done in links[..at] { covers_link(done, is_burned, stoppages) }
       invariant every other in site.links {
@@ -90,13 +147,40 @@ pub fn follow_stoppages(site: Site, is_burned: [Bool]) -> List<Stoppage> {
 
       days = notice.days - days_of_stock(link, is_burned)
       if days > stoppages[link.customer].days {
+        spec before = stoppages
+        prove site.links.has(link) and link.supplier == notice.department
+        prove days + covered_days(link, is_burned) == days_of(stoppages, link.supplier)
         stoppages[link.customer] = Stoppage { days, waits_for: link.supplier }
+        proof passing_on_is_justified(site, is_burned, before, link, stoppages)
+        spec order.places[link.customer] = order.places[link.supplier] + 1
         notices.push(Notice { department: link.customer, days }, is_longer)
       }
     }
   }
 
   stoppages
+}
+
+// A customer may be stopped for longer, if that's just what one of its links calls for.
+proof fn passing_on_is_justified(
+  site: Site,
+  is_burned: [Bool],
+  before: [Stoppage],
+  link: Link,
+  after: [Stoppage],
+) {
+  require site.links.has(link), link.customer < before.size, before.size == site.departments.size
+  require after.size == before.size
+  require every at in 0..before.size { at == link.customer or after[at] == before[at] }
+  require after[link.customer].waits_for == link.supplier
+  require after[link.customer].days + covered_days(link, is_burned)
+    == days_of(before, link.supplier)
+  require after[link.customer].days > before[link.customer].days
+  require covers_damage(site, is_burned, before)
+  claim if is_forced(site, is_burned, before) { is_forced(site, is_burned, after) }
+  claim if names_causes(site, is_burned, before) { names_causes(site, is_burned, after) }
+
+  prove every at in 0..before.size { days_of(before, at) <= days_of(after, at) }
 }
 
 // No notice overstates a stoppage, though it may be out of date.
@@ -120,6 +204,8 @@ fn own_stoppages(site: Site, is_burned: [Bool]) -> List<Stoppage> {
   proved require site.is_consistent(), is_burned.size == site.areas.size
   claim result.size == site.departments.size
   claim covers_damage(site, is_burned, result), is_forced(site, is_burned, result)
+  claim names_causes(site, is_burned, result),
+    every stoppage in result { stoppage.waits_for is none }
 
   site.departments.map(department => {
     Stoppage { days: days_to_rebuild(site, department, is_burned), waits_for: none }
