@@ -23,6 +23,24 @@ pub data WallFinding {
 // Each list begins with the one whose change would make the most difference.
 pub data Findings { gaps: List<GapFinding>, walls: List<WallFinding> }
 
+pub spec fn Findings.has_lowest_loss_first(self) -> Bool {
+  (every j in 0..@gaps.size {
+    every i in 0..j { @gaps[i].loss_if_changed <= @gaps[j].loss_if_changed }
+  })
+    and every j in 0..@walls.size {
+      every i in 0..j { @walls[i].loss_if_changed <= @walls[j].loss_if_changed }
+    }
+}
+
+pub spec fn Findings.has_highest_loss_first(self) -> Bool {
+  (every j in 0..@gaps.size {
+    every i in 0..j { @gaps[i].loss_if_changed >= @gaps[j].loss_if_changed }
+  })
+    and every j in 0..@walls.size {
+      every i in 0..j { @walls[i].loss_if_changed >= @walls[j].loss_if_changed }
+    }
+}
+
 // All that stands between two neighbors.
 pub type Boundary { pair: Neighbors, needed: Separation, walls: List<Size>, is_crossed: Bool }
 
@@ -42,6 +60,7 @@ pub fn find_boundaries(site: Site, pairs: [Neighbors], sprinklers: Sprinklers) -
 // would be left among the areas if it were made safe.
 pub fn find_breached(site: Site, boundaries: [Boundary], areas: [Size]) -> Findings {
   proved require site.is_consistent()
+  claim result.has_lowest_loss_first()
 
   burned = Set.of(areas)
   crossed = boundaries.filter(boundary => boundary.is_crossed and burned.has(boundary.pair.first))
@@ -86,6 +105,7 @@ pub fn find_holding(
   areas: [Size],
 ) -> Findings {
   proved require site.is_consistent()
+  claim result.has_highest_loss_first()
 
   burned = Set.of(areas)
   var gaps = List<GapFinding>(), needs = Map<Size, Minutes>()

@@ -51,8 +51,16 @@ pub spec fn are_ranked(site: Site, crossings: [Neighbors], scenarios: [Scenario]
     })
     and (every scenario in scenarios { is_scenario(site, crossings, scenario) })
     and every j in 0..scenarios.size {
-      every i in 0..j { scenarios[i].loss.total >= scenarios[j].loss.total }
+      every i in 0..j { ranks_before(scenarios[i], scenarios[j]) }
     }
+}
+
+spec fn ranks_before(a: Scenario, b: Scenario) -> Bool {
+  a.loss.total > b.loss.total
+    or (a.loss.total == b.loss.total
+      and a.areas.size > 0
+      and b.areas.size > 0
+      and a.areas[0] < b.areas[0])
 }
 
 pub spec fn is_scenario(site: Site, crossings: [Neighbors], scenario: Scenario) -> Bool {
@@ -63,6 +71,8 @@ pub spec fn is_scenario(site: Site, crossings: [Neighbors], scenario: Scenario) 
     and groups.burns_as_one(crossings, scenario.areas)
     and scenario.loss.is_for(site, scenario.areas)
     and scenario.loss.adds_up()
+    and scenario.breached.has_lowest_loss_first()
+    and scenario.holding.has_highest_loss_first()
 }
 
 fn rank_scenarios(site: Site, pairs: [Neighbors], sprinklers: Sprinklers) -> List<Scenario> {
@@ -80,6 +90,6 @@ fn rank_scenarios(site: Site, pairs: [Neighbors], sprinklers: Sprinklers) -> Lis
     scenarios.push(Scenario { areas, loss, breached, holding })
   }
 
-  scenarios.sort_by(scenario => -scenario.loss.total)
+  scenarios.sort_by(scenario => (-scenario.loss.total, scenario.areas[0]))
   scenarios
 }
