@@ -1,5 +1,5 @@
 import ./fireloss { Scenario, estimate }
-import ./model { Sketch }
+import ./model { Model, Sketch }
 import ./samples { shed, site_of, wall }
 
 fn worst(site: Site) -> Scenario { estimate(site).sprinklers_failed[0] }
@@ -68,32 +68,34 @@ fn scenarios_on(site: Site, sprinklers_work: Bool) -> List<Scenario> {
   if sprinklers_work { found.sprinklers_working } else { found.sprinklers_failed }
 }
 
-fn modeled_worst(site: Site, areas: [Size], sprinklers_work: Bool) -> Int? {
-  areas.map(area => model.loss_from(site, area, sprinklers_work)).max()
+fn modeled_worst(plan: Model, areas: [Size], sprinklers_work: Bool) -> Int? {
+  areas.map(area => plan.loss_from(area, sprinklers_work)).max()
 }
 
 test "a repair saves what the model says it would" (sketch: Sketch, sprinklers_work: Bool) {
-  site = sketch.site()
+  plan = sketch.model()
+  site = plan.site
   for scenario in scenarios_on(site, sprinklers_work) {
     for at in 0..site.walls.size {
       // A wall that isn't listed saves nothing, however high its rating.
       finding = scenario.breached.walls.first_where(finding => finding.wall == at)
-      var repaired = copy site
-      repaired.walls[at].rating_minutes = finding?.needed_minutes else 1_000
+      var repaired = copy plan
+      repaired.site.walls[at].rating_minutes = finding?.needed_minutes else 1_000
       promised = finding?.loss_if_changed else scenario.loss.total
       expect modeled_worst(repaired, scenario.areas, sprinklers_work) == promised
     }
 
     for gap in scenario.breached.gaps {
-      var repaired = copy site
-      repaired.walls.push(wall([gap.first], [gap.second], 1_000))
+      var repaired = copy plan
+      repaired.site.walls.push(wall([gap.first], [gap.second], 1_000))
       expect modeled_worst(repaired, scenario.areas, sprinklers_work) == gap.loss_if_changed
     }
   }
 }
 
 test "repairing all that's listed leaves each area alone" (sketch: Sketch, sprinklers_work: Bool) {
-  var site = sketch.site()
+  var plan = sketch.model()
+  edit site = plan.site
   scenarios = scenarios_on(site, sprinklers_work)
   for scenario in scenarios {
     for gap in scenario.breached.gaps { site.walls.push(wall([gap.first], [gap.second], 1_000)) }
@@ -103,24 +105,23 @@ test "repairing all that's listed leaves each area alone" (sketch: Sketch, sprin
     }
   }
 
-  for area in 0..site.areas.size {
-    expect model.burned_from(site, area, sprinklers_work) == [area]
-  }
+  for area in 0..plan.site.areas.size { expect plan.burned_from(area, sprinklers_work) == [area] }
 }
 
 test "a wall's failure costs what the model says it would" (sketch: Sketch, sprinklers_work: Bool) {
-  site = sketch.site()
+  plan = sketch.model()
+  site = plan.site
   for scenario in scenarios_on(site, sprinklers_work) {
     origin = scenario.areas[0]
     for at in 0..site.walls.size {
-      var failed = copy site
-      failed.walls[at].rating_minutes = none
-      is_wider = model.burned_from(failed, origin, sprinklers_work).size > scenario.areas.size
+      var failed = copy plan
+      failed.site.walls[at].rating_minutes = none
+      is_wider = failed.burned_from(origin, sprinklers_work).size > scenario.areas.size
       finding = scenario.holding.walls.first_where(finding => finding.wall == at)
       expect (finding is not none) == is_wider
 
       promised = finding?.loss_if_changed else scenario.loss.total
-      expect model.loss_from(failed, origin, sprinklers_work) == promised
+      expect failed.loss_from(origin, sprinklers_work) == promised
     }
   }
 }

@@ -42,17 +42,18 @@ test "any survey is estimated or refused, and never panics" (site: Site) {
 }
 
 test "every fire agrees with the model" (sketch: Sketch, sprinklers_work: Bool) {
-  site = sketch.site()
+  plan = sketch.model()
+  site = plan.site
   scenarios = estimate(site).scenarios(sprinklers_work)
   for origin in 0..site.areas.size {
     [scenario] = scenarios.filter(scenario => scenario.areas.has(origin)) else {
       panic("area {origin} should be in one scenario")
     }
 
-    burned = model.burned_from(site, origin, sprinklers_work)
+    burned = plan.burned_from(origin, sprinklers_work)
     expect scenario.areas.map(area => Int(area)) == burned
     expect scenario.loss.property.map(item => Int(item.area)) == burned
-    expect scenario.loss.total == model.loss_from(site, origin, sprinklers_work)
+    expect scenario.loss.total == plan.loss_from(origin, sprinklers_work)
 
     var days = List.filled(site.departments.size, 0)
     for item in scenario.loss.production { days[item.department] += item.days }

@@ -1,4 +1,5 @@
 import ./samples { box, shape }
+import ./shapes { Form }
 
 test "a gap is between the nearest parts of two outlines" {
   hall = box(0, 0, 100, 100)
@@ -59,4 +60,20 @@ test "order doesn't change a gap, and the quick estimate is no more" (
   gap = gap_mm(a, b)
   expect gap == gap_mm(b, a) and gap == gap_mm(a.reversed(), b)
   expect Bounds.around(a).least_gap_mm(Bounds.around(b)) <= gap
+}
+
+type Offset = Int where -60_000 <= it <= 60_000
+
+test "the gap between any two shapes is the widest road that fits between them" (
+  a: Form,
+  b: Form,
+  x: Offset,
+  y: Offset,
+) {
+  first = a.placed_at(0, 0)
+  for step in -4..=4 {
+    second = b.placed_at(x + step * 9_000, y + step * 4_000)
+    expect gap_mm(first.outline, second.outline) == first.gap_mm(second)
+    expect gap_mm(second.outline, first.outline) == first.gap_mm(second)
+  }
 }

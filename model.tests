@@ -1,8 +1,8 @@
 // Small generated sites, and a slow model of a fire on one that shares no code with the library.
 
-import ./geometry { Point }
 import ./samples
-import ./survey { Area, Contents, Department, Link, Site, Stock, Wall }
+import ./shapes { Footprint, Form }
+import ./survey { Area, Contents, Site, Stock }
 
 type Few = Int where 0 <= it <= 5
 type Value = Int where 0 <= it <= 1_000
@@ -16,7 +16,8 @@ pub table Rating | minutes: Int? {
   best           | 240
 }
 
-// A 10 m square on a grid, whose lines are spaced to make gaps on each side of each safe distance.
+// A place on a grid, whose lines are spaced to give 10 m squares a gap on each side of each safe
+// distance.
 data Plot {
   column: Few,
   row: Few,
@@ -31,14 +32,29 @@ const grid_mm = [0, 10_000, 24_000, 39_000, 59_000, 76_000]
 // Any sketch makes a valid site.
 pub data Sketch {
   plots: [Plot; 6],
+  // The forms of the first few areas. The rest are upright 10 m squares.
+  forms: List<Form>,
   walls: List<(Few, Few, Few, Rating)>,
   departments: [(Few, Few, Value); 4],
   links: List<(Few, Few, (Span, Few)?)>,
   margin_meters: Span,
 }
 
+// A site, and the gap between each two of its areas.
+pub data Model { site: Site, gaps_mm: List<List<Int>> }
+
+pub fn Sketch.model(self) -> Model {
+  footprints = List.filled_by(@plots.size, at => @footprint(at))
+  Model { site: @site(), gaps_mm: footprints.map(a => footprints.map(b => a.gap_mm(b))) }
+}
+
+fn Sketch.footprint(self, at: Int) -> Footprint {
+  form = @forms.get(at) else Form {}
+  form.placed_at(grid_mm[@plots[at].column], grid_mm[@plots[at].row % 3])
+}
+
 pub fn Sketch.site(self) -> Site {
-  var site = samples.site_of(@plots.map(area_on))
+  var site = samples.site_of(List.filled_by(@plots.size, at => @area(at)))
   site.gap_margin_mm = @margin_meters * 1_000
   for (a, b, c, rating) in @walls {
     if a != b and a != c { site.walls.push(samples.wall([a], [b, c], rating.minutes)) }
@@ -53,10 +69,12 @@ pub fn Sketch.site(self) -> Site {
   site
 }
 
-fn area_on(plot: Plot) -> Area {
+fn Sketch.area(self, at: Int) -> Area {
+  plot = @plots[at]
   (building, machines, goods) = plot.values
   Area {
-    ..samples.shed(grid_mm[plot.column], grid_mm[plot.row % 3], building, plot.rebuild_days),
+    ..samples.shed(0, 0, building, plot.rebuild_days),
+    outline: @footprint(at).outline,
     hazard: if plot.is_heavy { 1 } else { 0 },
     has_sprinklers: plot.has_sprinklers,
     contents: [machines, goods].map(value => Contents { name: "contents", value }),
@@ -64,38 +82,30 @@ fn area_on(plot: Plot) -> Area {
 }
 
 // The areas that burn in a fire that starts in `origin`.
-pub fn burned_from(site: Site, origin: Int, sprinklers_work: Bool) -> List<Int> {
+pub fn Model.burned_from(self, origin: Int, sprinklers_work: Bool) -> List<Int> {
   var burned: List<Int> = [origin]
-  for _ in site.areas {
-    for area in 0..site.areas.size {
-      if burned.any(alight => ignites(site, alight, area, sprinklers_work)) {
-        burned.push_unique(area)
-      }
+  for _ in @site.areas {
+    for area in 0..@site.areas.size {
+      if burned.has(area) { continue }
+      if burned.any(alight => @ignites(alight, area, sprinklers_work)) { burned.push(area) }
     }
   }
 
   burned.sorted()
 }
 
-fn ignites(site: Site, a: Int, b: Int, sprinklers_work: Bool) -> Bool {
-  needs = [site.areas[a], site.areas[b]].map(area => {
-    row = site.hazards[area.hazard]
+fn Model.ignites(self, a: Int, b: Int, sprinklers_work: Bool) -> Bool {
+  needs = [@site.areas[a], @site.areas[b]].map(area => {
+    row = @site.hazards[area.hazard]
     if sprinklers_work and area.has_sprinklers { row.sprinklered } else { row.unsprinklered }
   })
 
-  between = site.walls.filter(wall => {
+  between = @site.walls.filter(wall => {
     [(a, b), (b, a)].any(((x, y)) => wall.one_side.has(x) and wall.other_side.has(y))
   })
 
   weakest = between.map(wall => Int(wall.rating_minutes else 0)).min() else 0
-  gap = squared_gap(site.areas[a].outline[0], site.areas[b].outline[0])
-  needs.any(need => gap < need.gap_mm * need.gap_mm)
-    and needs.any(need => weakest < need.wall_minutes)
-}
-
-// Takes the lower left corners of two plots.
-fn squared_gap(a: Point, b: Point) -> Int {
-  max((a.x - b.x).abs() - 10_000, 0).pow(2) + max((a.y - b.y).abs() - 10_000, 0).pow(2)
+  needs.any(need => @gaps_mm[a][b] < need.gap_mm) and needs.any(need => weakest < need.wall_minutes)
 }
 
 // Runs the factory a day at a time, and counts the days on which each department is idle.
@@ -129,14 +139,14 @@ pub fn idle_days(site: Site, burned: [Int]) -> List<Int> {
   idle
 }
 
-pub fn loss_from(site: Site, origin: Int, sprinklers_work: Bool) -> Int {
-  burned = burned_from(site, origin, sprinklers_work)
+pub fn Model.loss_from(self, origin: Int, sprinklers_work: Bool) -> Int {
+  burned = @burned_from(origin, sprinklers_work)
   var total = 0
   for area in burned {
-    total += site.areas[area].building_value
-    for contents in site.areas[area].contents { total += contents.value }
+    total += @site.areas[area].building_value
+    for contents in @site.areas[area].contents { total += contents.value }
   }
 
-  for at, days in idle_days(site, burned) { total += days * site.departments[at].daily_value }
+  for at, days in idle_days(@site, burned) { total += days * @site.departments[at].daily_value }
   total
 }
