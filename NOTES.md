@@ -35,6 +35,7 @@ The spec is a brief. Where it leaves a choice, the library takes the one that gi
 - Burned areas are rebuilt at the same time, and lost production is never made up later.
 - If a department's own damage and a supplier stop it equally long, its own damage is the cause.
 - Of two scenarios with equal losses, the one with the earlier area comes first.
+- Findings that would make the same difference are in the order of their walls, or of their areas.
 - Where a fire passes through a wall, the wall is listed and not the gap. A breach is listed even if
   mending it alone would save nothing.
 - A wall that's tried as failed fails along its whole length.

@@ -2,7 +2,7 @@
 
 import ./samples
 import ./shapes { Footprint, Form }
-import ./survey { Area, Contents, Site, Stock }
+import ./survey { Area, Contents, Separation, Site, Stock }
 
 type Few = Int where 0 <= it <= 5
 type Value = Int where 0 <= it <= 1_000
@@ -94,19 +94,32 @@ pub fn Model.burned_from(self, origin: Int, sprinklers_work: Bool) -> List<Int> 
   burned.sorted()
 }
 
-fn Model.ignites(self, a: Int, b: Int, sprinklers_work: Bool) -> Bool {
+pub fn Model.ignites(self, a: Int, b: Int, sprinklers_work: Bool) -> Bool {
+  needed = @needed(a, b, sprinklers_work)
+  weakest = @walls_between(a, b).map(wall => @minutes_of(wall)).min() else 0
+  @gaps_mm[a][b] < needed.gap_mm and weakest < needed.wall_minutes
+}
+
+pub fn Model.needed(self, a: Int, b: Int, sprinklers_work: Bool) -> Separation {
   needs = [@site.areas[a], @site.areas[b]].map(area => {
     row = @site.hazards[area.hazard]
     if sprinklers_work and area.has_sprinklers { row.sprinklered } else { row.unsprinklered }
   })
 
-  between = @site.walls.filter(wall => {
+  Separation {
+    gap_mm: max(needs[0].gap_mm, needs[1].gap_mm),
+    wall_minutes: max(needs[0].wall_minutes, needs[1].wall_minutes),
+  }
+}
+
+pub fn Model.walls_between(self, a: Int, b: Int) -> List<Int> {
+  List.filled_by(@site.walls.size, at => Int(at)).filter(at => {
+    wall = @site.walls[at]
     [(a, b), (b, a)].any(((x, y)) => wall.one_side.has(x) and wall.other_side.has(y))
   })
-
-  weakest = between.map(wall => Int(wall.rating_minutes else 0)).min() else 0
-  needs.any(need => @gaps_mm[a][b] < need.gap_mm) and needs.any(need => weakest < need.wall_minutes)
 }
+
+pub fn Model.minutes_of(self, wall: Int) -> Int { @site.walls[wall].rating_minutes else 0 }
 
 // Runs the factory a day at a time, and counts the days on which each department is idle.
 pub fn idle_days(site: Site, burned: [Int]) -> List<Int> {
