@@ -1,6 +1,8 @@
 // Measures the gaps between outlines. All of the arithmetic is on integers and is exact, so a gap
 // that equals a safe distance gets the same answer on every machine.
 
+part nearness, proofs/edges, proofs/outlines
+
 // Millimeters from an origin that the caller chooses. The limit of 1,000 km keeps the square of any
 // distance within 64 bits.
 pub type Coordinate = Int where -1_000_000_000 <= it <= 1_000_000_000
@@ -35,36 +37,52 @@ pub fn Bounds.least_gap_mm(self, other: Bounds) -> Int {
 // one is inside the other.
 pub fn gap_mm(first: [Point], second: [Point]) -> Int {
   require first.size > 0, second.size > 0
+  claim result >= 0, is_gap(first, second, result)
 
   if encloses(first, second[0]) or encloses(second, first[0]) { return 0 }
 
   var least = squared_distance(first[0], second[0])
+  proof corners_are_on_edges(first, second)
   for i in 0..first.size {
+    invariant least >= 0 and have_edges_nearer(first, second, least + 1)
+    invariant are_clear_before(first, i, second, 0, least)
+
     for j in 0..second.size {
+      invariant least >= 0 and have_edges_nearer(first, second, least + 1)
+      invariant are_clear_before(first, i, second, j, least)
+
       a = edge_from(first, i)
       b = edge_from(second, j)
+      proof measures_are_reached(first, i, second, j)
       if a.crosses(b) { return 0 }
       least = min(least, min(a.squared_distance_to(b.start), b.squared_distance_to(a.start)))
     }
   }
 
+  proof least_gives_the_gap(first, second, least, least.isqrt())
   least.isqrt()
 }
 
 pub fn edge_from(outline: [Point], corner: Int) -> Edge {
+  claim if 0 <= corner < outline.size { result == edge_at(outline, corner) }
+
   Edge { start: outline[corner], end: outline[(corner + 1) % outline.size] }
 }
 
 // Counts how often the outline winds around the point. A point on an edge may go either way.
 fn encloses(outline: [Point], point: Point) -> Bool {
-  var windings = 0
+  claim result == (windings(outline, outline.size, point) != 0)
+
+  var turns = 0
   for i in 0..outline.size {
+    invariant turns == windings(outline, i, point)
+
     edge = edge_from(outline, i)
-    if edge.start.y <= point.y < edge.end.y and edge.side_of(point) > 0 { windings += 1 }
-    if edge.end.y <= point.y < edge.start.y and edge.side_of(point) < 0 { windings -= 1 }
+    if edge.start.y <= point.y < edge.end.y and edge.side_of(point) > 0 { turns += 1 }
+    if edge.end.y <= point.y < edge.start.y and edge.side_of(point) < 0 { turns -= 1 }
   }
 
-  windings != 0
+  turns != 0
 }
 
 // The cross product, which is positive on the edge's left, negative on its right and 0 on its line.
@@ -73,7 +91,11 @@ pub fn Edge.side_of(self, point: Point) -> Int {
 }
 
 // Edges that only touch don't cross.
-pub fn Edge.crosses(self, other: Edge) -> Bool { @divides(other) and other.divides(self) }
+pub fn Edge.crosses(self, other: Edge) -> Bool {
+  claim result == edges_cross(self, other)
+
+  @divides(other) and other.divides(self)
+}
 
 fn Edge.divides(self, other: Edge) -> Bool {
   @side_of(other.start).sign() * @side_of(other.end).sign() < 0
@@ -81,12 +103,18 @@ fn Edge.divides(self, other: Edge) -> Bool {
 
 // The square of the distance to the nearest part of the edge, rounded down.
 fn Edge.squared_distance_to(self, point: Point) -> Int {
+  claim result == squared_gap(self, point), result >= 0
+
   squared_length = squared_distance(@start, @end)
   along = (@end.x - @start.x) * (point.x - @start.x) + (@end.y - @start.y) * (point.y - @start.y)
   if along <= 0 { return squared_distance(@start, point) }
   if along >= squared_length { return squared_distance(@end, point) }
 
   side = i128(@side_of(point))
+  prove side == cross(self, point)
+    and along == dot(self, point)
+    and squared_length == squared_apart(@start, @end)
+  prove squared_gap(self, point) == side * side / squared_length
   Int(side * side / squared_length)
 }
 
