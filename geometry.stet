@@ -1,7 +1,7 @@
 // Measures the gaps between outlines. All of the arithmetic is on integers and is exact, so a gap
 // that equals a safe distance gets the same answer on every machine.
 
-part nearness, proofs/edges, proofs/outlines
+part nearness, proofs/bounds, proofs/edges, proofs/outlines
 
 // Millimeters from an origin that the caller chooses. The limit of 1,000 km keeps the square of any
 // distance within 64 bits.
@@ -14,8 +14,17 @@ pub data Edge { start: Point, end: Point }
 // The smallest upright rectangle around an outline.
 pub type Bounds { low: Point, high: Point }
 
+spec fn Bounds.has(self, point: Point) -> Bool {
+  @low.x <= point.x <= @high.x and @low.y <= point.y <= @high.y
+}
+
+pub spec fn Bounds.surrounds(self, outline: [Point]) -> Bool {
+  every corner in outline { @has(corner) }
+}
+
 pub fn Bounds.around(outline: [Point]) -> Bounds {
   require outline.size > 0
+  claim result.surrounds(outline)
 
   var low = outline[0], high = outline[0]
   for corner in outline {
@@ -37,7 +46,7 @@ pub fn Bounds.least_gap_mm(self, other: Bounds) -> Int {
 // one is inside the other.
 pub fn gap_mm(first: [Point], second: [Point]) -> Int {
   require first.size > 0, second.size > 0
-  claim result >= 0, is_gap(first, second, result)
+  claim is_gap(first, second, result)
 
   if encloses(first, second[0]) or encloses(second, first[0]) { return 0 }
 

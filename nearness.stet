@@ -97,5 +97,5 @@ pub spec fn are_nearer(first: [Point], second: [Point], mm: Int) -> Bool {
 
 // This is the distance between the outlines, rounded down.
 pub spec fn is_gap(first: [Point], second: [Point], mm: Int) -> Bool {
-  not are_nearer(first, second, mm) and are_nearer(first, second, mm + 1)
+  mm >= 0 and not are_nearer(first, second, mm) and are_nearer(first, second, mm + 1)
 }

@@ -1,9 +1,11 @@
 // The rules that are about whole estimates, or that compare two of them.
 
-import ./fireloss { Scenario, are_ranked, estimate }
+import ./fireloss { Estimate, Scenario, are_ranked, estimate }
 import ./groups
 import ./losses
-import ./spread { Neighbors, Sprinklers, crossings_among, find_neighbors, is_too_close }
+import ./spread {
+  Neighbors, Sprinklers, can_spread, crossings_among, find_neighbors, stand_too_close,
+}
 import ./survey { Site, Wall }
 
 pub proof fn better_walls_never_raise_a_loss(before: Site, after: Site) {
@@ -54,14 +56,74 @@ pub proof fn sprinklers_never_raise_a_loss(site: Site) {
   }
 }
 
+// Two areas are in one scenario if the survey lets a fire spread between them. And a scenario never
+// reaches out of a set of areas that the survey lets no fire leave.
+pub proof fn fires_spread_just_where_they_can(site: Site, sprinklers: Sprinklers) {
+  claim if estimate(site) returns found {
+    joins_all_it_should(site, sprinklers, scenarios_of(found, sprinklers))
+      and joins_no_others(site, sprinklers, scenarios_of(found, sprinklers))
+  }
+
+  if estimate(site) returns found {
+    pairs = find_neighbors(site.areas, site.hazards, site.gap_margin_mm)
+    crossings = crossings_among(site, pairs, sprinklers)
+    spread.crossings_are_exact(site, pairs, sprinklers)
+    prove are_ranked(site, crossings, scenarios_of(found, sprinklers))
+    prove every held: List<Size> {
+      if is_cut_off(site, sprinklers, held) { groups.holds_fire(crossings, held) }
+    }
+  }
+}
+
 // If two areas are too close, and a wall between them has no known rating, they burn together
 // whatever other walls there are.
-pub proof fn an_unrated_wall_stops_no_fire(site: Site, wall: Wall, pair: Neighbors) {
-  require site.walls.has(wall), wall.rating_minutes is none, spread.separates(wall, pair)
-  claim if estimate(site) returns found
-      and find_neighbors(site.areas, site.hazards, site.gap_margin_mm).has(pair) {
-    (if is_too_close(site, pair, :working) { burn_together(found.sprinklers_working, pair) })
-      and (if is_too_close(site, pair, :failed) { burn_together(found.sprinklers_failed, pair) })
+pub proof fn an_unrated_wall_stops_no_fire(
+  site: Site,
+  wall: Wall,
+  a: Size,
+  b: Size,
+  sprinklers: Sprinklers,
+) {
+  require site.walls.has(wall),
+    wall.rating_minutes is none,
+    wall.one_side.has(a),
+    wall.other_side.has(b)
+  require a != b, stand_too_close(site, min(a, b), max(a, b), sprinklers)
+  claim if estimate(site) returns found { burn_together(scenarios_of(found, sprinklers), a, b) }
+
+  fires_spread_just_where_they_can(site, sprinklers)
+  prove can_spread(site, min(a, b), max(a, b), sprinklers)
+}
+
+spec fn scenarios_of(found: Estimate, sprinklers: Sprinklers) -> [Scenario] {
+  if sprinklers is :working { found.sprinklers_working } else { found.sprinklers_failed }
+}
+
+spec fn joins_all_it_should(site: Site, sprinklers: Sprinklers, scenarios: [Scenario]) -> Bool {
+  every a in 0..site.areas.size {
+    every b in a + 1..site.areas.size {
+      if can_spread(site, a, b, sprinklers) { burn_together(scenarios, a, b) }
+    }
+  }
+}
+
+spec fn joins_no_others(site: Site, sprinklers: Sprinklers, scenarios: [Scenario]) -> Bool {
+  every held: List<Size> {
+    if is_cut_off(site, sprinklers, held) {
+      every scenario in scenarios {
+        every a in scenario.areas {
+          every b in scenario.areas { held.has(a) == held.has(b) }
+        }
+      }
+    }
+  }
+}
+
+spec fn is_cut_off(site: Site, sprinklers: Sprinklers, held: [Size]) -> Bool {
+  every a in 0..site.areas.size {
+    every b in a + 1..site.areas.size {
+      if can_spread(site, a, b, sprinklers) { held.has(a) == held.has(b) }
+    }
   }
 }
 
@@ -92,10 +154,8 @@ spec fn share_an_area(a: Scenario, b: Scenario) -> Bool {
   any area in a.areas { b.areas.has(area) }
 }
 
-spec fn burn_together(scenarios: [Scenario], pair: Neighbors) -> Bool {
-  any scenario in scenarios {
-    scenario.areas.has(pair.first) and scenario.areas.has(pair.second)
-  }
+spec fn burn_together(scenarios: [Scenario], a: Size, b: Size) -> Bool {
+  any scenario in scenarios { scenario.areas.has(a) and scenario.areas.has(b) }
 }
 
 proof fn better_walls_add_no_crossing(

@@ -11,22 +11,69 @@ pub data Neighbors { first: Size, second: Size, gap_mm: Millimeters }
 // Lists each two areas that are nearer than their safe distance without sprinklers, plus the
 // margin. It isn't given the walls, so no change to a wall can alter the list.
 pub fn find_neighbors(areas: [Area], hazards: [Hazard], margin_mm: Millimeters) -> List<Neighbors> {
-  claim are_among(result, areas.size)
+  proved require every area in areas { area.hazard < hazards.size and area.outline.size > 0 }
+  claim are_among(result, areas.size), are_measured(result, areas)
+  claim lists_all_before(result, areas, hazards, margin_mm, areas.size, 0)
 
   bounds = areas.map(area => Bounds.around(area.outline))
   safe_mm = areas.map(area => hazards[area.hazard].unsprinklered.gap_mm)
   var found = List<Neighbors>()
   for first in 0..areas.size {
+    invariant are_measured(found, areas)
+    invariant lists_all_before(found, areas, hazards, margin_mm, first, 0)
+
     for second in first + 1..areas.size {
+      invariant are_measured(found, areas)
+      invariant lists_all_before(found, areas, hazards, margin_mm, first, second)
+
       reach_mm = max(safe_mm[first], safe_mm[second])
+      spec a = areas[first].outline
+      spec b = areas[second].outline
+      proof geometry.least_gap_is_no_more(a, bounds[first], b, bounds[second], reach_mm + margin_mm)
       if bounds[first].least_gap_mm(bounds[second]) - margin_mm >= reach_mm { continue }
 
       gap_mm = geometry.gap_mm(areas[first].outline, areas[second].outline)
+      proof geometry.nearer_is_less_than_gap(a, b, gap_mm, reach_mm + margin_mm)
       if gap_mm - margin_mm < reach_mm { found.push(Neighbors { first, second, gap_mm }) }
     }
   }
 
   found
+}
+
+// Each pair has the true gap between its outlines.
+pub spec fn are_measured(pairs: [Neighbors], areas: [Area]) -> Bool {
+  every pair in pairs {
+    pair.first < pair.second < areas.size
+      and geometry.is_gap(areas[pair.first].outline, areas[pair.second].outline, pair.gap_mm)
+  }
+}
+
+// Of all the pairs of areas that come before (first, second), each one that's near is listed.
+pub spec fn lists_all_before(
+  pairs: [Neighbors],
+  areas: [Area],
+  hazards: [Hazard],
+  margin_mm: Int,
+  first: Int,
+  second: Int,
+) -> Bool {
+  every a in 0..areas.size {
+    every b in a + 1..areas.size {
+      if (a < first or (a == first and b < second))
+          and are_near(areas[a], areas[b], hazards, margin_mm) {
+        any pair in pairs { pair.first == a and pair.second == b }
+      }
+    }
+  }
+}
+
+spec fn are_near(a: Area, b: Area, hazards: [Hazard], margin_mm: Int) -> Bool {
+  safe_mm = max(
+    hazards.get(a.hazard)?.unsprinklered.gap_mm else 0,
+    hazards.get(b.hazard)?.unsprinklered.gap_mm else 0,
+  )
+  geometry.are_nearer(a.outline, b.outline, safe_mm + margin_mm)
 }
 
 pub spec fn are_among(pairs: [Neighbors], area_count: Int) -> Bool {
@@ -46,21 +93,90 @@ pub spec fn crossings_among(site: Site, pairs: [Neighbors], sprinklers: Sprinkle
 
 // The gap is too narrow for one of the areas, and there's no wall or a section of it is too weak.
 pub spec fn is_crossing(site: Site, pair: Neighbors, sprinklers: Sprinklers) -> Bool {
+  is_too_close(site, pair, sprinklers) and lacks_a_wall(site, pair, sprinklers)
+}
+
+spec fn lacks_a_wall(site: Site, pair: Neighbors, sprinklers: Sprinklers) -> Bool {
   minutes = max(
     table_entry(site, pair.first, sprinklers)?.wall_minutes else 0,
     table_entry(site, pair.second, sprinklers)?.wall_minutes else 0,
   )
-  is_too_close(site, pair, sprinklers)
-    and ((every wall in site.walls { not separates(wall, pair) }) or any wall in site.walls {
-      separates(wall, pair)
-        and (wall.rating_minutes is none
-          or wall.rating_minutes is some(rating) and rating < minutes)
-    })
+  (every wall in site.walls { not separates(wall, pair) }) or any wall in site.walls {
+    separates(wall, pair)
+      and (wall.rating_minutes is none or wall.rating_minutes is some(rating) and rating < minutes)
+  }
 }
 
-pub spec fn is_too_close(site: Site, pair: Neighbors, sprinklers: Sprinklers) -> Bool {
+spec fn is_too_close(site: Site, pair: Neighbors, sprinklers: Sprinklers) -> Bool {
   (table_entry(site, pair.first, sprinklers) is some(a) and pair.gap_mm < a.gap_mm)
     or (table_entry(site, pair.second, sprinklers) is some(b) and pair.gap_mm < b.gap_mm)
+}
+
+// The same two rules, stated of the survey itself and not of a gap that the library has measured.
+pub spec fn can_spread(site: Site, first: Size, second: Size, sprinklers: Sprinklers) -> Bool {
+  stand_too_close(site, first, second, sprinklers)
+    and lacks_a_wall(site, Neighbors { first, second, gap_mm: 0 }, sprinklers)
+}
+
+pub spec fn stand_too_close(site: Site, first: Size, second: Size, sprinklers: Sprinklers) -> Bool {
+  site.areas.get(first) is some(a)
+    and site.areas.get(second) is some(b)
+    and geometry.are_nearer(a.outline, b.outline, safe_gap(site, first, second, sprinklers))
+}
+
+spec fn safe_gap(site: Site, first: Size, second: Size, sprinklers: Sprinklers) -> Int {
+  max(
+    table_entry(site, first, sprinklers)?.gap_mm else 0,
+    table_entry(site, second, sprinklers)?.gap_mm else 0,
+  )
+}
+
+// The crossings among the neighbors are just the places where a fire can spread.
+pub proof fn crossings_are_exact(site: Site, pairs: [Neighbors], sprinklers: Sprinklers) {
+  require site.is_consistent(), are_measured(pairs, site.areas)
+  require lists_all_before(pairs, site.areas, site.hazards, site.gap_margin_mm, site.areas.size, 0)
+  claim every pair in crossings_among(site, pairs, sprinklers) {
+    pair.first < pair.second < site.areas.size
+      and can_spread(site, pair.first, pair.second, sprinklers)
+  }
+
+  claim every a in 0..site.areas.size {
+    every b in a + 1..site.areas.size {
+      if can_spread(site, a, b, sprinklers) {
+        any pair in crossings_among(site, pairs, sprinklers) {
+          pair.first == a and pair.second == b
+        }
+      }
+    }
+  }
+
+  prove every pair in pairs {
+    is_crossing(site, pair, sprinklers) == can_spread(site, pair.first, pair.second, sprinklers)
+  } by {
+    (a, b) = (site.areas[pair.first].outline, site.areas[pair.second].outline)
+    geometry.nearer_is_less_than_gap(
+      a,
+      b,
+      pair.gap_mm,
+      safe_gap(site, pair.first, pair.second, sprinklers),
+    )
+  }
+
+  prove every a in 0..site.areas.size {
+    every b in a + 1..site.areas.size {
+      if stand_too_close(site, a, b, sprinklers) {
+        are_near(site.areas[a], site.areas[b], site.hazards, site.gap_margin_mm)
+      }
+    }
+  } by {
+    reach_mm = safe_gap(site, a, b, :failed) + site.gap_margin_mm
+    geometry.nearer_is_monotonic(
+      site.areas[a].outline,
+      site.areas[b].outline,
+      safe_gap(site, a, b, sprinklers),
+      reach_mm,
+    )
+  }
 }
 
 spec fn table_entry(site: Site, at: Size, sprinklers: Sprinklers) -> Separation? {

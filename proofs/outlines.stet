@@ -71,6 +71,24 @@ proof fn least_gives_the_gap(first: [Point], second: [Point], least: Int, root: 
   }
 }
 
+pub proof fn nearer_is_less_than_gap(first: [Point], second: [Point], gap: Int, mm: Int) {
+  require is_gap(first, second, gap)
+  claim are_nearer(first, second, mm) == (gap < mm)
+
+  if mm <= gap {
+    nearer_is_monotonic(first, second, mm, gap)
+  } else {
+    nearer_is_monotonic(first, second, gap + 1, mm)
+  }
+}
+
+pub proof fn nearer_is_monotonic(first: [Point], second: [Point], mm: Int, more: Int) {
+  require mm <= more
+  claim if are_nearer(first, second, mm) { are_nearer(first, second, more) }
+
+  if mm > 0 { nearer_than_more(first, second, mm * mm, more * more) }
+}
+
 proof fn nearer_than_more(first: [Point], second: [Point], squared: Int, more: Int) {
   require squared <= more
   claim if have_edges_nearer(first, second, squared) { have_edges_nearer(first, second, more) }
