@@ -22,9 +22,48 @@ pub type Subject = site | hazard(Size) | area(Size) | wall(Size) | department(Si
 
 pub data Refusal { fault: Fault, subject: Subject, message: Text }
 
+// All that's asked of a survey, apart from the shapes of its outlines.
+pub spec fn makes_sense(site: Site) -> Bool {
+  site.is_consistent()
+    and site.areas.size > 0
+    and (every hazard in site.hazards {
+      hazard.sprinklered.gap_mm > 0 and hazard.sprinklered.wall_minutes > 0
+    })
+    and (every wall in site.walls { has_two_sides(wall, site.areas.size) })
+    and whole_value(site) <= Int.max_value()
+}
+
+spec fn has_two_sides(wall: Wall, area_count: Int) -> Bool {
+  wall.one_side.size > 0
+    and wall.other_side.size > 0
+    and (every area in wall.one_side { area < area_count and not wall.other_side.has(area) })
+    and every area in wall.other_side { area < area_count }
+}
+
+spec fn whole_value(site: Site) -> Int {
+  site.areas.sum(area_value)
+    + site.departments.sum(department => department.daily_value) * longest_rebuild(site.areas)
+}
+
+spec fn area_value(area: Area) -> Int {
+  claim result >= 0
+
+  area.building_value + area.contents.sum(contents => contents.value)
+}
+
+spec fn longest_rebuild(areas: [Area]) -> Int {
+  claim result >= 0
+
+  last = areas.last() else return 0
+  max(longest_rebuild(areas[..areas.size - 1]), last.rebuild_days)
+}
+
 // Fails with the first fault that it finds.
 pub fn check(site: Site) fails Refusal {
-  claim if succeeds { site.is_consistent() and site.areas.size > 0 }
+  claim succeeds
+    == (makes_sense(site) and every area in site.areas {
+      not outlines.crosses_itself(area.outline) and not outlines.is_flat(area.outline)
+    })
 
   if site.areas.is_empty() { fail refusal(site, :site, :no_areas) }
 
@@ -69,6 +108,8 @@ fn area_fault(site: Site, area: Area) -> Fault? {
 }
 
 fn wall_fault(site: Site, wall: Wall) -> Fault? {
+  claim (result is none) == has_two_sides(wall, site.areas.size)
+
   if not has_areas(site, wall.one_side + wall.other_side) { return :unknown_area }
   if wall.one_side.is_empty() or wall.other_side.is_empty() { return :empty_side }
   if wall.one_side.any(area => wall.other_side.has(area)) { return :area_on_both_sides }
@@ -86,14 +127,30 @@ fn has_areas(site: Site, areas: [Size]) -> Bool { areas.all(area => area < site.
 // The loss if everything burned, and every department stopped for the longest rebuild. No scenario
 // is worse, so if this fits in an Int, so does every amount that's worked out later.
 fn loss_ceiling(site: Site) -> Int? {
+  claim (result is none) == (whole_value(site) > Int.max_value())
+
   var total = 0, longest_days = 0
-  for area in site.areas {
+  for at, area in site.areas {
+    invariant total == site.areas[..at].sum(area_value)
+      and longest_days == longest_rebuild(site.areas[..at])
+
     longest_days = max(longest_days, area.rebuild_days)
     total = try total.checked_add(area.building_value)
-    for contents in area.contents { total = try total.checked_add(contents.value) }
+    for item, contents in area.contents {
+      invariant total
+        == site.areas[..at].sum(area_value)
+          + area.building_value
+          + area.contents[..item].sum(done => done.value)
+
+      total = try total.checked_add(contents.value)
+    }
   }
 
-  for department in site.departments {
+  for at, department in site.departments {
+    invariant total
+      == site.areas.sum(area_value)
+        + site.departments[..at].sum(done => done.daily_value) * longest_days
+
     total = try total.checked_add(try department.daily_value.checked_mul(longest_days))
   }
 

@@ -4,6 +4,7 @@ import ./barriers { Findings }
 import ./checks { Refusal }
 import ./groups
 import ./losses { Loss }
+import ./outlines
 import ./spread { Neighbors, Sprinklers }
 import ./survey { Site }
 
@@ -25,6 +26,11 @@ pub data Estimate { sprinklers_working: List<Scenario>, sprinklers_failed: List<
 
 // Works out every fire that the site could have, with its sprinklers working and without.
 export fn estimate(site: Site) -> Estimate fails Refusal {
+  claim succeeds
+    == (checks.makes_sense(site) and every area in site.areas {
+      not outlines.crosses_itself(area.outline) and not outlines.is_flat(area.outline)
+    })
+
   claim if succeeds {
     pairs = spread.find_neighbors(site.areas, site.hazards, site.gap_margin_mm)
     site.is_consistent()

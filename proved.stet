@@ -1,6 +1,7 @@
 // The rules that are about whole estimates, or that compare two of them.
 
 import ./fireloss { Estimate, Scenario, are_ranked, estimate }
+import ./geometry
 import ./groups
 import ./losses
 import ./spread {
@@ -93,6 +94,30 @@ pub proof fn an_unrated_wall_stops_no_fire(
 
   fires_spread_just_where_they_can(site, sprinklers)
   prove can_spread(site, min(a, b), max(a, b), sprinklers)
+}
+
+// No table, and no sprinklers, can part two areas that touch and have no rated wall between them.
+pub proof fn touching_areas_need_a_rated_wall(
+  site: Site,
+  a: Size,
+  b: Size,
+  sprinklers: Sprinklers,
+) {
+  require a < b < site.areas.size,
+    geometry.are_nearer(site.areas[a].outline, site.areas[b].outline, 1)
+  require every wall in site.walls {
+    wall.rating_minutes is none
+      or not spread.separates(wall, Neighbors { first: a, second: b, gap_mm: 0 })
+  }
+
+  claim if estimate(site) returns found { burn_together(scenarios_of(found, sprinklers), a, b) }
+
+  if estimate(site) returns _ {
+    fires_spread_just_where_they_can(site, sprinklers)
+    safe_mm = spread.safe_gap(site, a, b, sprinklers)
+    geometry.nearer_is_monotonic(site.areas[a].outline, site.areas[b].outline, 1, safe_mm)
+    prove can_spread(site, a, b, sprinklers)
+  }
 }
 
 spec fn scenarios_of(found: Estimate, sprinklers: Sprinklers) -> [Scenario] {

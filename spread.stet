@@ -124,7 +124,7 @@ pub spec fn stand_too_close(site: Site, first: Size, second: Size, sprinklers: S
     and geometry.are_nearer(a.outline, b.outline, safe_gap(site, first, second, sprinklers))
 }
 
-spec fn safe_gap(site: Site, first: Size, second: Size, sprinklers: Sprinklers) -> Int {
+pub spec fn safe_gap(site: Site, first: Size, second: Size, sprinklers: Sprinklers) -> Int {
   max(
     table_entry(site, first, sprinklers)?.gap_mm else 0,
     table_entry(site, second, sprinklers)?.gap_mm else 0,
