@@ -1,5 +1,7 @@
+import ./geometry { Point }
 import ./model { Sketch }
 import ./samples { department, link, shed, site_of, wall }
+import ./survey { Separation }
 
 fn Estimate.scenarios(self, sprinklers_work: Bool) -> List<Scenario> {
   if sprinklers_work { @sprinklers_working } else { @sprinklers_failed }
@@ -70,5 +72,40 @@ test "giving a wall a higher rating never raises the worst loss" (sketch: Sketch
     improved = estimate(after)
     expect improved.sprinklers_working[0].loss.total <= worst.sprinklers_working[0].loss.total
     expect improved.sprinklers_failed[0].loss.total <= worst.sprinklers_failed[0].loss.total
+  }
+}
+
+// Few generated Sites get past the checks, so this takes a sound one to the limits.
+test "a survey at the limits of its numbers is still estimated exactly" (
+  sketch: Sketch,
+  has_endless_reach: Bool,
+  sprinklers_work: Bool,
+) {
+  var plan = sketch.model()
+  edit site = plan.site
+  site.gap_margin_mm = Int.max_value()
+  if has_endless_reach {
+    site.hazards[1].unsprinklered = Separation {
+      gap_mm: Int.max_value(),
+      wall_minutes: Int.max_value(),
+    }
+  }
+
+  for edit supply in site.links {
+    if edit supply.stock is some(stock) and stock.days > 6 { stock.days = Int.max_value() }
+  }
+
+  far = 999_800_000
+  for edit area in site.areas {
+    area.outline = area.outline.map(corner => Point { x: corner.x + far, y: corner.y - far })
+  }
+
+  longest = site.areas.map(area => area.rebuild_days).max() else 0
+  worth = site.areas.sum(area => area.building_value + area.contents.sum(item => item.value))
+    + site.departments.sum(part => part.daily_value) * longest
+  site.areas[0].building_value += Int.max_value() - worth
+
+  for scenario in estimate(plan.site).scenarios(sprinklers_work) {
+    expect scenario.loss.total == plan.loss_from(scenario.areas[0], sprinklers_work)
   }
 }

@@ -125,7 +125,7 @@ pub fn Model.minutes_of(self, wall: Int) -> Int { @site.walls[wall].rating_minut
 pub fn idle_days(site: Site, burned: [Int]) -> List<Int> {
   var idle = List.filled(site.departments.size, 0)
   var stocks = site.links.map(link => {
-    if link.stock is some(stock) and not burned.has(stock.area) { Int(stock.days) } else { 0 }
+    if link.stock is some(stock) and not burned.has(stock.area) { i128(stock.days) } else { 0 }
   })
 
   for day in 0..20 {

@@ -62,6 +62,17 @@ test "an outline may touch itself" {
   for way in redrawn(outline) { expect not crosses_itself(way) and not is_flat(way) }
 }
 
+test "the largest outlines are judged exactly" {
+  far = 1_000_000_000
+  for way in redrawn(shape([(-far, -far), (0, 0), (far, far), (far, -far), (-far, far)])) {
+    expect crosses_itself(way)
+  }
+
+  for way in redrawn(shape([(-far, -far), (0, 0), (far, -far), (far, far), (0, 0), (-far, far)])) {
+    expect not crosses_itself(way) and not is_flat(way)
+  }
+}
+
 // Outlines on a grid of nine points touch and overlap themselves in every way.
 fn grid_point(cell: Int) -> Point { Point { x: cell % 3 * 100_000, y: cell / 3 * 100_000 } }
 
