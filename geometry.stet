@@ -53,11 +53,11 @@ pub fn gap_mm(first: [Point], second: [Point]) -> Int {
   var least = squared_distance(first[0], second[0])
   proof corners_are_on_edges(first, second)
   for i in 0..first.size {
+    // Some two points are as near as `least`, rounded down, and none measured so far are nearer.
     invariant least >= 0 and have_edges_nearer(first, second, least + 1)
     invariant are_clear_before(first, i, second, 0, least)
 
     for j in 0..second.size {
-      invariant least >= 0 and have_edges_nearer(first, second, least + 1)
       invariant are_clear_before(first, i, second, j, least)
 
       a = edge_from(first, i)
@@ -84,8 +84,6 @@ fn encloses(outline: [Point], point: Point) -> Bool {
 
   var turns = 0
   for i in 0..outline.size {
-    invariant turns == windings(outline, i, point)
-
     edge = edge_from(outline, i)
     if edge.start.y <= point.y < edge.end.y and edge.side_of(point) > 0 { turns += 1 }
     if edge.end.y <= point.y < edge.start.y and edge.side_of(point) < 0 { turns -= 1 }

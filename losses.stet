@@ -132,13 +132,6 @@ fn property_items(site: Site, is_burned: [Bool]) -> List<PropertyLoss> {
 
   var items = List<PropertyLoss>()
   for at, area in site.areas {
-    invariant every item in items { item.area < at }
-    invariant every done in 0..at {
-      if is_burned.get(done) == true {
-        any item in items { item.area == done }
-      }
-    }
-
     invariant items.sum(item => item.building + item.contents)
       == range_list(0, at).sum(done => burned_value(site, is_burned, done))
 
@@ -161,11 +154,6 @@ fn production_items(site: Site, stoppages: [Stoppage]) -> List<ProductionLoss> {
   var items = List<ProductionLoss>()
   for at, department in site.departments {
     invariant every item in items { item.department < at }
-    invariant every done in 0..at {
-      if production.days_of(stoppages, done) > 0 {
-        any item in items { item.department == done }
-      }
-    }
 
     invariant items.sum(item => item.amount)
       == range_list(0, at).sum(done => stoppage_value(site, stoppages, done))

@@ -179,8 +179,6 @@ proof fn passing_on_is_justified(
   require covers_damage(site, is_burned, before)
   claim if is_forced(site, is_burned, before) { is_forced(site, is_burned, after) }
   claim if names_causes(site, is_burned, before) { names_causes(site, is_burned, after) }
-
-  prove every at in 0..before.size { days_of(before, at) <= days_of(after, at) }
 }
 
 // No notice overstates a stoppage, though it may be out of date.

@@ -116,7 +116,6 @@ pub proof fn touching_areas_need_a_rated_wall(
     fires_spread_just_where_they_can(site, sprinklers)
     safe_mm = spread.safe_gap(site, a, b, sprinklers)
     geometry.nearer_is_monotonic(site.areas[a].outline, site.areas[b].outline, 1, safe_mm)
-    prove can_spread(site, a, b, sprinklers)
   }
 }
 

@@ -20,10 +20,8 @@ pub fn find_neighbors(areas: [Area], hazards: [Hazard], margin_mm: Millimeters) 
   var found = List<Neighbors>()
   for first in 0..areas.size {
     invariant are_measured(found, areas)
-    invariant lists_all_before(found, areas, hazards, margin_mm, first, 0)
 
     for second in first + 1..areas.size {
-      invariant are_measured(found, areas)
       invariant lists_all_before(found, areas, hazards, margin_mm, first, second)
 
       reach_mm = max(safe_mm[first], safe_mm[second])

@@ -6,6 +6,7 @@ pub proof fn least_gap_is_no_more(first: [Point], a: Bounds, second: [Point], b:
   require a.surrounds(first), b.surrounds(second)
   claim if are_nearer(first, second, mm) { a.least_gap_mm(b) < mm }
 
+  // If either outline starts inside the other, their bounds overlap.
   if second.size > 0 { windings_need_bounds(first, a, second[0]) }
   if first.size > 0 { windings_need_bounds(second, b, first[0]) }
   if mm > 0 and a.least_gap_mm(b) >= mm {
@@ -47,14 +48,6 @@ proof fn means_are_apart(on_a: Spot, a0: Int, a1: Int, on_b: Spot, b0: Int, b1: 
   spec apart = on_a.start * a0 + on_a.end * a1 - (on_b.start * b0 + on_b.end * b1)
   claim if min(a0, a1) - max(b0, b1) >= mm { apart >= mm * on_a.weight() }
   claim if min(b0, b1) - max(a0, a1) >= mm { -apart >= mm * on_a.weight() }
-
-  mean_is_between(on_a, a0, a1, min(a0, a1), max(a0, a1))
-  mean_is_between(on_b, b0, b1, min(b0, b1), max(b0, b1))
-}
-
-proof fn mean_is_between(spot: Spot, start: Int, end: Int, low: Int, high: Int) {
-  require spot.is_valid(), low <= start <= high, low <= end <= high
-  claim low * spot.weight() <= spot.start * start + spot.end * end <= high * spot.weight()
 }
 
 proof fn long_side_is_long(x: Int, y: Int, weight: Int, mm: Int) {
@@ -91,8 +84,4 @@ proof fn windings_cancel(outline: [Point], bounds: Bounds, count: Int, point: Po
 proof fn winding_changes_level(edge: Edge, bounds: Bounds, point: Point) {
   require bounds.has(edge.start), bounds.has(edge.end), not bounds.has(point)
   claim winding(edge, point) == level(edge.end, bounds, point) - level(edge.start, bounds, point)
-
-  prove cross(edge, point)
-    == (edge.end.x - point.x) * (point.y - edge.start.y)
-      + (edge.start.x - point.x) * (edge.end.y - point.y)
 }

@@ -24,7 +24,6 @@ proof fn squared_gap_is_exact(edge: Edge, point: Point, squared: Int) {
 
   length = squared_apart(edge.start, edge.end)
   if dot(edge, point) <= 0 {
-    prove squared_gap(edge, point) == squared_apart(edge.start, point)
     if squared_gap(edge, point) < squared {
       prove is_nearer_at(edge, Spot { start: 1, end: 0 }, point, squared)
     } else {
@@ -33,7 +32,6 @@ proof fn squared_gap_is_exact(edge: Edge, point: Point, squared: Int) {
       }
     }
   } else if dot(edge, point) >= length {
-    prove squared_gap(edge, point) == squared_apart(edge.end, point)
     if squared_gap(edge, point) < squared {
       prove is_nearer_at(edge, Spot { start: 0, end: 1 }, point, squared)
     } else {
@@ -43,7 +41,6 @@ proof fn squared_gap_is_exact(edge: Edge, point: Point, squared: Int) {
       }
     }
   } else {
-    prove squared_gap(edge, point) == cross(edge, point) * cross(edge, point) / length
     if cross(edge, point) * cross(edge, point) < squared * length {
       foot_is_near(edge, point, squared)
     } else {
@@ -79,7 +76,6 @@ proof fn foot_is_near(edge: Edge, point: Point, squared: Int) {
   x = spot.x_on(edge) - length * point.x
   y = spot.y_on(edge) - length * point.y
   prove x * x + y * y == cross(edge, point) * cross(edge, point) * length
-  prove is_nearer_at(edge, spot, point, squared)
 }
 
 proof fn line_is_no_nearer(edge: Edge, spot: Spot, point: Point, squared: Int) {
@@ -107,8 +103,6 @@ proof fn line_is_no_nearer(edge: Edge, spot: Spot, point: Point, squared: Int) {
 proof fn divide_out(total: Int, part: Int, scale: Int, length: Int, bound: Int) {
   require length > 0, scale >= 0, total * length >= part * scale, bound * length <= part
   claim total >= bound * scale
-
-  mul_monotonic(bound * length, part, scale)
 }
 
 spec fn are_opposite(a: Int, b: Int) -> Bool { a < 0 < b or b < 0 < a }
@@ -256,8 +250,6 @@ proof fn limiting_keeps_weights(
     prove mix.there > 0
     prove mix.there * (here * other_there - there * other_here)
       == here * mix.weigh(other_here, other_there) - other_here * mix.weigh(here, there)
-    mul_nonnegative(here, mix.weigh(other_here, other_there))
-    mul_nonnegative(other_here, -mix.weigh(here, there))
   }
 }
 
@@ -306,7 +298,6 @@ proof fn sliding_keeps_near(
 
   (x, y) = (on_a.x_on(a) - on_b.x_on(b), on_a.y_on(a) - on_b.y_on(b))
   prove new_a.weight() == mix.weigh(on_a.weight(), goal.on_a.weight())
-  prove new_b.weight() == new_a.weight()
   prove new_a.x_on(a) - new_b.x_on(b)
     == mix.here * x + mix.there * (goal.on_a.x_on(a) - goal.on_b.x_on(b))
   prove new_a.y_on(a) - new_b.y_on(b)
@@ -328,9 +319,6 @@ proof fn scaling_keeps_shorter(
 
   prove squared > 0
   prove scale * weight * scale * weight <= new_weight * new_weight
-
-  mul_monotonic(scale * weight * scale * weight, new_weight * new_weight, squared)
-  mul_monotonic(x * x + y * y + 1, squared * weight * weight, scale * scale)
 }
 
 proof fn stopped_at_an_end(a: Edge, on_a: Spot, b: Edge, on_b: Spot, squared: Int) {

@@ -36,14 +36,12 @@ proof fn measures_are_reached(first: [Point], i: Int, second: [Point], j: Int) {
   claim have_edges_nearer(first, second, squared_gap(b, a.start) + 1)
   claim if edges_cross(a, b) { is_gap(first, second, 0) }
 
+  // Each measure is from the start of one edge to a spot on the other.
   squared_gap_is_exact(a, b.start, squared_gap(a, b.start) + 1)
   an_end_is_on_its_edge(a, b, squared_gap(a, b.start) + 1)
   squared_gap_is_exact(b, a.start, squared_gap(b, a.start) + 1)
   an_end_is_on_its_edge(a, b, squared_gap(b, a.start) + 1)
-  if edges_cross(a, b) {
-    crossing_edges_touch(a, b, 1)
-    prove have_edges_nearer(first, second, 1)
-  }
+  if edges_cross(a, b) { crossing_edges_touch(a, b, 1) }
 }
 
 proof fn least_gives_the_gap(first: [Point], second: [Point], least: Int, root: Int) {
@@ -60,10 +58,11 @@ proof fn least_gives_the_gap(first: [Point], second: [Point], least: Int, root: 
     }
   } by {
     (a, b) = (edge_at(first, i), edge_at(second, j))
-    prove are_clear(a, b, least)
     prove are_clear(edge_at(first, if i + 1 < first.size { i + 1 } else { 0 }), b, least)
     prove are_clear(a, edge_at(second, if j + 1 < second.size { j + 1 } else { 0 }), least)
     an_end_is_nearest(a, b, root * root)
+
+    // None of the four ends is nearer than that to the other edge.
     squared_gap_is_exact(a, b.start, root * root)
     squared_gap_is_exact(a, b.end, root * root)
     squared_gap_is_exact(b, a.start, root * root)
@@ -75,11 +74,7 @@ pub proof fn nearer_is_less_than_gap(first: [Point], second: [Point], gap: Int, 
   require is_gap(first, second, gap)
   claim are_nearer(first, second, mm) == (gap < mm)
 
-  if mm <= gap {
-    nearer_is_monotonic(first, second, mm, gap)
-  } else {
-    nearer_is_monotonic(first, second, gap + 1, mm)
-  }
+  if mm <= gap { nearer_is_monotonic(first, second, mm, gap) }
 }
 
 pub proof fn nearer_is_monotonic(first: [Point], second: [Point], mm: Int, more: Int) {
@@ -112,7 +107,5 @@ proof fn edges_nearer_than_more(a: Edge, b: Edge, squared: Int, more: Int) {
     every on_b: Spot {
       if are_nearer_at(a, on_a, b, on_b, squared) { are_nearer_at(a, on_a, b, on_b, more) }
     }
-  } by {
-    mul_monotonic(squared, more, on_a.weight() * on_a.weight())
   }
 }
