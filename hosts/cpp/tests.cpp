@@ -92,6 +92,12 @@ static void a_wall_without_a_rating_offers_no_protection() {
   EXPECT((estimate(site).sprinklers_working[1].areas == std::vector<Position>{0, 1}));
 }
 
+static void an_area_without_sprinklers_gets_no_credit_for_them() {
+  Site site = small_site();
+  site.areas[2].has_sprinklers = false;
+  EXPECT((estimate(site).sprinklers_working[0].areas == std::vector<Position>{1, 2}));
+}
+
 static void a_mistake_is_thrown_with_its_place() {
   Site site = small_site();
   site.areas[2].name = "Brennöfen";
@@ -139,6 +145,7 @@ int main() {
   breached_gaps_and_walls_arrive();
   holding_gaps_and_walls_arrive();
   a_wall_without_a_rating_offers_no_protection();
+  an_area_without_sprinklers_gets_no_credit_for_them();
   a_mistake_is_thrown_with_its_place();
   a_bad_value_is_thrown_and_the_next_call_works();
   threads_can_estimate_one_site_at_once();
