@@ -20,7 +20,7 @@ pub fn crosses_itself(outline: [Point]) -> Bool {
     }
   }
 
-  // A spike has no width, so it can hide which side a pass came from. But it may cross too.
+  // Passes that both have spikes where they meet only show their crossing once those are gone.
   route = Route.along(outline)
   route.changes_sides() or route.without_spikes().changes_sides()
 }
@@ -70,7 +70,7 @@ fn Route.changes_sides(self) -> Bool {
   for _, visits in List.filled_by(@stops.size, at => at).group_by(at => @stops[at]) {
     for own in visits {
       for other in visits {
-        if @is_crossed(own, other, 1) or @is_crossed(own, other, -1) { return true }
+        if @is_crossed(own, other) { return true }
       }
     }
   }
@@ -78,18 +78,20 @@ fn Route.changes_sides(self) -> Bool {
   false
 }
 
-// Follows two passes from a stop that they share until they part. `step` is -1 to follow the other
-// one backward.
-fn Route.is_crossed(self, own: Int, other: Int, step: Int) -> Bool {
-  came_from = @side_at(own, @stop(other - step))
+// Follows another pass from a stop where it joins this one, forward or back, until it leaves again.
+fn Route.is_crossed(self, own: Int, other: Int) -> Bool {
+  came_from = @side_at(own, @stop(other - 1))
   if came_from == 0 { return false }
 
-  for shared in 0..@stops.size {
-    // Two passes that turn back together may do so side by side, or one inside the other.
-    if @is_tip(own + shared) { return false }
+  var at = own
+  for steps in 1..=@stops.size {
+    // A pass can go around the tip of a spike without crossing it.
+    if @is_tip(at) { return false }
 
-    next = @stop(other + step * (shared + 1))
-    if next != @stop(own + shared + 1) { return @side_at(own + shared, next) == -came_from }
+    next = @stop(other + steps)
+    side = @side_at(at, next)
+    if side != 0 { return side != came_from }
+    at += if next == @stop(at + 1) { 1 } else { -1 }
   }
 
   false

@@ -33,6 +33,10 @@ test "an outline can cross itself at a corner, or along a stretch that it shares
       [(0, 0), (12, 12), (12, 0), (4, 4), (6, 6), (4, 4), (0, 6)],
       // A spike goes in through the opposite wall.
       [(0, 0), (9, 0), (9, 9), (4, 9), (4, 0), (4, -5), (4, 0), (4, 9), (0, 9)],
+      // It also runs along that wall and back, on its way out and on its way in.
+      [(0, 0), (9, 0), (4, 9), (4, 0), (6, 0), (4, 0), (4, -5), (4, 0), (6, 0), (4, 0), (4, 9)],
+      // Each of the two edges has a spike along the other, where they cross.
+      [(0, 0), (4, 4), (6, 3), (4, 4), (12, 12), (12, 0), (4, 4), (6, 6), (4, 4), (0, 6)],
       // A courtyard is walked the same way around as the outside is.
       [(0, 0), (9, 0), (9, 9), (0, 9), (0, 0), (3, 3), (6, 3), (6, 6), (3, 6), (3, 3)],
     )
@@ -60,6 +64,14 @@ test "an outline may touch itself" {
     )
   )
   for way in redrawn(outline) { expect not crosses_itself(way) and not is_flat(way) }
+}
+
+test "a route loses all of its spikes, wherever it starts" {
+  spiky = shape([(0, 0), (9, 0), (12, 0), (12, 3), (12, 0), (9, 0), (9, 9), (5, 7), (9, 9)])
+  for way in redrawn(spiky) {
+    stops = Route.along(way).without_spikes().stops
+    expect stops.map(stop => (stop.x, stop.y)).sorted() == [(0, 0), (9, 0), (9, 9)]
+  }
 }
 
 test "the largest outlines are judged exactly" {
