@@ -27,6 +27,8 @@ The spec is a brief. Where it leaves a choice, the library takes the one that gi
 - An outline may run either way, repeat a corner, and touch or retrace itself. One that crosses
   itself is refused, even at a corner or along a stretch that it shares. So a closed courtyard has
   to be drawn the other way around from the outside. One that encloses nothing is refused too.
+- One crossing may be accepted: a spike of no width through an edge, where each of the two also
+  doubles back along the other. No floor is inside out then, and gaps are measured to it as drawn.
 - A hazard is refused if a gap or a rating in it is 0, or is higher with sprinklers than without.
 - A wall is refused if one side is empty, or if an area is on both sides.
 - A site is refused if it has no areas, or if all its property, plus all its production for the

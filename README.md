@@ -80,14 +80,34 @@ each, 100 areas took 0.02 s, 1,000 took 1.5 s, and 5,000 took a minute and 1.3 G
 These are proved of every estimate that the library returns:
 
 - Each area is in exactly one scenario, and its value is counted there once. The items sum to the total.
-- Two areas that were found to be too close burn together if a wall between them has no known rating.
+- A loss has an item for each burned area and each stopped department, even one that's worth 0, and
+  for nothing else.
+- A scenario has just the areas that its fire can reach, by the outlines, the walls and the insurer's
+  table. The distances behind that are exact, from any point of one outline to any point of another.
+- Two areas that are too close burn together if a wall between them has no known rating. Two that
+  touch and have no rated wall between them burn together whatever the table says.
 - Raising walls' ratings, or rating a wall that had none, never raises the worst loss, or the loss
   from a fire in any one area. Nor do working sprinklers.
-- Given the gaps that were found, a scenario has just the areas that its fire can reach.
 - Each stoppage is the shortest that the damage, the links and the unburned stock allow.
-- The scenarios are in order, with the worst first.
+- `waits_for` names a supplier just when the department's own damage would stop it for less time.
+  That supplier accounts for the whole stoppage, and departments never wait for each other in a circle.
+- The worst scenario is first, and equal ones are in the order of their first areas. The `breached`
+  lists have the lowest `loss_if_changed` first, and the `holding` lists the highest.
 
-These are only tested: finding which areas are near each other and measuring their gaps, the
-`breached` and `holding` lists, the supplier that a stoppage is blamed on, which surveys are accepted
-or refused, and the C++ header. Generated sites are compared with a slow model that runs the factory
-a day at a time. Indexes and sums are checked at run time.
+It's also proved that a survey is refused just when it has a mistake that NOTES.md lists, a position
+that refers to nothing, or an outline that's found to cross itself or to enclose nothing.
+
+The proofs stop at these, which are only tested:
+
+| What | Tested against |
+|-|-|
+| Whether an outline crosses itself or encloses nothing | Examples, and for crossings a slow model that pulls small outlines apart |
+| That one outline is inside another. The proofs define that by counting windings around its first corner, as the code does | A model that measures slanted, hollow and nested shapes in another way |
+| What the `breached` and `holding` lists hold, their prices, and their order where prices are equal | A model that changes each gap and wall in turn, on generated sites |
+| Which mistake a refusal names, and its message | Examples |
+| The C++ header | The programs in hosts/cpp |
+
+The losses on generated sites are also compared with a model that runs the factory a day at a time.
+
+The proofs are about calls that return or refuse. Indexes and sums are checked at run time, and that
+none of those checks fails is only tested, with surveys at the limits of their numbers among others.
