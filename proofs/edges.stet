@@ -75,7 +75,13 @@ proof fn foot_is_near(edge: Edge, point: Point, squared: Int) {
   spot = Spot { start: length - dot(edge, point), end: dot(edge, point) }
   x = spot.x_on(edge) - length * point.x
   y = spot.y_on(edge) - length * point.y
+
+  // The foot is square to the edge from the point.
+  prove x == (edge.end.y - edge.start.y) * cross(edge, point)
+  prove y == (edge.start.x - edge.end.x) * cross(edge, point)
   prove x * x + y * y == cross(edge, point) * cross(edge, point) * length
+  mul_monotonic(cross(edge, point) * cross(edge, point) + 1, squared * length, length)
+  prove is_nearer_at(edge, spot, point, squared)
 }
 
 proof fn line_is_no_nearer(edge: Edge, spot: Spot, point: Point, squared: Int) {
