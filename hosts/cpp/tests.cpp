@@ -125,6 +125,12 @@ static void a_bad_value_is_thrown_and_the_next_call_works() {
   }
 }
 
+static void stock_is_not_put_in_the_first_area_by_accident() {
+  Site site = small_site();
+  site.links[0].stock.emplace().days = 4;
+  error_from<Stopped>(site);
+}
+
 static void threads_can_estimate_one_site_at_once() {
   const Site site = small_site();
   std::vector<std::future<void>> threads;
@@ -148,5 +154,6 @@ int main() {
   an_area_without_sprinklers_gets_no_credit_for_them();
   a_mistake_is_thrown_with_its_place();
   a_bad_value_is_thrown_and_the_next_call_works();
+  stock_is_not_put_in_the_first_area_by_accident();
   threads_can_estimate_one_site_at_once();
 }
