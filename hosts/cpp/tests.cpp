@@ -125,6 +125,14 @@ static void a_bad_value_is_thrown_and_the_next_call_works() {
   }
 }
 
+// A field that the caller leaves out has the value that its type starts with. If that were a real
+// position, the survey would be read as saying something that the surveyor never did.
+static void no_position_starts_as_a_real_one() {
+  EXPECT(Area{}.hazard < 0);
+  EXPECT(Link{}.supplier < 0 && Link{}.customer < 0);
+  EXPECT(Stock{}.area < 0);
+}
+
 static void stock_is_not_put_in_the_first_area_by_accident() {
   Site site = small_site();
   site.links[0].stock.emplace().days = 4;
@@ -154,6 +162,7 @@ int main() {
   an_area_without_sprinklers_gets_no_credit_for_them();
   a_mistake_is_thrown_with_its_place();
   a_bad_value_is_thrown_and_the_next_call_works();
+  no_position_starts_as_a_real_one();
   stock_is_not_put_in_the_first_area_by_accident();
   threads_can_estimate_one_site_at_once();
 }
