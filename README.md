@@ -70,8 +70,9 @@ Each `Scenario` has the `areas` that burn together, and:
 - `holding`: the walls and barely safe gaps that stop it, each with the loss if that one failed.
 
 A mistake in the survey, such as an outline that crosses itself, throws a `fireloss::Refusal` that
-names the part. A negative amount, a coordinate that's out of range or a name that isn't UTF-8 throws
-`fireloss::Stopped`. The library keeps no state, so threads can call it at once.
+names the part. A negative number, a position that was left out, a coordinate that's out of range or
+a name that isn't UTF-8 throws `fireloss::Stopped`, which doesn't name the part. The library keeps no
+state, so threads can call it at once.
 
 Time and memory grow with about the square of a site's size. On a grid of bays with a department in
 each, 100 areas took 0.02 s, 1,000 took 1.5 s, and 5,000 took a minute and 1.3 GB.

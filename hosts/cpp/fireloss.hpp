@@ -23,7 +23,10 @@ using Position = std::int64_t;  // In one of the Site's lists, counted from 0.
 using Money = std::int64_t;
 using Point = fireloss_Point;
 using Separation = fireloss_Separation;
-using Stock = fireloss_Stock;
+
+// What a position is until it's given. The library stops at it, so that a field that was forgotten
+// can't mean the first in its list.
+inline constexpr Position not_given = -1;
 
 struct Hazard {
   std::string name;
@@ -39,7 +42,7 @@ struct Contents {
 struct Area {
   std::string name;
   std::vector<Point> outline;
-  Position hazard = -1;  // This is refused, so that an area can't get the first hazard by accident.
+  Position hazard = not_given;
   bool has_sprinklers = false;
   Money building_value = 0;
   std::vector<Contents> contents;
@@ -59,9 +62,14 @@ struct Department {
   Money daily_value = 0;
 };
 
+struct Stock {
+  std::int64_t days = 0;
+  Position area = not_given;
+};
+
 struct Link {
-  Position supplier = -1;
-  Position customer = -1;
+  Position supplier = not_given;
+  Position customer = not_given;
   std::optional<Stock> stock;
 };
 
@@ -191,10 +199,12 @@ class Lender {
             .daily_value = department.daily_value};
   }
 
+  fireloss_Stock lend(const Stock &stock) { return {.days = stock.days, .area = stock.area}; }
+
   fireloss_Link lend(const Link &link) {
     return {.supplier = link.supplier,
             .customer = link.customer,
-            .stock = {link.stock.has_value(), link.stock.value_or(Stock{})}};
+            .stock = {link.stock.has_value(), link.stock ? lend(*link.stock) : fireloss_Stock{}}};
   }
 };
 
