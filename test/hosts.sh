@@ -20,3 +20,6 @@ diff hosts/cpp/demo.txt $out/demo.txt
 
 compile large_site
 $out/large_site
+
+compile wall_layouts
+$out/wall_layouts

@@ -1,0 +1,73 @@
+// Tests that a site takes about as long to estimate however its walls are laid out and recorded.
+// Each time is compared with that of a site without walls, so the machine's speed doesn't matter.
+#include <algorithm>
+#include <ctime>
+#include <iostream>
+
+#include "fireloss.hpp"
+
+using namespace fireloss;
+
+constexpr std::int64_t side = 32, area_count = side * side, bay_mm = 10'000;
+
+// Under 4 is usual, and work that grows with the cube of the areas takes over 25.
+constexpr double most_times_slower = 12;
+
+static Site empty_site(std::int64_t safe_mm) {
+  Site site;
+  site.hazards = {{"any", {safe_mm, 120}, {safe_mm, 60}}};
+  return site;
+}
+
+// Adds a sprinklered area, measured in bays. It's a department, which supplies the one before it.
+static void add_area(Site &site, std::int64_t column, std::int64_t row, std::int64_t bays = 1) {
+  const Position at = std::ssize(site.areas);
+  const std::int64_t x = column * bay_mm, y = row * bay_mm, right = x + bays * bay_mm;
+  const std::vector<Point> outline = {{x, y}, {right, y}, {right, y + bay_mm}, {x, y + bay_mm}};
+  site.areas.push_back({"bay", outline, 0, true, 1'000, {}, 10});
+  site.departments.push_back({"step", {at}, 1});
+  if (at > 0) site.links.push_back({at, at - 1, std::nullopt});
+}
+
+// A row of sheds that are too far apart for a fire to spread.
+static Site sheds(std::int64_t count) {
+  Site site = empty_site(5'000);
+  for (Position at = 0; at < count; at++) add_area(site, 2 * at, 0);
+  return site;
+}
+
+// One wall parts a corridor from all the units along it.
+static Site corridor() {
+  Site site = sheds(area_count - 1);
+  add_area(site, 0, 1, 2 * area_count);
+  Wall wall{"corridor wall", {area_count - 1}, {}, 60};
+  for (Position unit = 0; unit < area_count - 1; unit++) wall.other_side.push_back(unit);
+  site.walls = {wall};
+  return site;
+}
+
+static double seconds_for(const Site &site) {
+  const std::clock_t start = std::clock();
+  estimate(site);
+  return double(std::clock() - start) / CLOCKS_PER_SEC;
+}
+
+// Each layout's walls hold every fire while the sprinklers work, and none when they fail.
+static bool check(const char *name, const Site &site) {
+  const Estimate found = estimate(site);
+  const bool is_right =
+      found.sprinklers_working.size() == site.areas.size() && found.sprinklers_failed.size() == 1;
+
+  // A busy machine can slow any one run, so the best of three counts.
+  double times_slower = 1e9;
+  for (int run = 0; run < 3 && times_slower > most_times_slower; run++) {
+    times_slower = std::min(times_slower, seconds_for(site) / seconds_for(sheds(area_count)));
+  }
+
+  const bool is_quick = times_slower <= most_times_slower;
+  std::cout << name << ": " << times_slower << " times as long as the sheds"
+            << (is_right ? "" : ", WRONG") << (is_quick ? "\n" : ", TOO SLOW\n");
+  return is_right && is_quick;
+}
+
+int main() { return check("one long wall", corridor()) ? 0 : 1; }
