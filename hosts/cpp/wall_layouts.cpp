@@ -1,6 +1,7 @@
 // Tests that a site takes about as long to estimate however its walls are laid out and recorded.
 // Each time is compared with that of a site without walls, so the machine's speed doesn't matter.
 #include <algorithm>
+#include <cstdlib>
 #include <ctime>
 #include <iostream>
 
@@ -46,6 +47,58 @@ static Site corridor() {
   return site;
 }
 
+// A square of touching bays. A fire could jump two of them, so a wall names those three deep.
+static Site bays() {
+  Site site = empty_site(25'000);
+  for (Position at = 0; at < area_count; at++) add_area(site, at % side, at / side);
+  return site;
+}
+
+static Site walls_along_grid_lines() {
+  Site site = bays();
+  for (const std::int64_t stride : {std::int64_t{1}, side}) {
+    for (std::int64_t line = 1; line < side; line++) {
+      Wall wall{"grid line", {}, {}, 60};
+      for (Position at = 0; at < area_count; at++) {
+        const std::int64_t beyond = at / stride % side - line;
+        if (-3 <= beyond && beyond < 3) (beyond < 0 ? wall.one_side : wall.other_side).push_back(at);
+      }
+
+      site.walls.push_back(wall);
+    }
+  }
+
+  return site;
+}
+
+static Site walls_around_bays() {
+  Site site = bays();
+  for (Position at = 0; at < area_count; at++) {
+    Wall wall{"enclosure", {at}, {}, 60};
+    for (Position other = 0; other < area_count; other++) {
+      const auto across = std::abs(at % side - other % side), up = std::abs(at / side - other / side);
+      if (other != at && std::max(across, up) <= 3) wall.other_side.push_back(other);
+    }
+
+    site.walls.push_back(wall);
+  }
+
+  return site;
+}
+
+// Each slab stands between all the floors below it and all those above.
+static Site tower(std::int64_t floors) {
+  Site site = empty_site(5'000);
+  for (Position at = 0; at < floors; at++) add_area(site, 0, 0);
+  for (Position above = 1; above < floors; above++) {
+    Wall slab{"slab", {}, {}, 60};
+    for (Position at = 0; at < floors; at++) (at < above ? slab.one_side : slab.other_side).push_back(at);
+    site.walls.push_back(slab);
+  }
+
+  return site;
+}
+
 static double seconds_for(const Site &site) {
   const std::clock_t start = std::clock();
   estimate(site);
@@ -70,4 +123,10 @@ static bool check(const char *name, const Site &site) {
   return is_right && is_quick;
 }
 
-int main() { return check("one long wall", corridor()) ? 0 : 1; }
+int main() {
+  bool passes = check("one long wall", corridor());
+  passes &= check("a wall along each grid line", walls_along_grid_lines());
+  passes &= check("a wall around each bay", walls_around_bays());
+  passes &= check("a tower of 120 floors", tower(120));
+  return passes ? 0 : 1;
+}
