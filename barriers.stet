@@ -81,7 +81,9 @@ pub fn find_breached(site: Site, boundaries: [Boundary], areas: [Size]) -> Findi
     }
 
     for wall in boundary.walls {
-      if not boundary.is_held_by(site, wall) { note_need(edit needs, wall, boundary) }
+      if not boundary.is_held_by(site, wall) {
+        note_need(edit needs, wall, boundary.needed.wall_minutes)
+      }
     }
   }
 
@@ -96,52 +98,78 @@ pub fn find_breached(site: Site, boundaries: [Boundary], areas: [Size]) -> Findi
   Findings { gaps, walls }
 }
 
-// The gaps and walls that keep the fire in these areas out of the other groups, each with what the
-// fire would cost without it.
-pub fn find_holding(
-  site: Site,
-  boundaries: [Boundary],
-  groups: [List<Size>],
-  areas: [Size],
-) -> Findings {
+// For each of the fires, the gaps and walls that keep it from the others, each with what the fire
+// would cost without it. A failure is priced once for all of the fires that it would join.
+pub fn find_holding(site: Site, boundaries: [Boundary], fires: [List<Size>]) -> List<Findings> {
   proved require site.is_consistent()
-  claim result.has_highest_loss_first()
+  claim result.size == fires.size, every found in result { found.has_highest_loss_first() }
 
-  burned = Set.of(areas)
-  var gaps = List<GapFinding>(), needs = Map<Size, Minutes>()
+  var fire_of = Map<Size, Size>()
+  for fire, areas in fires {
+    for area in areas { fire_of[area] = fire }
+  }
+
+  var holding = fires.map(_ => Findings { gaps: [], walls: [] })
+  var duties = Map<Size, List<Duty>>()
   for boundary in boundaries {
-    if not boundary.leads_out_of(burned) { continue }
+    (a, b) = (fire_of[boundary.pair.first], fire_of[boundary.pair.second])
+    if a == b { continue }
 
     if boundary.spare_mm() < 0 {
-      for wall in boundary.walls { note_need(edit needs, wall, boundary) }
+      duty = Duty { fires: [a, b], minutes: boundary.needed.wall_minutes }
+      for wall in boundary.walls { duties.get_or_insert(wall, []).push(duty) }
     } else if boundary.spare_mm() < site.gap_margin_mm and not boundary.is_walled_off(site) {
-      gaps.push(boundary.gap_finding(wider_loss(site, groups, areas, [boundary])))
+      gap = boundary.gap_finding(losses.assess(site, fires[a] + fires[b]).total)
+      for fire in [a, b] { holding[fire].gaps.push(gap) }
     }
   }
 
-  var walls = List<WallFinding>()
-  for wall, needed_minutes in needs {
-    opened = boundaries.filter(boundary => boundary.walls.has(wall) and boundary.spare_mm() < 0)
-    loss_if_changed = wider_loss(site, groups, areas, opened)
-    walls.push(WallFinding { wall, needed_minutes, loss_if_changed })
+  for wall, its_duties in duties {
+    for fire, finding in price_failure(site, fires, wall, its_duties) {
+      holding[fire].walls.push(finding)
+    }
   }
 
-  gaps.sort_by(gap => -gap.loss_if_changed)
-  walls.sort_by(wall => (-wall.loss_if_changed, wall.wall))
-  Findings { gaps, walls }
+  holding.map(with_highest_loss_first)
 }
 
-// The loss once the fire in these areas has taken each group that the opened boundaries lead it to.
-fn wider_loss(site: Site, groups: [List<Size>], areas: [Size], opened: [Boundary]) -> Money {
+// Two fires that a wall keeps apart at one boundary, and the rating that it needs there.
+data Duty { fires: [Size; 2], minutes: Minutes }
+
+// The wall's finding for each fire that it stops. It fails along its whole length, so a fire may
+// pass through it more than once.
+fn price_failure(
+  site: Site,
+  fires: [List<Size>],
+  wall: Size,
+  duties: [Duty],
+) -> Map<Size, WallFinding> {
   proved require site.is_consistent()
 
-  var burned = Set.of(areas)
-  while opened.first_where(boundary => boundary.leads_out_of(burned)) is some(way_out) {
-    next = if burned.has(way_out.pair.first) { way_out.pair.second } else { way_out.pair.first }
-    burned.extend(groups.first_where(group => group.has(next)) else panic("each area has a group"))
+  var needs = Map<Size, Minutes>(), sets = graph.UnionFind.new()
+  for duty in duties {
+    _ = sets.union(duty.fires[0], duty.fires[1])
+    for fire in duty.fires { note_need(edit needs, fire, duty.minutes) }
   }
 
-  losses.assess(site, burned.keys()).total
+  var findings = Map<Size, WallFinding>()
+  for _, joined in needs.keys().group_by(fire => sets.find(fire)) {
+    loss_if_changed = losses.assess(site, joined.flat_map(fire => fires[fire])).total
+    for fire in joined {
+      findings[fire] = WallFinding { wall, needed_minutes: needs[fire], loss_if_changed }
+    }
+  }
+
+  findings
+}
+
+fn with_highest_loss_first(found: Findings) -> Findings {
+  claim result.has_highest_loss_first()
+
+  Findings {
+    gaps: found.gaps.sorted_by(gap => -gap.loss_if_changed),
+    walls: found.walls.sorted_by(wall => (-wall.loss_if_changed, wall.wall)),
+  }
 }
 
 // The worst fire among the areas, once the boundaries that are made safe can't be crossed.
@@ -166,13 +194,10 @@ fn worst_loss(
   worst
 }
 
-fn note_need(edit needs: Map<Size, Minutes>, wall: Size, boundary: Boundary) {
-  edit minutes = needs.get_or_insert(wall, 0)
-  minutes = max(minutes, boundary.needed.wall_minutes)
-}
-
-fn Boundary.leads_out_of(self, areas: Set<Size>) -> Bool {
-  areas.has(@pair.first) != areas.has(@pair.second)
+// Keeps the highest rating that's needed under each key.
+fn note_need(edit needs: Map<Size, Minutes>, key: Size, minutes: Minutes) {
+  edit highest = needs.get_or_insert(key, 0)
+  highest = max(highest, minutes)
 }
 
 // How much wider the gap is than it has to be. This is negative if it's too narrow.

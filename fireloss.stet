@@ -88,12 +88,12 @@ fn rank_scenarios(site: Site, pairs: [Neighbors], sprinklers: Sprinklers) -> Lis
   crossings = spread.find_crossings(site, pairs, sprinklers)
   boundaries = barriers.find_boundaries(site, pairs, sprinklers)
   fires = groups.group_areas(site.areas.size, crossings)
+  holding = barriers.find_holding(site, boundaries, fires)
   var scenarios = List<Scenario>()
-  for areas in fires {
+  for at, areas in fires {
     loss = losses.assess(site, areas)
     breached = barriers.find_breached(site, boundaries, areas)
-    holding = barriers.find_holding(site, boundaries, fires, areas)
-    scenarios.push(Scenario { areas, loss, breached, holding })
+    scenarios.push(Scenario { areas, loss, breached, holding: holding[at] })
   }
 
   scenarios.sort_by(scenario => (-scenario.loss.total, scenario.areas[0]))
