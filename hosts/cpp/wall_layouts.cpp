@@ -99,6 +99,20 @@ static Site tower(std::int64_t floors) {
   return site;
 }
 
+// Each floor has 25 rooms, and each two rooms that are near have a wall of their own.
+static Site walls_between_rooms(std::int64_t floors) {
+  Site site = empty_site(15'000);
+  for (Position at = 0; at < floors * 25; at++) {
+    add_area(site, at % 5, at / 5 % 5);
+    for (Position other = 0; other < at; other++) {
+      const auto across = std::abs(at % 5 - other % 5), up = std::abs(at / 5 % 5 - other / 5 % 5);
+      if (std::max(across, up) <= 2) site.walls.push_back({"partition", {other}, {at}, 60});
+    }
+  }
+
+  return site;
+}
+
 static double seconds_for(const Site &site) {
   const std::clock_t start = std::clock();
   estimate(site);
@@ -128,5 +142,6 @@ int main() {
   passes &= check("a wall along each grid line", walls_along_grid_lines());
   passes &= check("a wall around each bay", walls_around_bays());
   passes &= check("a tower of 120 floors", tower(120));
+  passes &= check("a wall between each two rooms", walls_between_rooms(10));
   return passes ? 0 : 1;
 }
