@@ -45,14 +45,11 @@ pub spec fn Findings.has_highest_loss_first(self) -> Bool {
 pub type Boundary { pair: Neighbors, needed: Separation, walls: List<Size>, is_crossed: Bool }
 
 pub fn find_boundaries(site: Site, pairs: [Neighbors], sprinklers: Sprinklers) -> List<Boundary> {
+  index = spread.WallIndex.of(site.walls)
   pairs.map(pair => {
-    var walls = List<Size>()
-    for at, wall in site.walls {
-      if spread.separates(wall, pair) { walls.push(at) }
-    }
-
+    walls = index.between(site.walls, pair)
     needed = spread.needed_between(site, pair, sprinklers)
-    Boundary { pair, needed, walls, is_crossed: spread.fire_crosses(site, pair, sprinklers) }
+    Boundary { pair, needed, walls, is_crossed: spread.fire_crosses(site, walls, pair, sprinklers) }
   })
 }
 
@@ -67,9 +64,12 @@ pub fn find_breached(site: Site, boundaries: [Boundary], areas: [Size]) -> Findi
 
   whole_loss = losses.assess(site, areas).total
   var gaps = List<GapFinding>(), needs = Map<Size, Minutes>(), joined = graph.UnionFind.new()
+  var walls_to_try = Set<Size>()
   for boundary in crossed {
-    // Most gaps join areas that earlier boundaries have joined already, and those need no trial.
+    // Most boundaries join areas that earlier ones have joined already, and those need no trial.
     has_way_around = not joined.union(boundary.pair.first, boundary.pair.second)
+    if not has_way_around { walls_to_try.extend(boundary.walls) }
+
     if boundary.walls.is_empty() {
       loss = if has_way_around {
         whole_loss
@@ -89,7 +89,12 @@ pub fn find_breached(site: Site, boundaries: [Boundary], areas: [Size]) -> Findi
 
   var walls = List<WallFinding>()
   for wall, needed_minutes in needs {
-    loss_if_changed = worst_loss(site, areas, crossed, other => other.only_fails_at(site, wall))
+    loss_if_changed = if walls_to_try.has(wall) {
+      worst_loss(site, areas, crossed, other => other.only_fails_at(site, wall))
+    } else {
+      whole_loss
+    }
+
     walls.push(WallFinding { wall, needed_minutes, loss_if_changed })
   }
 
@@ -204,7 +209,7 @@ fn note_need(edit needs: Map<Size, Minutes>, key: Size, minutes: Minutes) {
 fn Boundary.spare_mm(self) -> Int { @pair.gap_mm - @needed.gap_mm }
 
 fn Boundary.is_walled_off(self, site: Site) -> Bool {
-  not @walls.is_empty() and @walls.all(wall => @is_held_by(site, wall))
+  spread.is_walled_off(site.walls, @walls, @needed.wall_minutes)
 }
 
 fn Boundary.is_held_by(self, site: Site, wall: Size) -> Bool {

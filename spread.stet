@@ -82,7 +82,8 @@ pub spec fn are_among(pairs: [Neighbors], area_count: Int) -> Bool {
 pub fn find_crossings(site: Site, pairs: [Neighbors], sprinklers: Sprinklers) -> List<Neighbors> {
   claim result == crossings_among(site, pairs, sprinklers)
 
-  pairs.filter(pair => fire_crosses(site, pair, sprinklers))
+  index = WallIndex.of(site.walls)
+  pairs.filter(pair => fire_crosses(site, index.between(site.walls, pair), pair, sprinklers))
 }
 
 pub spec fn crossings_among(site: Site, pairs: [Neighbors], sprinklers: Sprinklers) -> [Neighbors] {
@@ -187,11 +188,13 @@ spec fn table_entry(site: Site, at: Size, sprinklers: Sprinklers) -> Separation?
   }
 }
 
-pub fn fire_crosses(site: Site, pair: Neighbors, sprinklers: Sprinklers) -> Bool {
+// `between` has the positions of the walls between the two areas.
+pub fn fire_crosses(site: Site, between: [Size], pair: Neighbors, sprinklers: Sprinklers) -> Bool {
+  proved require are_between(between, site.walls, pair)
   claim result == is_crossing(site, pair, sprinklers)
 
   needed = needed_between(site, pair, sprinklers)
-  pair.gap_mm < needed.gap_mm and not is_walled_off(site.walls, pair, needed.wall_minutes)
+  pair.gap_mm < needed.gap_mm and not is_walled_off(site.walls, between, needed.wall_minutes)
 }
 
 // A fire could start on either side, so the more demanding area decides.
@@ -208,12 +211,73 @@ fn needed_by(site: Site, area: Area, sprinklers: Sprinklers) -> Separation {
 }
 
 // Several walls between the same two areas are sections of one boundary, so each has to hold.
-fn is_walled_off(walls: [Wall], pair: Neighbors, minutes: Minutes) -> Bool {
+pub fn is_walled_off(walls: [Wall], between: [Size], minutes: Minutes) -> Bool {
   // One wall of unknown rating is enough to let the fire through.
-  claim if walls.any(wall => separates(wall, pair) and wall.rating_minutes is none) { not result }
+  claim if between.any(at => walls.get(at) is some(wall) and wall.rating_minutes is none) {
+    not result
+  }
 
-  walls.any(wall => separates(wall, pair))
-    and walls.all(wall => withstands(wall, minutes) or not separates(wall, pair))
+  not between.is_empty() and between.all(at => withstands(walls[at], minutes))
+}
+
+// The positions of the walls that name each area, so that a pair needn't look through them all.
+pub type WallIndex { by_area: Map<Size, List<Size>> }
+
+pub fn WallIndex.of(walls: [Wall]) -> WallIndex {
+  claim result.covers(walls)
+
+  var index = WallIndex { by_area: Map() }
+  for at, wall in walls {
+    invariant index.covers(walls[..at])
+
+    areas = wall.one_side + wall.other_side
+    for next, area in areas {
+      invariant index.covers(walls[..at]) and every done in areas[..next] { index.lists(done, at) }
+
+      index.add(area, at)
+    }
+  }
+
+  index
+}
+
+// The walls are added in order, so one that names an area twice is still listed once.
+fn WallIndex.add(edit self, area: Size, wall: Size) {
+  claim @lists(area, wall)
+  claim every a: Size {
+    every w: Size {
+      if (old self).lists(a, w) { @lists(a, w) }
+    }
+  }
+
+  edit named = @by_area.get_or_insert(area, [])
+  if named.last() != wall { named.push(wall) }
+}
+
+spec fn WallIndex.lists(self, area: Size, wall: Size) -> Bool {
+  @by_area.get(area) is some(named) and named.has(wall)
+}
+
+spec fn WallIndex.covers(self, walls: [Wall]) -> Bool {
+  every at, wall in walls {
+    every area in wall.one_side + wall.other_side { @lists(area, at) }
+  }
+}
+
+pub fn WallIndex.between(self, walls: [Wall], pair: Neighbors) -> List<Size> {
+  proved require @covers(walls)
+  claim are_between(result, walls, pair)
+
+  named = @by_area.get(pair.first) else return []
+  named.filter(at => separates(walls[at], pair))
+}
+
+// These are the positions of just the walls that stand between the two areas.
+pub spec fn are_between(between: [Size], walls: [Wall], pair: Neighbors) -> Bool {
+  (every at in between { at < walls.size and separates(walls[at], pair) })
+    and every at, wall in walls {
+      if separates(wall, pair) { between.has(at) }
+    }
 }
 
 pub fn separates(wall: Wall, pair: Neighbors) -> Bool {
