@@ -47,6 +47,16 @@ test "a wall that fails does so along its whole length" {
   expect found.walls == [WallFinding { wall: 0, needed_minutes: 120, loss_if_changed: 7 }]
 }
 
+test "a wall that fails only joins the fires that it kept apart" {
+  var areas =
+    [(0, 1), (10_000, 2), (90_000, 4), (100_000, 8)].map(((x, value)) => shed(x, value: value))
+  areas[3].hazard = 1
+  found = estimate(site_of(areas, [wall([0, 2], [1, 3], 240)])).sprinklers_failed
+  heavy = WallFinding { wall: 0, needed_minutes: 240, loss_if_changed: 12 }
+  light = WallFinding { wall: 0, needed_minutes: 120, loss_if_changed: 3 }
+  expect found.flat_map(scenario => scenario.holding.walls) == [heavy, heavy, light, light]
+}
+
 test "a safe gap is listed if it has less than the margin to spare, and no wall makes up for it" {
   var site = site_of([shed(0, value: 1), shed(20_000, value: 8), shed(41_000, value: 2)])
   expect worst(site).holding.gaps == []
