@@ -228,8 +228,6 @@ pub fn WallIndex.of(walls: [Wall]) -> WallIndex {
 
   var index = WallIndex { by_area: Map() }
   for at, wall in walls {
-    invariant index.covers(walls[..at])
-
     areas = wall.one_side + wall.other_side
     for next, area in areas {
       invariant index.covers(walls[..at]) and every done in areas[..next] { index.lists(done, at) }
