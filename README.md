@@ -40,7 +40,8 @@ int main() {
 
 ## What goes in
 Parts refer to each other by their positions in these lists. Amounts are whole numbers in one unit
-of your choice. Coordinates are millimeters, within 1,000 km of an origin of your choice.
+of your choice, and one that's left out is 0, as is `rebuild_days`. Coordinates are millimeters,
+within 1,000 km of an origin of your choice.
 
 | In a `Site` | What it says |
 |-|-|
@@ -53,8 +54,9 @@ of your choice. Coordinates are millimeters, within 1,000 km of an origin of you
 
 **Spread.** A fire passes between two areas that are nearer than the safe gap of either, unless
 there's a wall between them with the rating that both need. A wall only protects the areas that it
-names, so name all that are near it, including those that just meet at a corner. Draw a conveyor
-bridge or a tunnel as a thin area.
+names, so name all that are near it, including those that just meet at a corner. If several walls
+name the same two areas, the weakest decides. So where they stand one behind another, as floors do,
+name those two only on the strongest. Draw a conveyor bridge or a tunnel as a thin area.
 
 **Stoppages.** A department stops until its burned areas are rebuilt. Its customers stop for as long,
 less the days of their stock if that hasn't burned, and so on down the links. If only a part of a
@@ -75,7 +77,9 @@ a name that isn't UTF-8 throws `fireloss::Stopped`, which doesn't name the part.
 state, so threads can call it at once.
 
 Time and memory grow with about the square of a site's size. On a grid of bays with a department in
-each, 100 areas took 0.02 s, 1,000 took 1.5 s, and 5,000 took a minute and 1.3 GB.
+each, 100 areas took 0.005 s, 1,000 took 0.4 s, and 5,000 took 11 s and 1.3 GB. Each gap that's
+reported is priced, so keep `gap_margin_mm` to a few meters. With a margin that took in the whole
+site, time grew with the cube, and 500 areas took 6 s.
 
 ## What's proved, and what's tested
 These are proved of every estimate that the library returns:
@@ -106,7 +110,7 @@ The proofs stop at these, which are only tested:
 | That one outline is inside another. The proofs define that by counting windings around its first corner, as the code does | A model that measures slanted, hollow and nested shapes in another way |
 | What the `breached` and `holding` lists hold, their prices, and their order where prices are equal | A model that changes each gap and wall in turn, on generated sites |
 | Which mistake a refusal names, and its message | Examples |
-| The C++ header | The programs in hosts/cpp |
+| The C++ header, and how long a call takes | The programs in hosts/cpp |
 
 The losses on generated sites are also compared with a model that runs the factory a day at a time.
 
