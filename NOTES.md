@@ -1,24 +1,8 @@
 # Notes
 
 ## Open questions about the spec
-The spec is a brief. For the first two questions the library gives the smaller loss, so they matter
-most. For the rest it gives the larger.
-
-- **Does the factory make the best use of its stock?** Here it does, so a department's own stoppage
-  and a supplier's overlap fully. Say a fire stops a fuel store for 100 days and a dye house for 30,
-  and the boiler between them has fuel for 30. The dye house loses 70 days. It would lose all 100 if
-  the boiler burned that fuel while the dye house was being rebuilt.
 - **Should an amount that a C++ caller leaves out be refused?** Here it's 0, as a yard's building
   value would be. So an area whose `rebuild_days` was forgotten stops no production, with no warning.
-- **What do working sprinklers do?** Here they shorten the gap and lower the wall rating that an area
-  needs, by the insurer's table. They never save a part of an area that's alight, and never stop a
-  fire between areas that touch and have no rated wall.
-- **Are two walls between the same two areas side by side, or one behind the other?** Here they're
-  sections of one boundary, so the weakest decides. Listing a weak or unrated wall as well as a good
-  one, or naming more areas on it, can therefore raise the loss.
-- **Can a fire cross a gap in one direction only?** Here it can't. The spec speaks of groups, so the
-  more demanding of the two areas decides for both.
-- **Does a stoppage end with the policy's indemnity period?** The spec names none, so it isn't cut off.
 
 ## Rules that must always hold
 1. Each area's value is counted at most once in a scenario, and the items sum to its total.
@@ -30,6 +14,16 @@ most. For the rest it gives the larger.
 7. A survey that makes no sense is refused, and never turned into a low estimate.
 
 ## Other rules
+- The factory makes the best use of its stock, so a department's own stoppage and a supplier's
+  overlap fully. Say a fire stops a fuel store for 100 days and a dye house for 30, and the boiler
+  between them has fuel for 30. The dye house loses 70 days.
+- No indemnity period cuts a stoppage short.
+- Working sprinklers shorten the gap and lower the wall rating that an area needs, by the insurer's
+  table. They never save a part of an area that's alight, and never stop a fire between areas that
+  touch and have no rated wall.
+- Of several walls between two areas, the weakest decides. Listing a weak or unrated wall as well as
+  a good one, or naming more areas on it, can therefore raise the loss.
+- A fire crosses a gap both ways or neither, so the more demanding area decides for both.
 - A gap is the shortest distance between two outlines, rounded down to a millimeter. A gap or a
   rating that equals the insurer's figure is enough. Another building in between gives no shelter.
 - An outline may run either way, repeat a corner, and touch or retrace itself. One that crosses
