@@ -36,6 +36,24 @@ static Site small_site() {
           .links = {{.supplier = 0, .customer = 1, .stock = Stock{.days = 4, .area = 3}}}};
 }
 
+// README.md's example.
+static Site mill_and_store() {
+  Site site;
+  site.hazards = {{"ordinary", {15'000, 120}, {8'000, 60}}};
+  site.areas = {
+      {"mill", {{0, 0}, {30'000, 0}, {30'000, 20'000}, {0, 20'000}}, 0, true, 500, {{"saws", 200}}, 90},
+      {"store", {{40'000, 0}, {60'000, 0}, {60'000, 20'000}, {40'000, 20'000}}, 0, true, 300, {}, 60},
+  };
+  site.departments = {{.name = "milling", .areas = {0}, .daily_value = 2}};
+  return site;
+}
+
+static bool has_worst_losses(const Site &site, Money working, Money failed) {
+  const Estimate found = estimate(site);
+  return found.sprinklers_working[0].loss.total == working &&
+         found.sprinklers_failed[0].loss.total == failed;
+}
+
 template <class Error>
 static Error error_from(const Site &site) {
   try {
@@ -46,6 +64,29 @@ static Error error_from(const Site &site) {
 
   std::cerr << "the site should have been refused\n";
   std::exit(1);
+}
+
+static std::string text_of(const fireloss_Subject &subject) {
+  switch (subject.kind) {
+    case fireloss_Subject_hazard: return "hazard " + std::to_string(subject.hazard);
+    case fireloss_Subject_area: return "area " + std::to_string(subject.area);
+    case fireloss_Subject_wall: return "wall " + std::to_string(subject.wall);
+    case fireloss_Subject_department: return "department " + std::to_string(subject.department);
+    case fireloss_Subject_link: return "link " + std::to_string(subject.link);
+    default: return "the site";
+  }
+}
+
+// Whether the refusal has that subject, and a message that begins with it and has all the words.
+static bool is_refused(const Site &site, const std::string &subject,
+                       const std::vector<std::string> &words = {}) {
+  const auto refusal = error_from<Refusal>(site);
+  const std::string message = refusal.what();
+  for (const std::string &word : words) {
+    if (message.find(word) == std::string::npos) return false;
+  }
+
+  return text_of(refusal.subject) == subject && message.starts_with(subject + " ");
 }
 
 static void every_field_of_a_scenario_arrives() {
@@ -139,6 +180,57 @@ static void stock_is_not_put_in_the_first_area_by_accident() {
   error_from<Stopped>(site);
 }
 
+static void a_negative_figure_is_placed() {
+  std::vector<Site> sites(3, mill_and_store());
+  sites[0].areas[1].building_value = -300;
+  sites[1].walls = {{"party wall", {0}, {1}, -60}};
+  sites[2].gap_margin_mm = -1;
+  EXPECT(is_refused(sites[0], "area 1", {"store", "negative", "building value"}));
+  EXPECT(is_refused(sites[1], "wall 0", {"party wall", "negative", "rating"}));
+  EXPECT(is_refused(sites[2], "the site", {"negative", "margin"}));
+}
+
+static void a_coordinate_past_the_limit_is_placed() {
+  const auto with_store_moved = [](std::int64_t north_mm) {
+    Site site = mill_and_store();
+    for (Point &corner : site.areas[1].outline) corner.y += north_mm;
+    return site;
+  };
+
+  EXPECT(has_worst_losses(with_store_moved(999'980'000), 880, 880));
+  EXPECT(is_refused(with_store_moved(999'980'001), "area 1", {"store", "1,000 km"}));
+  EXPECT(is_refused(with_store_moved(5'700'000'000), "area 1", {"store", "1,000 km"}));
+}
+
+static void a_name_that_is_not_utf8_is_placed() {
+  Site site = mill_and_store();
+  site.areas[1].name = "S\xe4ge";
+  EXPECT(is_refused(site, "area 1"));
+  EXPECT(std::string(error_from<Refusal>(site).what()) == "area 1 has a name that isn't UTF-8");
+
+  site.areas[1].name = "Säge";
+  EXPECT(has_worst_losses(site, 880, 1'180));
+}
+
+static void stock_needs_an_area_but_not_days() {
+  Site site = mill_and_store();
+  site.departments.push_back({"packing", {1}, 3});
+  site.links = {{0, 1, Stock{.days = 30}}};
+  EXPECT(is_refused(site, "link 0", {"stock", "left out"}));
+
+  site.links[0].stock = Stock{.area = 1};
+  EXPECT(has_worst_losses(site, 1'150, 1'450));
+}
+
+static void a_hazard_that_is_left_out_or_huge_is_placed() {
+  Site site = mill_and_store();
+  site.areas[1].hazard = Area{}.hazard;
+  EXPECT(is_refused(site, "area 1", {"store", "hazard", "left out"}));
+
+  site.areas[1].hazard = INT64_MAX;
+  EXPECT(is_refused(site, "area 1", {"store", "hazard"}));
+}
+
 static void threads_can_estimate_one_site_at_once() {
   const Site site = small_site();
   std::vector<std::future<void>> threads;
@@ -164,5 +256,10 @@ int main() {
   a_bad_value_is_thrown_and_the_next_call_works();
   no_position_starts_as_a_real_one();
   stock_is_not_put_in_the_first_area_by_accident();
+  a_negative_figure_is_placed();
+  a_coordinate_past_the_limit_is_placed();
+  a_name_that_is_not_utf8_is_placed();
+  stock_needs_an_area_but_not_days();
+  a_hazard_that_is_left_out_or_huge_is_placed();
   threads_can_estimate_one_site_at_once();
 }
