@@ -14,6 +14,9 @@ compile() {
 compile tests
 $out/tests
 
+compile every_field
+$out/every_field
+
 compile demo
 $out/demo > $out/demo.txt
 diff hosts/cpp/demo.txt $out/demo.txt
