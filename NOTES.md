@@ -12,6 +12,7 @@
 5. A department stops for as long as its own damage or its suppliers force it to, and no longer.
 6. The first scenario is the worst, and working sprinklers never make it worse.
 7. A survey that makes no sense is refused, and never turned into a low estimate.
+8. Every mistake in a survey comes back as a refusal that says where it is.
 
 ## Other rules
 - The factory makes the best use of its stock, so a department's own stoppage and a supplier's
@@ -31,6 +32,12 @@
   to be drawn the other way around from the outside. One that encloses nothing is refused too.
 - One crossing may be accepted: a spike of no width through an edge, where each of the two also
   doubles back along the other. No floor is inside out then, and gaps are measured to it as drawn.
+- A part is refused if it has a negative amount, number of days, gap or rating, a position that's
+  left out or refers to nothing, or a name that isn't UTF-8. A mistake in an item of contents is its
+  area's, and a negative `gap_margin_mm` is the site's.
+- The limit of 1,000 km is on each of x and y, and a corner at just 1,000 km is accepted.
+- A name that isn't UTF-8 isn't quoted in a message, which gives the part's position alone.
+- Of several mistakes in a survey, a refusal names any one.
 - A hazard is refused if a gap or a rating in it is 0, or is higher with sprinklers than without.
 - A wall is refused if one side is empty, or if an area is on both sides.
 - A site is refused if it has no areas, or if all its property, plus all its production for the

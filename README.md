@@ -71,10 +71,19 @@ Each `Scenario` has the `areas` that burn together, and:
   among these areas if that one alone were made safe.
 - `holding`: the walls and barely safe gaps that stop it, each with the loss if that one failed.
 
-A mistake in the survey, such as an outline that crosses itself, throws a `fireloss::Refusal` that
-names the part. A negative number, a position that was left out, a coordinate that's out of range or
-a name that isn't UTF-8 throws `fireloss::Stopped`, which doesn't name the part. The library keeps no
-state, so threads can call it at once.
+Any mistake in the survey throws a `fireloss::Refusal`. Its `subject` is the part that has the
+mistake, and `what()` is a message such as "area 1 (store) has a negative figure: its building
+value". Its `fault` is the kind of mistake. checks.stet lists them all, and these are for one value:
+
+| `fireloss_Fault_…` | The mistake |
+|-|-|
+| `negative_figure` | A negative amount, number of days, gap or rating |
+| `unknown_hazard`, `unknown_area`, `unknown_department` | A position that's left out, negative or too large |
+| `coordinate_too_far` | An x or a y that's more than 1,000 km from the origin |
+| `name_not_utf8` | A name that isn't UTF-8 |
+
+`fireloss::Stopped` means a bug in the library. The library keeps no state, so threads can call it
+at once.
 
 Time and memory grow with about the square of a site's size. On a grid of bays with a department in
 each, 100 areas took 0.005 s, 1,000 took 0.4 s, and 5,000 took 11 s and 1.3 GB. Each gap that's

@@ -3,6 +3,7 @@
 import ./outlines
 import ./survey { Area, Hazard, Link, Site, Wall }
 
+// Callers see each fault as its row's number, so a new one goes at the end.
 pub table Fault          | complaint: Str {
   no_areas               | "has no areas"
   too_valuable           | "is worth more than a 64-bit total can hold, so use a larger unit"
@@ -15,12 +16,28 @@ pub table Fault          | complaint: Str {
   empty_side             | "has no area on one of its sides"
   area_on_both_sides     | "has the same area on both sides"
   unknown_department     | "refers to a department that isn't on the site"
+  negative_figure        | "has a negative figure"
+  coordinate_too_far     | "has a coordinate more than 1,000 km from the origin"
+  name_not_utf8          | "has a name that isn't UTF-8"
 }
 
 // The part of the survey that has a fault, by its position.
 pub type Subject = site | hazard(Size) | area(Size) | wall(Size) | department(Size) | link(Size)
 
 pub data Refusal { fault: Fault, subject: Subject, message: Text }
+
+// `detail` says where the fault is within the part.
+pub fn Refusal.of(subject: Subject, name: Str?, fault: Fault, detail: Str? = none) -> Refusal {
+  var message: Text = match subject {
+    :site => "the site"
+    :hazard(at) | :area(at) | :wall(at) | :department(at) | :link(at) => "{subject.name} {at}"
+  }
+
+  if name is some(text) { message.add(" ({text})") }
+  message.add(" {fault.complaint}")
+  if detail is some(text) { message.add(": {text}") }
+  Refusal { fault, subject, message }
+}
 
 // All that's asked of a survey, apart from the shapes of its outlines.
 pub spec fn makes_sense(site: Site) -> Bool {
@@ -158,14 +175,13 @@ fn loss_ceiling(site: Site) -> Int? {
 }
 
 fn refusal(site: Site, subject: Subject, fault: Fault) -> Refusal {
-  name = match subject {
-    :site => "the site"
-    :hazard(at) => "hazard {at} ({site.hazards[at].name})"
-    :area(at) => "area {at} ({site.areas[at].name})"
-    :wall(at) => "wall {at} ({site.walls[at].name})"
-    :department(at) => "department {at} ({site.departments[at].name})"
-    :link(at) => "link {at}"
+  name: Str? = match subject {
+    :hazard(at) => site.hazards[at].name
+    :area(at) => site.areas[at].name
+    :wall(at) => site.walls[at].name
+    :department(at) => site.departments[at].name
+    :site | :link(_) => none
   }
 
-  Refusal { fault, subject, message: "{name} {fault.complaint}" }
+  Refusal.of(subject, name, fault)
 }

@@ -3,6 +3,7 @@
 import ./barriers { Findings }
 import ./checks { Refusal }
 import ./groups
+import ./intake
 import ./losses { Loss }
 import ./outlines
 import ./spread { Neighbors, Sprinklers }
@@ -24,8 +25,13 @@ pub data Scenario {
 // losses, the one with the earlier area comes first.
 pub data Estimate { sprinklers_working: List<Scenario>, sprinklers_failed: List<Scenario> }
 
+// Estimates a survey as the caller wrote it, or says where it has a mistake.
+export fn estimate_survey(written: intake.Site) -> Estimate fails Refusal {
+  estimate(intake.read_site(written))
+}
+
 // Works out every fire that the site could have, with its sprinklers working and without.
-export fn estimate(site: Site) -> Estimate fails Refusal {
+pub fn estimate(site: Site) -> Estimate fails Refusal {
   claim succeeds
     == (checks.makes_sense(site) and every area in site.areas {
       not outlines.crosses_itself(area.outline) and not outlines.is_flat(area.outline)

@@ -43,6 +43,10 @@ test "any survey is estimated or refused, and never panics" (site: Site) {
   _ = estimate(site) catch _ { return }
 }
 
+test "any survey that C++ could write is estimated or refused" (written: intake.Site) {
+  _ = estimate_survey(written) catch _ { return }
+}
+
 test "every fire agrees with the model" (sketch: Sketch, sprinklers_work: Bool) {
   plan = sketch.model()
   site = plan.site

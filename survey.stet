@@ -1,5 +1,5 @@
-// What the surveyor passes in. Its parts refer to each other by their positions in the Site's
-// lists, counted from 0. Names are only labels, for messages and for the caller's reports.
+// A survey, once intake.stet has read it. Its parts refer to each other by their positions in the
+// Site's lists, counted from 0. Names are only labels, for messages and for the caller's reports.
 
 import ./geometry { Point }
 

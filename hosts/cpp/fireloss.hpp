@@ -1,5 +1,5 @@
 // The library as C++20 sees it: values that own their contents, and exceptions for failures.
-// The generated header, fireloss.h, says what each field means.
+// survey.stet says what each field of a Site means, and the generated fireloss.h covers an Estimate.
 #pragma once
 
 #include <cstdint>
@@ -24,7 +24,7 @@ using Money = std::int64_t;
 using Point = fireloss_Point;
 using Separation = fireloss_Separation;
 
-// What a position is until it's given. The library stops at it, so that a field that was forgotten
+// What a position is until it's given. The library refuses it, so that a field that was forgotten
 // can't mean the first in its list.
 inline constexpr Position not_given = -1;
 
@@ -130,8 +130,7 @@ struct Refusal : std::invalid_argument {
         subject(refusal.subject) {}
 };
 
-// The call was stopped, and `what()` says why. A number that's out of range or a name that isn't
-// UTF-8 does that before any work begins. A bug in the library would too.
+// A bug in the library stopped the call, and `what()` says where. No mistake in a survey does that.
 struct Stopped : std::runtime_error {
   using std::runtime_error::runtime_error;
 };
@@ -164,7 +163,10 @@ class Lender {
 
   Position lend(Position position) { return position; }
   Point lend(Point point) { return point; }
-  fireloss_Text lend(const std::string &text) { return {text.data(), text.size(), 0}; }
+
+  fireloss_U8List lend(const std::string &name) {
+    return {reinterpret_cast<std::uint8_t *>(const_cast<char *>(name.data())), name.size(), 0};
+  }
 
   fireloss_Hazard lend(const Hazard &hazard) {
     return {.name = lend(hazard.name),
@@ -260,7 +262,7 @@ inline Estimate estimate(const Site &site) {
       &heap, [](fireloss_Heap *used) { fireloss_free_heap(used); });
 
   fireloss_EstimateOrRefusal answer;
-  switch (fireloss_try_estimate(&heap, &lent, &answer)) {
+  switch (fireloss_try_estimate_survey(&heap, &lent, &answer)) {
     case fireloss_RETURNED: break;
     case fireloss_OUT_OF_MEMORY: throw std::bad_alloc();
     default: throw Stopped(fireloss_stopped());

@@ -113,10 +113,16 @@ static void a_bad_value_is_thrown_and_the_next_call_works() {
   sites[3].walls[0].rating_minutes = -60;
   sites[4].links[0].stock->days = -1;
   sites[5].areas[0].name = "Brenn\xf6" "fen";
-  const char *mentions[] = {"Money", "Coordinate", "Size", "Minutes", "Days", "isn't of its type"};
+  const char *messages[] = {
+      "area 1 (store) has a negative figure: the value of contents item 0 (machines)",
+      "area 0 (mill) has a coordinate more than 1,000 km from the origin: the x of corner 0",
+      "area 0 (mill) refers to a hazard that isn't in the table: "
+      "the position of its hazard is left out or negative",
+      "wall 0 (mill wall) has a negative figure: its rating",
+      "link 0 has a negative figure: its days of stock",
+      "area 0 has a name that isn't UTF-8"};
   for (std::size_t at = 0; at < sites.size(); at++) {
-    const std::string message = error_from<Stopped>(sites[at]).what();
-    EXPECT(message.find(mentions[at]) != std::string::npos);
+    EXPECT(std::string(error_from<Refusal>(sites[at]).what()) == messages[at]);
     EXPECT(estimate(small_site()).sprinklers_failed[0].loss.total == 7'421);
   }
 }
@@ -132,7 +138,7 @@ static void no_position_starts_as_a_real_one() {
 static void stock_is_not_put_in_the_first_area_by_accident() {
   Site site = small_site();
   site.links[0].stock.emplace().days = 4;
-  error_from<Stopped>(site);
+  EXPECT(is_refused(site, "link 0"));
 }
 
 static void a_negative_figure_is_placed() {

@@ -1,0 +1,180 @@
+// Reads a survey as the caller wrote it. survey.stet says what each field means.
+//
+// The types here hold whatever C++ can, so they must have no `where`, Size or Text. A value that
+// didn't fit one would stop the call before it began, and nothing could say which part had it.
+
+import ./checks { Fault, Refusal, Subject }
+import ./geometry { Coordinate }
+import ./survey
+
+pub data Separation { gap_mm: Int, wall_minutes: Int }
+pub data Hazard { name: List<u8>, unsprinklered: Separation, sprinklered: Separation }
+pub data Point { x: Int, y: Int }
+pub data Contents { name: List<u8>, value: Int }
+
+pub data Area {
+  name: List<u8>,
+  outline: List<Point>,
+  hazard: Int,
+  has_sprinklers: Bool,
+  building_value: Int,
+  contents: List<Contents>,
+  rebuild_days: Int,
+}
+
+pub data Wall { name: List<u8>, one_side: List<Int>, other_side: List<Int>, rating_minutes: Int? }
+pub data Department { name: List<u8>, areas: List<Int>, daily_value: Int }
+pub data Stock { days: Int, area: Int }
+pub data Link { supplier: Int, customer: Int, stock: Stock? }
+
+pub data Site {
+  hazards: List<Hazard>,
+  areas: List<Area>,
+  walls: List<Wall>,
+  departments: List<Department>,
+  links: List<Link>,
+  gap_margin_mm: Int,
+}
+
+// A fault that has yet to be placed, and where it is within its part.
+type Mistake { fault: Fault, detail: Text? }
+
+// Only refuses what a survey.Site can't hold. The checks look at whether it makes sense.
+pub fn read_site(written: Site) -> survey.Site fails Refusal {
+  survey.Site {
+    hazards: List.filled_by(written.hazards.size, at => {
+      read_hazard(written.hazards[at]) catch mistake { fail placed(written, :hazard(at), mistake) }
+    }),
+    areas: List.filled_by(written.areas.size, at => {
+      read_area(written.areas[at]) catch mistake { fail placed(written, :area(at), mistake) }
+    }),
+    walls: List.filled_by(written.walls.size, at => {
+      read_wall(written.walls[at]) catch mistake { fail placed(written, :wall(at), mistake) }
+    }),
+    departments: List.filled_by(written.departments.size, at => {
+      read_department(written.departments[at]) catch mistake {
+        fail placed(written, :department(at), mistake)
+      }
+    }),
+    links: List.filled_by(written.links.size, at => {
+      read_link(written.links[at]) catch mistake { fail placed(written, :link(at), mistake) }
+    }),
+    gap_margin_mm: read_figure(written.gap_margin_mm, "its gap margin") catch mistake {
+      fail placed(written, :site, mistake)
+    },
+  }
+}
+
+fn read_hazard(hazard: Hazard) -> survey.Hazard {
+  (dry, wet) = (hazard.unsprinklered, hazard.sprinklered)
+  survey.Hazard {
+    name: read_name(hazard.name),
+    unsprinklered: survey.Separation {
+      gap_mm: read_figure(dry.gap_mm, "its safe gap without sprinklers"),
+      wall_minutes: read_figure(dry.wall_minutes, "its wall rating without sprinklers"),
+    },
+    sprinklered: survey.Separation {
+      gap_mm: read_figure(wet.gap_mm, "its safe gap with sprinklers"),
+      wall_minutes: read_figure(wet.wall_minutes, "its wall rating with sprinklers"),
+    },
+  }
+}
+
+fn read_area(area: Area) -> survey.Area {
+  survey.Area {
+    name: read_name(area.name),
+    outline: List.filled_by(area.outline.size, at => read_corner(area.outline[at], at)),
+    hazard: read_position(area.hazard, :unknown_hazard, "its hazard"),
+    has_sprinklers: area.has_sprinklers,
+    building_value: read_figure(area.building_value, "its building value"),
+    contents: List.filled_by(area.contents.size, at => read_contents(area.contents[at], at)),
+    rebuild_days: read_figure(area.rebuild_days, "its days to rebuild"),
+  }
+}
+
+fn read_corner(corner: Point, at: Size) -> geometry.Point {
+  geometry.Point { x: read_coordinate(corner.x, "x", at), y: read_coordinate(corner.y, "y", at) }
+}
+
+fn read_contents(item: Contents, at: Size) -> survey.Contents {
+  name = read_name(item.name) catch mistake {
+    fail Mistake { ..mistake, detail: "that of contents item {at}" }
+  }
+
+  value = read_figure(item.value, "the value") catch mistake {
+    fail Mistake { ..mistake, detail: "the value of contents item {at} ({name})" }
+  }
+
+  survey.Contents { name, value }
+}
+
+fn read_wall(wall: Wall) -> survey.Wall {
+  survey.Wall {
+    name: read_name(wall.name),
+    one_side: read_area_positions(wall.one_side),
+    other_side: read_area_positions(wall.other_side),
+    rating_minutes: wall.rating_minutes.map(minutes => read_figure(minutes, "its rating")),
+  }
+}
+
+fn read_department(department: Department) -> survey.Department {
+  survey.Department {
+    name: read_name(department.name),
+    areas: read_area_positions(department.areas),
+    daily_value: read_figure(department.daily_value, "its daily value"),
+  }
+}
+
+fn read_link(link: Link) -> survey.Link {
+  survey.Link {
+    supplier: read_position(link.supplier, :unknown_department, "its supplier"),
+    customer: read_position(link.customer, :unknown_department, "its customer"),
+    stock: link.stock.map(stock => survey.Stock {
+      days: read_figure(stock.days, "its days of stock"),
+      area: read_position(stock.area, :unknown_area, "its stock's area"),
+    }),
+  }
+}
+
+fn read_name(name: [u8]) -> Text {
+  name.utf8() else fail Mistake { fault: :name_not_utf8, detail: none }
+}
+
+fn read_figure(figure: Int, what: Str) -> Int {
+  claim if succeeds { result >= 0 }
+
+  if figure < 0 { fail Mistake { fault: :negative_figure, detail: what } }
+  figure
+}
+
+fn read_coordinate(mm: Int, axis: Str, corner: Size) -> Coordinate {
+  Coordinate.of(mm)
+    else fail Mistake { fault: :coordinate_too_far, detail: "the {axis} of corner {corner}" }
+}
+
+fn read_area_positions(areas: [Int]) -> List<Size> {
+  areas.map(area => read_position(area, :unknown_area, "one of its areas"))
+}
+
+// C++ passes a negative position for one that was left out. One that's too large for a Size is
+// refused just as the checks refuse any other that's past the end of its list.
+fn read_position(position: Int, fault: Fault, what: Str) -> Size {
+  if position < 0 {
+    fail Mistake { fault, detail: "the position of {what} is left out or negative" }
+  }
+
+  Size.of(position) else fail Mistake { fault, detail: none }
+}
+
+// A name that isn't UTF-8 is left out of the message, which then only has the part's position.
+fn placed(written: Site, subject: Subject, mistake: Mistake) -> Refusal {
+  name = match subject {
+    :hazard(at) => written.hazards[at].name.utf8()
+    :area(at) => written.areas[at].name.utf8()
+    :wall(at) => written.walls[at].name.utf8()
+    :department(at) => written.departments[at].name.utf8()
+    :site | :link(_) => none
+  }
+
+  Refusal.of(subject, name, mistake.fault, mistake.detail)
+}

@@ -1,0 +1,96 @@
+fn sound_survey() -> Site {
+  Site {
+    hazards: [
+      Hazard {
+        name: copy "ordinary".bytes,
+        unsprinklered: Separation { gap_mm: 15_000, wall_minutes: 120 },
+        sprinklered: Separation { gap_mm: 8_000, wall_minutes: 60 },
+      },
+    ],
+    areas: [shed("mill"), shed("Säge")],
+    walls: [Wall { name: copy "party".bytes, one_side: [0], other_side: [1], rating_minutes: 60 }],
+    departments: [Department { name: copy "milling".bytes, areas: [0], daily_value: 2 }],
+    links: [Link { supplier: 0, customer: 0, stock: Stock { days: 30, area: 1 } }],
+    gap_margin_mm: 0,
+  }
+}
+
+fn shed(name: Str) -> Area {
+  Area {
+    name: copy name.bytes,
+    outline: [Point { x: 0, y: 0 }, Point { x: 9_000, y: 0 }, Point { x: 0, y: 9_000 }],
+    hazard: 0,
+    has_sprinklers: true,
+    building_value: 500,
+    contents: ["saws", "logs"].map(item => Contents { name: copy item.bytes, value: 200 }),
+    rebuild_days: 90,
+  }
+}
+
+// The message for a sound survey with one change, which has to be refused with this fault.
+fn complaint(fault: Fault, change: fn(edit Site)) -> Text {
+  var written = sound_survey()
+  change(edit written)
+  checks.check(read_site(written)) catch refusal {
+    expect refusal.fault == fault
+    return refusal.message
+  }
+
+  panic("the survey should have been refused")
+}
+
+test "a sound survey is accepted" { checks.check(read_site(sound_survey())) }
+
+test "a negative figure is named" {
+  expect complaint(:negative_figure, site => site.hazards[0].unsprinklered.gap_mm = -1)
+    == "hazard 0 (ordinary) has a negative figure: its safe gap without sprinklers"
+  expect complaint(:negative_figure, site => site.hazards[0].unsprinklered.wall_minutes = -1)
+    == "hazard 0 (ordinary) has a negative figure: its wall rating without sprinklers"
+  expect complaint(:negative_figure, site => site.hazards[0].sprinklered.gap_mm = -1)
+    == "hazard 0 (ordinary) has a negative figure: its safe gap with sprinklers"
+  expect complaint(:negative_figure, site => site.hazards[0].sprinklered.wall_minutes = -1)
+    == "hazard 0 (ordinary) has a negative figure: its wall rating with sprinklers"
+  expect complaint(:negative_figure, site => site.areas[1].building_value = -300)
+    == "area 1 (Säge) has a negative figure: its building value"
+  expect complaint(:negative_figure, site => site.areas[0].contents[1].value = -1)
+    == "area 0 (mill) has a negative figure: the value of contents item 1 (logs)"
+  expect complaint(:negative_figure, site => site.areas[0].rebuild_days = Int.min_value())
+    == "area 0 (mill) has a negative figure: its days to rebuild"
+  expect complaint(:negative_figure, site => site.departments[0].daily_value = -1)
+    == "department 0 (milling) has a negative figure: its daily value"
+  expect complaint(:negative_figure, site => site.gap_margin_mm = -1)
+    == "the site has a negative figure: its gap margin"
+}
+
+test "a coordinate past the limit is named" {
+  mm = each(1_000_000_001, -1_000_000_001, Int.min_value())
+  expect complaint(:coordinate_too_far, site => site.areas[0].outline[2].y = mm)
+    == "area 0 (mill) has a coordinate more than 1,000 km from the origin: the y of corner 2"
+}
+
+test "a name that isn't UTF-8 is given by its position" {
+  expect complaint(:name_not_utf8, site => site.walls[0].name.push(0xE4))
+    == "wall 0 has a name that isn't UTF-8"
+  expect complaint(:name_not_utf8, site => site.areas[0].contents[1].name.push(0xE4))
+    == "area 0 (mill) has a name that isn't UTF-8: that of contents item 1"
+}
+
+test "a negative position may have been left out" {
+  start = "link 0 refers to a department that isn't on the site: the position of"
+  expect complaint(:unknown_department, site => site.links[0].supplier = -1)
+    == "{start} its supplier is left out or negative"
+  expect complaint(:unknown_department, site => site.links[0].customer = -7)
+    == "{start} its customer is left out or negative"
+}
+
+test "a position that's too large is refused in the same words, however large" {
+  position = each(2, 1 << 56, (1 << 56) + 1, Int.max_value())
+  expect complaint(:unknown_hazard, site => site.areas[0].hazard = position)
+    == "area 0 (mill) refers to a hazard that isn't in the table"
+  expect complaint(:unknown_area, site => site.walls[0].other_side.push(position))
+    == "wall 0 (party) refers to an area that isn't on the site"
+  expect complaint(:unknown_area, site => site.departments[0].areas.push(position))
+    == "department 0 (milling) refers to an area that isn't on the site"
+  expect complaint(:unknown_department, site => site.links[0].customer = position)
+    == "link 0 refers to a department that isn't on the site"
+}
