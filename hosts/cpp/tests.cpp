@@ -192,6 +192,30 @@ static void a_hazard_that_is_left_out_or_huge_is_placed() {
   EXPECT(is_refused(site, "area 1", {"store", "hazard"}));
 }
 
+static void a_figure_that_is_left_out_is_refused() {
+  std::vector<Site> sites(4, mill_and_store());
+  const std::vector<Point> outline = sites[0].areas[0].outline;
+  sites[0].areas[0] = {"mill", outline, 0, true, 500, {{"saws", 200}}};
+  sites[1].areas[0].building_value = Area{}.building_value;
+  sites[2].areas[0].contents = {{"saws"}};
+  sites[3].departments = {{.name = "milling", .areas = {0}}};
+  EXPECT(is_refused(sites[0], "area 0", {"mill", "leaves out", "days to rebuild"}));
+  EXPECT(is_refused(sites[1], "area 0", {"mill", "leaves out", "building value"}));
+  EXPECT(is_refused(sites[2], "area 0", {"mill", "leaves out", "value", "saws"}));
+  EXPECT(is_refused(sites[3], "department 0", {"milling", "leaves out", "daily value"}));
+}
+
+static void a_figure_that_is_written_as_0_is_accepted() {
+  Site site = mill_and_store();
+  site.areas[0].rebuild_days = 0;
+  EXPECT(has_worst_losses(site, 700, 1'000));
+
+  site.areas[0].building_value = 0;
+  site.areas[0].contents[0].value = 0;
+  site.departments[0].daily_value = 0;
+  EXPECT(has_worst_losses(site, 300, 300));
+}
+
 static void threads_can_estimate_one_site_at_once() {
   const Site site = small_site();
   std::vector<std::future<void>> threads;
@@ -222,5 +246,7 @@ int main() {
   a_name_that_is_not_utf8_is_placed();
   stock_needs_an_area_but_not_days();
   a_hazard_that_is_left_out_or_huge_is_placed();
+  a_figure_that_is_left_out_is_refused();
+  a_figure_that_is_written_as_0_is_accepted();
   threads_can_estimate_one_site_at_once();
 }
