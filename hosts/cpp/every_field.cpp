@@ -19,7 +19,7 @@ static Site sound_site() {
           .gap_margin_mm = 7'000};
 }
 
-enum class Kind { figure, position, coordinate, name };
+enum class Kind { figure, position, coordinate, name, left_out };
 
 struct Part {
   std::string subject, name;
@@ -175,6 +175,60 @@ static void a_bad_name_is_placed_wherever_it_is() {
   estimate(site);
 }
 
+// The same parts, with each number as it would be if the caller left it out. An item of a list and
+// a rating have no such value, so they're kept.
+static Site with_numbers_left_out(Site site) {
+  for (Hazard &hazard : site.hazards) hazard = {.name = hazard.name};
+  for (Area &area : site.areas) {
+    area = {.name = area.name,
+            .outline = std::vector<Point>(area.outline.size()),
+            .contents = std::vector<Contents>(area.contents.size())};
+  }
+
+  for (Department &department : site.departments) {
+    department = {.name = department.name, .areas = department.areas};
+  }
+
+  for (Link &link : site.links) link = {.stock = Stock{}};
+  site.gap_margin_mm = Site{}.gap_margin_mm;
+  return site;
+}
+
+static bool is_no_lower(const Site &site, const Site &other) {
+  const Estimate a = estimate(site), b = estimate(other);
+  return a.sprinklers_working[0].loss.total >= b.sprinklers_working[0].loss.total &&
+         a.sprinklers_failed[0].loss.total >= b.sprinklers_failed[0].loss.total;
+}
+
+static void a_number_that_is_left_out_is_refused_or_harmless() {
+  Site blank = with_numbers_left_out(sound_site());
+  const std::vector<Number> blanks = Fields(blank).numbers;
+  for (std::size_t at = 0; at < blanks.size(); at++) {
+    Site site = sound_site();
+    const auto [part, kind, value] = Fields(site).numbers[at];
+    if (*value == *blanks[at].value) continue;
+
+    *value = *blanks[at].value;
+    if (value == &site.gap_margin_mm || value == &site.links[0].stock->days ||
+        value == &site.links[1].stock->days) {
+      EXPECT(*value == 0 && is_no_lower(site, sound_site()));
+    } else {
+      expect_refusal(site, part, kind == Kind::position ? kind : Kind::left_out);
+    }
+  }
+}
+
+// A caller may add up a figure without starting it at 0, or change the unit of one that it forgot.
+static void arithmetic_does_not_hide_a_figure_that_was_left_out() {
+  std::vector<Site> sites(4, sound_site());
+  const Money left_out = Area{}.building_value;
+  sites[0].areas[1].building_value = left_out + 500;
+  sites[1].areas[1].building_value = left_out + 100'000'000'000'000;
+  sites[2].areas[1].building_value = left_out * 1'000;
+  sites[3].areas[1].building_value = left_out / 1'000'000;
+  for (const Site &site : sites) EXPECT(is_refused(site, "area 1", {"building value"}));
+}
+
 static void no_mix_of_odd_values_stops_a_call() {
   std::mt19937 random(1);
   const auto any_of = [&](const auto &items) { return items[random() % items.size()]; };
@@ -197,5 +251,7 @@ static void no_mix_of_odd_values_stops_a_call() {
 int main() {
   a_bad_number_is_placed_wherever_it_is();
   a_bad_name_is_placed_wherever_it_is();
+  a_number_that_is_left_out_is_refused_or_harmless();
+  arithmetic_does_not_hide_a_figure_that_was_left_out();
   no_mix_of_odd_values_stops_a_call();
 }

@@ -205,6 +205,20 @@ static void a_figure_that_is_left_out_is_refused() {
   EXPECT(is_refused(sites[3], "department 0", {"milling", "leaves out", "daily value"}));
 }
 
+// Read as 0, this y would take the mill's nearest corner away from the store, and spare the store.
+static void a_coordinate_that_is_left_out_is_refused() {
+  Site site = mill_and_store();
+  site.areas[1].outline = {{40'000, 20'000}, {60'000, 20'000}, {60'000, 40'000}, {40'000, 40'000}};
+  EXPECT(has_worst_losses(site, 880, 1'180));
+
+  site.areas[0].outline[2] = {30'000, 0};
+  EXPECT(has_worst_losses(site, 880, 880));
+
+  site.areas[0].outline[2] = Point();
+  site.areas[0].outline[2].x = 30'000;
+  EXPECT(is_refused(site, "area 0", {"mill", "leaves out", "the y of corner 2"}));
+}
+
 static void a_figure_that_is_written_as_0_is_accepted() {
   Site site = mill_and_store();
   site.areas[0].rebuild_days = 0;
@@ -247,6 +261,7 @@ int main() {
   stock_needs_an_area_but_not_days();
   a_hazard_that_is_left_out_or_huge_is_placed();
   a_figure_that_is_left_out_is_refused();
+  a_coordinate_that_is_left_out_is_refused();
   a_figure_that_is_written_as_0_is_accepted();
   threads_can_estimate_one_site_at_once();
 }
