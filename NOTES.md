@@ -1,8 +1,9 @@
 # Notes
 
 ## Open questions about the spec
-- **Should an amount that a C++ caller leaves out be refused?** Here it's 0, as a yard's building
-  value would be. So an area whose `rebuild_days` was forgotten stops no production, with no warning.
+- **Should a corner's x or y that's left out be refused?** Here it is, since a 0 in its place can
+  lower the estimate. The owner's lists of what must be given and what may be left out don't mention
+  it. So a caller has to write the origin as `{0, 0}`, and not as `{}`.
 
 ## Rules that must always hold
 1. Each area's value is counted at most once in a scenario, and the items sum to its total.
@@ -13,6 +14,8 @@
 6. The first scenario is the worst, and working sprinklers never make it worse.
 7. A survey that makes no sense is refused, and never turned into a low estimate.
 8. Every mistake in a survey comes back as a refusal that says where it is.
+9. Leaving a figure out of a survey never lowers its estimate unnoticed.
+10. A survey that gives all its figures and is accepted keeps its answer, from the same calling code.
 
 ## Other rules
 - The factory makes the best use of its stock, so a department's own stoppage and a supplier's
@@ -32,6 +35,8 @@
   to be drawn the other way around from the outside. One that encloses nothing is refused too.
 - One crossing may be accepted: a spike of no width through an edge, where each of the two also
   doubles back along the other. No floor is inside out then, and gaps are measured to it as drawn.
+- A part is refused if it leaves out `building_value`, `rebuild_days`, the `value` of its contents or
+  `daily_value`. A 0 that's written is accepted. One that's only added to is refused as negative.
 - A part is refused if it has a negative amount, number of days, gap or rating, a position that's
   left out or refers to nothing, or a name that isn't UTF-8. A mistake in an item of contents is its
   area's, and a negative `gap_margin_mm` is the site's.

@@ -40,8 +40,12 @@ int main() {
 
 ## What goes in
 Parts refer to each other by their positions in these lists. Amounts are whole numbers in one unit
-of your choice, and one that's left out is 0, as is `rebuild_days`. Coordinates are millimeters,
-within 1,000 km of an origin of your choice.
+of your choice. Coordinates are millimeters, within 1,000 km of an origin of your choice.
+
+Give every figure, even one that's 0, as a yard's building value is. A sum has to start from a 0 that
+you wrote. You may only leave out what can't lower a loss: `has_sprinklers`, a wall's rating, a link's
+stock, a stock's days (0) and `gap_margin_mm` (0). An area may have no contents, and a department no
+areas.
 
 | In a `Site` | What it says |
 |-|-|
@@ -77,6 +81,7 @@ value". Its `fault` is the kind of mistake. checks.stet lists them all, and thes
 
 | `fireloss_Fault_…` | The mistake |
 |-|-|
+| `figure_left_out` | A building value, a value of contents, a daily value, the days to rebuild, or an x or a y that's left out |
 | `negative_figure` | A negative amount, number of days, gap or rating |
 | `unknown_hazard`, `unknown_area`, `unknown_department` | A position that's left out, negative or too large |
 | `coordinate_too_far` | An x or a y that's more than 1,000 km from the origin |

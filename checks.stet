@@ -19,6 +19,7 @@ pub table Fault          | complaint: Str {
   negative_figure        | "has a negative figure"
   coordinate_too_far     | "has a coordinate more than 1,000 km from the origin"
   name_not_utf8          | "has a name that isn't UTF-8"
+  figure_left_out        | "leaves out a figure"
 }
 
 // The part of the survey that has a fault, by its position.

@@ -2,6 +2,7 @@
 //
 // The types here hold whatever C++ can, so they must have no `where`, Size or Text. A value that
 // didn't fit one would stop the call before it began, and nothing could say which part had it.
+// A figure is optional here if a 0 in its place would be accepted, and could lower the estimate.
 
 import ./checks { Fault, Refusal, Subject }
 import ./geometry { Coordinate }
@@ -9,21 +10,21 @@ import ./survey
 
 pub data Separation { gap_mm: Int, wall_minutes: Int }
 pub data Hazard { name: List<u8>, unsprinklered: Separation, sprinklered: Separation }
-pub data Point { x: Int, y: Int }
-pub data Contents { name: List<u8>, value: Int }
+pub data Corner { x: Int?, y: Int? }
+pub data Contents { name: List<u8>, value: Int? }
 
 pub data Area {
   name: List<u8>,
-  outline: List<Point>,
+  outline: List<Corner>,
   hazard: Int,
   has_sprinklers: Bool,
-  building_value: Int,
+  building_value: Int?,
   contents: List<Contents>,
-  rebuild_days: Int,
+  rebuild_days: Int?,
 }
 
 pub data Wall { name: List<u8>, one_side: List<Int>, other_side: List<Int>, rating_minutes: Int? }
-pub data Department { name: List<u8>, areas: List<Int>, daily_value: Int }
+pub data Department { name: List<u8>, areas: List<Int>, daily_value: Int? }
 pub data Stock { days: Int, area: Int }
 pub data Link { supplier: Int, customer: Int, stock: Stock? }
 
@@ -92,7 +93,7 @@ fn read_area(area: Area) -> survey.Area {
   }
 }
 
-fn read_corner(corner: Point, at: Size) -> geometry.Point {
+fn read_corner(corner: Corner, at: Size) -> geometry.Point {
   geometry.Point { x: read_coordinate(corner.x, "x", at), y: read_coordinate(corner.y, "y", at) }
 }
 
@@ -140,16 +141,19 @@ fn read_name(name: [u8]) -> Text {
   name.utf8() else fail Mistake { fault: :name_not_utf8, detail: none }
 }
 
-fn read_figure(figure: Int, what: Str) -> Int {
+fn read_figure(written: Int?, what: Str) -> Int {
   claim if succeeds { result >= 0 }
 
+  figure = written else fail Mistake { fault: :figure_left_out, detail: what }
   if figure < 0 { fail Mistake { fault: :negative_figure, detail: what } }
   figure
 }
 
-fn read_coordinate(mm: Int, axis: Str, corner: Size) -> Coordinate {
-  Coordinate.of(mm)
-    else fail Mistake { fault: :coordinate_too_far, detail: "the {axis} of corner {corner}" }
+fn read_coordinate(written: Int?, axis: Str, corner: Size) -> Coordinate {
+  if written is some(mm) and Coordinate.of(mm) is some(coordinate) { return coordinate }
+
+  fault: Fault = if written is none { :figure_left_out } else { :coordinate_too_far }
+  fail Mistake { fault, detail: "the {axis} of corner {corner}" }
 }
 
 fn read_area_positions(areas: [Int]) -> List<Size> {

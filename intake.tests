@@ -18,7 +18,7 @@ fn sound_survey() -> Site {
 fn shed(name: Str) -> Area {
   Area {
     name: copy name.bytes,
-    outline: [Point { x: 0, y: 0 }, Point { x: 9_000, y: 0 }, Point { x: 0, y: 9_000 }],
+    outline: [Corner { x: 0, y: 0 }, Corner { x: 9_000, y: 0 }, Corner { x: 0, y: 9_000 }],
     hazard: 0,
     has_sprinklers: true,
     building_value: 500,
@@ -60,6 +60,19 @@ test "a negative figure is named" {
     == "department 0 (milling) has a negative figure: its daily value"
   expect complaint(:negative_figure, site => site.gap_margin_mm = -1)
     == "the site has a negative figure: its gap margin"
+}
+
+test "a figure that's left out is named" {
+  expect complaint(:figure_left_out, site => site.areas[0].rebuild_days = none)
+    == "area 0 (mill) leaves out a figure: its days to rebuild"
+  expect complaint(:figure_left_out, site => site.areas[1].building_value = none)
+    == "area 1 (Säge) leaves out a figure: its building value"
+  expect complaint(:figure_left_out, site => site.areas[0].contents[0].value = none)
+    == "area 0 (mill) leaves out a figure: the value of contents item 0 (saws)"
+  expect complaint(:figure_left_out, site => site.departments[0].daily_value = none)
+    == "department 0 (milling) leaves out a figure: its daily value"
+  expect complaint(:figure_left_out, site => site.areas[0].outline[1].x = none)
+    == "area 0 (mill) leaves out a figure: the x of corner 1"
 }
 
 test "a coordinate past the limit is named" {

@@ -21,12 +21,24 @@ namespace fireloss {
 
 using Position = std::int64_t;  // In one of the Site's lists, counted from 0.
 using Money = std::int64_t;
-using Point = fireloss_Point;
 using Separation = fireloss_Separation;
 
 // What a position is until it's given. The library refuses it, so that a field that was forgotten
 // can't mean the first in its list.
 inline constexpr Position not_given = -1;
+
+namespace detail {
+
+// What a figure is until it's given. No surveyor would write it, even as a coordinate. It's far from
+// both 0 and the end of the range, so that it's still refused if a caller adds to it or scales it.
+inline constexpr std::int64_t no_figure = -987'654'321'987'654;
+
+}  // namespace detail
+
+struct Point {
+  std::int64_t x = detail::no_figure;
+  std::int64_t y = detail::no_figure;
+};
 
 struct Hazard {
   std::string name;
@@ -36,7 +48,7 @@ struct Hazard {
 
 struct Contents {
   std::string name;
-  Money value = 0;
+  Money value = detail::no_figure;
 };
 
 struct Area {
@@ -44,9 +56,9 @@ struct Area {
   std::vector<Point> outline;
   Position hazard = not_given;
   bool has_sprinklers = false;
-  Money building_value = 0;
+  Money building_value = detail::no_figure;
   std::vector<Contents> contents;
-  std::int64_t rebuild_days = 0;
+  std::int64_t rebuild_days = detail::no_figure;
 };
 
 struct Wall {
@@ -59,7 +71,7 @@ struct Wall {
 struct Department {
   std::string name;
   std::vector<Position> areas;
-  Money daily_value = 0;
+  Money daily_value = detail::no_figure;
 };
 
 struct Stock {
@@ -161,8 +173,10 @@ class Lender {
     return {lent->data(), lent->size(), 0};
   }
 
+  static fireloss_IntOrNone figure(std::int64_t value) { return {value != no_figure, value}; }
+
   Position lend(Position position) { return position; }
-  Point lend(Point point) { return point; }
+  fireloss_Corner lend(Point point) { return {.x = figure(point.x), .y = figure(point.y)}; }
 
   fireloss_U8List lend(const std::string &name) {
     return {reinterpret_cast<std::uint8_t *>(const_cast<char *>(name.data())), name.size(), 0};
@@ -175,17 +189,17 @@ class Lender {
   }
 
   fireloss_Contents lend(const Contents &contents) {
-    return {.name = lend(contents.name), .value = contents.value};
+    return {.name = lend(contents.name), .value = figure(contents.value)};
   }
 
   fireloss_Area lend(const Area &area) {
     return {.name = lend(area.name),
-            .outline = list<fireloss_PointList>(area.outline),
+            .outline = list<fireloss_CornerList>(area.outline),
             .hazard = area.hazard,
             .has_sprinklers = area.has_sprinklers,
-            .building_value = area.building_value,
+            .building_value = figure(area.building_value),
             .contents = list<fireloss_ContentsList>(area.contents),
-            .rebuild_days = area.rebuild_days};
+            .rebuild_days = figure(area.rebuild_days)};
   }
 
   fireloss_Wall lend(const Wall &wall) {
@@ -198,7 +212,7 @@ class Lender {
   fireloss_Department lend(const Department &department) {
     return {.name = lend(department.name),
             .areas = list<fireloss_IntList>(department.areas),
-            .daily_value = department.daily_value};
+            .daily_value = figure(department.daily_value)};
   }
 
   fireloss_Stock lend(const Stock &stock) { return {.days = stock.days, .area = stock.area}; }
@@ -273,3 +287,6 @@ inline Estimate estimate(const Site &site) {
 }
 
 }  // namespace fireloss
+
+// A caller may know a Point by a C name, as it may a Separation.
+using fireloss_Point = fireloss::Point;
