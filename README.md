@@ -98,6 +98,9 @@ site, time grew with the cube, and 500 areas took 6 s.
 ## What's proved, and what's tested
 These are proved of every estimate that the library returns:
 
+- It's for the survey just as it was passed in, and no building value, value of contents, daily value,
+  days to rebuild or coordinate was marked as left out. The C++ header does that marking, which is
+  only tested.
 - Each area is in exactly one scenario, and its value is counted there once. The items sum to the total.
 - A loss has an item for each burned area and each stopped department, even one that's worth 0, and
   for nothing else.
@@ -113,8 +116,10 @@ These are proved of every estimate that the library returns:
 - The worst scenario is first, and equal ones are in the order of their first areas. The `breached`
   lists have the lowest `loss_if_changed` first, and the `holding` lists the highest.
 
-It's also proved that a survey is refused just when it has a mistake that NOTES.md lists, a position
-that refers to nothing, or an outline that's found to cross itself or to enclose nothing.
+It's also proved that a survey is refused just when it has a mistake that NOTES.md lists, or an
+outline that's found to cross itself or to enclose nothing. Reading its values never stops a call.
+A refusal for a figure that's marked as left out, a negative number, a far coordinate or a name that
+isn't UTF-8 has a subject that really has such a mistake.
 
 The proofs stop at these, which are only tested:
 
@@ -123,7 +128,7 @@ The proofs stop at these, which are only tested:
 | Whether an outline crosses itself or encloses nothing | Examples, and for crossings a slow model that pulls small outlines apart |
 | That one outline is inside another. The proofs define that by counting windings around its first corner, as the code does | A model that measures slanted, hollow and nested shapes in another way |
 | What the `breached` and `holding` lists hold, their prices, and their order where prices are equal | A model that changes each gap and wall in turn, on generated sites |
-| Which mistake a refusal names, and its message | Examples |
+| A refusal's fault and message, and the subject of any other refusal | Examples, and each kind of bad value in every field of one site |
 | The C++ header, and how long a call takes | The programs in hosts/cpp |
 
 The losses on generated sites are also compared with a model that runs the factory a day at a time.

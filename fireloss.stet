@@ -27,6 +27,19 @@ pub data Estimate { sprinklers_working: List<Scenario>, sprinklers_failed: List<
 
 // Estimates a survey as the caller wrote it, or says where it has a mistake.
 export fn estimate_survey(written: intake.Site) -> Estimate fails Refusal {
+  claim if succeeds {
+    any site: Site {
+      written.says(site) and estimate(site) returns found and found == result
+    }
+  }
+
+  claim every site: Site {
+    if written.says(site) and estimate(site) returns found { succeeds and result == found }
+  }
+
+  // No estimate rests on a figure that the surveyor didn't give.
+  claim if succeeds { written.gives_all_its_figures() }
+
   estimate(intake.read_site(written))
 }
 

@@ -4,6 +4,8 @@
 // didn't fit one would stop the call before it began, and nothing could say which part had it.
 // A figure is optional here if a 0 in its place would be accepted, and could lower the estimate.
 
+part proofs/intake
+
 import ./checks { Fault, Refusal, Subject }
 import ./geometry { Coordinate }
 import ./survey
@@ -42,6 +44,14 @@ type Mistake { fault: Fault, detail: Text? }
 
 // Only refuses what a survey.Site can't hold. The checks look at whether it makes sense.
 pub fn read_site(written: Site) -> survey.Site fails Refusal {
+  claim if succeeds { written.says(result) }
+  claim every site: survey.Site {
+    if written.says(site) { succeeds and result == site }
+  }
+
+  claim if fails Refusal { subject, .. } { written.cannot_be_read_at(subject) }
+  claim never panics
+
   survey.Site {
     hazards: List.filled_by(written.hazards.size, at => {
       read_hazard(written.hazards[at]) catch mistake { fail placed(written, :hazard(at), mistake) }
@@ -67,6 +77,12 @@ pub fn read_site(written: Site) -> survey.Site fails Refusal {
 }
 
 fn read_hazard(hazard: Hazard) -> survey.Hazard {
+  claim if succeeds {
+    hazard.says(result)
+  } else {
+    every other: survey.Hazard { not hazard.says(other) }
+  }
+
   (dry, wet) = (hazard.unsprinklered, hazard.sprinklered)
   survey.Hazard {
     name: read_name(hazard.name),
@@ -82,6 +98,12 @@ fn read_hazard(hazard: Hazard) -> survey.Hazard {
 }
 
 fn read_area(area: Area) -> survey.Area {
+  claim if succeeds {
+    area.says(result)
+  } else {
+    every other: survey.Area { not area.says(other) }
+  }
+
   survey.Area {
     name: read_name(area.name),
     outline: List.filled_by(area.outline.size, at => read_corner(area.outline[at], at)),
@@ -110,6 +132,12 @@ fn read_contents(item: Contents, at: Size) -> survey.Contents {
 }
 
 fn read_wall(wall: Wall) -> survey.Wall {
+  claim if succeeds {
+    wall.says(result)
+  } else {
+    every other: survey.Wall { not wall.says(other) }
+  }
+
   survey.Wall {
     name: read_name(wall.name),
     one_side: read_area_positions(wall.one_side),
@@ -119,6 +147,12 @@ fn read_wall(wall: Wall) -> survey.Wall {
 }
 
 fn read_department(department: Department) -> survey.Department {
+  claim if succeeds {
+    department.says(result)
+  } else {
+    every other: survey.Department { not department.says(other) }
+  }
+
   survey.Department {
     name: read_name(department.name),
     areas: read_area_positions(department.areas),
@@ -127,6 +161,12 @@ fn read_department(department: Department) -> survey.Department {
 }
 
 fn read_link(link: Link) -> survey.Link {
+  claim if succeeds {
+    link.says(result)
+  } else {
+    every other: survey.Link { not link.says(other) }
+  }
+
   survey.Link {
     supplier: read_position(link.supplier, :unknown_department, "its supplier"),
     customer: read_position(link.customer, :unknown_department, "its customer"),
