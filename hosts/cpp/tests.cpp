@@ -1,4 +1,5 @@
 // Tests what only a C++ caller can show: that values and failures cross the boundary intact.
+#include <algorithm>
 #include <future>
 
 #include "testing.hpp"
@@ -230,6 +231,24 @@ static void a_figure_that_is_written_as_0_is_accepted() {
   EXPECT(has_worst_losses(site, 300, 300));
 }
 
+// Callers may treat figures as plain integers, and use the C names and the faults' numbers.
+static void calling_code_keeps_its_meaning() {
+  static_assert(fireloss_Fault_no_areas == 0 && fireloss_Fault_unknown_department == 10);
+
+  Site site = mill_and_store();
+  std::int64_t &days = site.areas[0].rebuild_days;
+  days = std::max(days, site.areas[1].rebuild_days);
+  site.areas[0].contents[0].value += site.departments[0].daily_value;
+  site.areas[0].building_value -= 2;
+  site.areas[0].outline[0] = fireloss_Point{.x = 0, .y = 0};
+  site.hazards[0].sprinklered = fireloss_Separation{8'000, 60};
+  EXPECT(has_worst_losses(site, 880, 1'180));
+}
+
+static void what_may_be_left_out_gives_no_protection() {
+  EXPECT(!Area{}.has_sprinklers && !Wall{}.rating_minutes && !Link{}.stock);
+}
+
 static void threads_can_estimate_one_site_at_once() {
   const Site site = small_site();
   std::vector<std::future<void>> threads;
@@ -263,5 +282,7 @@ int main() {
   a_figure_that_is_left_out_is_refused();
   a_coordinate_that_is_left_out_is_refused();
   a_figure_that_is_written_as_0_is_accepted();
+  calling_code_keeps_its_meaning();
+  what_may_be_left_out_gives_no_protection();
   threads_can_estimate_one_site_at_once();
 }
