@@ -4,6 +4,9 @@
 - **Should a corner's x or y that's left out be refused?** Here it is, since a 0 in its place can
   lower the estimate. The owner's lists of what must be given and what may be left out don't mention
   it. So a caller has to write the origin as `{0, 0}`, and not as `{}`.
+- **Has a caller given a figure if it only adds to it?** Here it hasn't, so `daily_value += share`
+  with no `daily_value = 0` before it is refused as negative. To accept it, a figure would have to
+  stop being a plain integer, which would break other calling code.
 
 ## Rules that must always hold
 1. Each area's value is counted at most once in a scenario, and the items sum to its total.
@@ -36,7 +39,7 @@
 - One crossing may be accepted: a spike of no width through an edge, where each of the two also
   doubles back along the other. No floor is inside out then, and gaps are measured to it as drawn.
 - A part is refused if it leaves out `building_value`, `rebuild_days`, the `value` of its contents or
-  `daily_value`. A 0 that's written is accepted. One that's only added to is refused as negative.
+  `daily_value`. A 0 that's written is accepted.
 - A part is refused if it has a negative amount, number of days, gap or rating, a position that's
   left out or refers to nothing, or a name that isn't UTF-8. A mistake in an item of contents is its
   area's, and a negative `gap_margin_mm` is the site's.

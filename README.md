@@ -118,8 +118,8 @@ These are proved of every estimate that the library returns:
 
 It's also proved that a survey is refused just when it has a mistake that NOTES.md lists, or an
 outline that's found to cross itself or to enclose nothing. Reading its values never stops a call.
-A refusal for a figure that's marked as left out, a negative number, a far coordinate or a name that
-isn't UTF-8 has a subject that really has such a mistake.
+If one can't be read, being marked as left out, out of range or not UTF-8, the refusal's subject is a
+part that has such a value.
 
 The proofs stop at these, which are only tested:
 
