@@ -86,6 +86,8 @@ pub fn check(site: Site) fails Refusal {
   if site.areas.is_empty() { fail refusal(site, :site, :no_areas) }
 
   for at, hazard in site.hazards {
+    invariant every done in site.hazards[..at] { hazard_fault(done) is none }
+
     if hazard_fault(hazard) is some(fault) { fail refusal(site, :hazard(at), fault) }
   }
 
@@ -94,6 +96,8 @@ pub fn check(site: Site) fails Refusal {
   }
 
   for at, wall in site.walls {
+    invariant every done in site.walls[..at] { has_two_sides(done, site.areas.size) }
+
     if wall_fault(site, wall) is some(fault) { fail refusal(site, :wall(at), fault) }
   }
 
@@ -105,6 +109,7 @@ pub fn check(site: Site) fails Refusal {
     if link_fault(site, link) is some(fault) { fail refusal(site, :link(at), fault) }
   }
 
+  prove site.is_consistent()
   if loss_ceiling(site) is none { fail refusal(site, :site, :too_valuable) }
 }
 
