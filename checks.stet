@@ -86,6 +86,7 @@ pub fn check(site: Site) fails Refusal {
   if site.areas.is_empty() { fail refusal(site, :site, :no_areas) }
 
   for at, hazard in site.hazards {
+    // Without this step and the two below, the proof takes about a minute.
     invariant every done in site.hazards[..at] { hazard_fault(done) is none }
 
     if hazard_fault(hazard) is some(fault) { fail refusal(site, :hazard(at), fault) }
@@ -96,6 +97,7 @@ pub fn check(site: Site) fails Refusal {
   }
 
   for at, wall in site.walls {
+    // Each wall so far is as `makes_sense` asks.
     invariant every done in site.walls[..at] { has_two_sides(done, site.areas.size) }
 
     if wall_fault(site, wall) is some(fault) { fail refusal(site, :wall(at), fault) }
@@ -109,6 +111,7 @@ pub fn check(site: Site) fails Refusal {
     if link_fault(site, link) is some(fault) { fail refusal(site, :link(at), fault) }
   }
 
+  // Every position has now been looked at, so only the site's whole value is left.
   prove site.is_consistent()
   if loss_ceiling(site) is none { fail refusal(site, :site, :too_valuable) }
 }
