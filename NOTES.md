@@ -1,29 +1,36 @@
 # Notes
 
 ## Open questions about the spec
-- **Should a corner's x or y that's left out be refused?** Here it is, since a 0 in its place can
-  lower the estimate. The owner's lists of what must be given and what may be left out don't mention
-  it. So a caller has to write the origin as `{0, 0}`, and not as `{}`.
-- **Has a caller given a figure if it only adds to it?** Here it hasn't, so `daily_value += share`
-  with no `daily_value = 0` before it is refused as negative. To accept it, a figure would have to
-  stop being a plain integer, which would break other calling code.
+- **Which supplier is named if several have lost output on a department's last short day?** Here it's
+  one whose loss, alone or with others, makes a link short on that day, and never one that has yet to
+  start. Of those that together first make it short, the one that has lost most of the customer's need
+  is named. No amount depends on the choice.
+- **May a link give both its one `supplier`, as before, and a list of `suppliers`?** Here it's refused,
+  since that supplier's share and lead time are left out, and a guess of 100 could lower the estimate.
 
 ## Rules that must always hold
 1. Each area's value is counted at most once in a scenario, and the items sum to its total.
 2. A wall with no known rating offers no protection.
 3. Improving a wall never raises the estimated loss.
 4. Areas that a fire can cross between are in one scenario, no others are, and no area is left out.
-5. A department stops for as long as its own damage or its suppliers force it to, and no longer.
+5. On each day a department loses the output that its own damage or its links force it to, and no
+   more. README.md has the four rules that say what they force.
 6. The first scenario is the worst, and working sprinklers never make it worse.
 7. A survey that makes no sense is refused, and never turned into a low estimate.
 8. Every mistake in a survey comes back as a refusal that says where it is.
 9. Leaving a figure out of a survey never lowers its estimate unnoticed.
 10. A survey that gives all its figures and is accepted keeps its answer, from the same calling code.
+11. Adding a supplier to a link, raising a share or shortening a lead time never raises a fire's loss.
+12. Departments never wait for each other in a circle.
+13. Every amount within the limit on a site's worth is exact, and a call's time doesn't grow with the
+    number of days.
 
 ## Other rules
-- The factory makes the best use of its stock, so a department's own stoppage and a supplier's
-  overlap fully. Say a fire stops a fuel store for 100 days and a dye house for 30, and the boiler
-  between them has fuel for 30. The dye house loses 70 days.
+- Stock takes its days off the start of a link's shortage, and a department's own stoppage and a
+  supplier's overlap fully. Say a fire stops a fuel store for 100 days and a dye house for 30, and the
+  boiler between them has fuel for 30. The dye house loses 70 days.
+- A lead time counts from the fire, so it runs while stock is being used. A supplier with a lead time
+  delivers by its own output, which the same fire may have cut.
 - No indemnity period cuts a stoppage short.
 - Working sprinklers shorten the gap and lower the wall rating that an area needs, by the insurer's
   table. They never save a part of an area that's alight, and never stop a fire between areas that
@@ -40,6 +47,13 @@
   doubles back along the other. No floor is inside out then, and gaps are measured to it as drawn.
 - A part is refused if it leaves out `building_value`, `rebuild_days`, the `value` of its contents or
   `daily_value`. A 0 that's written is accepted.
+- An area is refused if a corner's x or y is left out, so the origin is written `{0, 0}`, and not `{}`.
+- A figure that's only added to hasn't been given, so `daily_value += share` with no `daily_value = 0`
+  before it is refused as negative.
+- A link is refused if a supplier in its list leaves out its share or lead time, or has a share outside
+  1 to 100. It's also refused if its regular shares total less than 100, if it lists a supplier twice,
+  or if its customer is one of several suppliers. A customer may be its link's only supplier, which
+  changes nothing.
 - A part is refused if it has a negative amount, number of days, gap or rating, a position that's
   left out or refers to nothing, or a name that isn't UTF-8. A mistake in an item of contents is its
   area's, and a negative `gap_margin_mm` is the site's.
@@ -50,9 +64,10 @@
 - A wall is refused if one side is empty, or if an area is on both sides.
 - A site is refused if it has no areas, or if all its property, plus all its production for the
   longest rebuild, wouldn't fit in a signed 64-bit number.
-- A department may have no areas, as a sister plant would. Only its links can then stop it.
+- A department may have no areas, as a sister plant or an outside firm would. Only its links can then
+  cut its output.
 - Burned areas are rebuilt at the same time, and lost production is never made up later.
-- If a department's own damage and a supplier stop it equally long, its own damage is the cause.
+- If a department's own damage lasts as long as any shortage of supply, its own damage is the cause.
 - Of two scenarios with equal losses, the one with the earlier area comes first.
 - Findings that would make the same difference are in the order of their walls, or of their areas.
 - Where a fire passes through a wall, the wall is listed and not the gap. A breach is listed even if
