@@ -1,5 +1,6 @@
 // Prices a fire that destroys some areas.
 
+import ./periods { Period }
 import ./production { Stoppage }
 import ./survey { Area, Days, Money, Site }
 
@@ -13,6 +14,8 @@ pub data ProductionLoss {
   // The supplier that keeps the department stopped longest, or none if its own damage does.
   waits_for: Size?,
   amount: Money,
+  // In order of time, from the day of the fire. Their days add up to `days`.
+  periods: List<Period>,
 }
 
 // The items are in the order of the site's areas and departments.
@@ -160,8 +163,9 @@ fn production_items(site: Site, stoppages: [Stoppage]) -> List<ProductionLoss> {
 
     Stoppage { days, waits_for } = stoppages[at]
     if days == 0 { continue }
-    amount = days * department.daily_value
-    items.push(ProductionLoss { department: at, days, waits_for, amount })
+    lost: List<Period> = [Period { days, percent_lost: 100 }]
+    amount = periods.price(lost, department.daily_value)
+    items.push(ProductionLoss { department: at, days, waits_for, amount, periods: lost })
   }
 
   items

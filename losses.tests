@@ -1,4 +1,4 @@
-import ./samples { department, link, shed, site_of }
+import ./samples { department, link, periods_of, shed, site_of }
 import ./survey { Contents, Stock }
 
 fn factory() -> Site {
@@ -12,6 +12,10 @@ fn factory() -> Site {
   site
 }
 
+fn stoppage(at: Size, days: Days, waits_for: Size?, amount: Money) -> ProductionLoss {
+  ProductionLoss { department: at, days, waits_for, amount, periods: periods_of([(days, 100)]) }
+}
+
 test "a loss lists the burned areas and the stopped departments" {
   expect assess(factory(), [0, 1]) == Loss {
     property: [
@@ -19,8 +23,8 @@ test "a loss lists the burned areas and the stopped departments" {
       PropertyLoss { area: 1, building: 200, contents: 0 },
     ],
     production: [
-      ProductionLoss { department: 0, days: 30, waits_for: none, amount: 300 },
-      ProductionLoss { department: 1, days: 26, waits_for: 0, amount: 78 },
+      stoppage(0, days: 30, waits_for: none, amount: 300),
+      stoppage(1, days: 26, waits_for: 0, amount: 78),
     ],
     property_total: 308,
     production_total: 378,
@@ -38,5 +42,5 @@ test "what burns or stops is listed even if it's worth nothing, and nothing else
   site.links = [link(0, 2, Stock { days: 30, area: 2 })]
   loss = assess(site, [0, 1])
   expect loss.property.map(item => item.area) == [0, 1]
-  expect loss.production == [ProductionLoss { department: 0, days: 30, waits_for: none, amount: 0 }]
+  expect loss.production == [stoppage(0, days: 30, waits_for: none, amount: 0)]
 }

@@ -1,6 +1,7 @@
 // Builds sites for the other tests.
 
 import ./geometry { Point }
+import ./periods { Period }
 import ./survey { Area, Department, Hazard, Link, Separation, Site, Stock, Wall }
 
 // Position 0 is a light hazard, and 1 is a heavy one.
@@ -53,4 +54,8 @@ pub fn department(areas: [Size], daily_value: Int = 1) -> Department {
 
 pub fn link(supplier: Size, customer: Size, stock: Stock? = none) -> Link {
   Link { supplier, customer, stock }
+}
+
+pub fn periods_of(runs: [(Int, Int)]) -> List<Period> {
+  runs.map(((days, percent_lost)) => Period { days, percent_lost })
 }

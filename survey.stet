@@ -8,6 +8,7 @@ pub type Money = Int where 0 <= it
 pub type Days = Int where 0 <= it
 pub type Minutes = Int where 0 <= it
 pub type Millimeters = Int where 0 <= it
+pub type Percent = Int where 0 <= it <= 100
 
 // What stops a fire: either a gap of at least this width, or a wall of at least this rating.
 pub data Separation { gap_mm: Millimeters, wall_minutes: Minutes }

@@ -2,6 +2,7 @@
 // survey.stet says what each field of a Site means, and the generated fireloss.h covers an Estimate.
 #pragma once
 
+#include <concepts>
 #include <cstdint>
 #include <memory>
 #include <new>
@@ -9,6 +10,8 @@
 #include <span>
 #include <stdexcept>
 #include <string>
+#include <tuple>
+#include <utility>
 #include <vector>
 
 // The C structs would otherwise be hidden, and GCC would warn about each class that holds one.
@@ -32,6 +35,9 @@ namespace detail {
 // What a figure is until it's given. No surveyor would write it, even as a coordinate. It's far from
 // both 0 and the end of the range, so that it's still refused if a caller adds to it or scales it.
 inline constexpr std::int64_t no_figure = -987'654'321'987'654;
+
+template <class Reference, class Struct>
+concept RefersTo = std::same_as<std::remove_cvref_t<Reference>, Struct>;
 
 }  // namespace detail
 
@@ -95,12 +101,22 @@ struct Site {
 };
 
 using PropertyLoss = fireloss_PropertyLoss;
+using Period = fireloss_Period;
 
 struct ProductionLoss {
   Position department;
   std::int64_t days;
   std::optional<Position> waits_for;
   Money amount;
+  std::vector<Period> periods = {};
+
+  // Keeps `auto [department, days, waits_for, amount] = item`, from before there were periods.
+  template <std::size_t at, detail::RefersTo<ProductionLoss> Self>
+  friend auto &&get(Self &&item) {
+    return std::get<at>(std::forward_as_tuple(
+        std::forward<Self>(item).department, std::forward<Self>(item).days,
+        std::forward<Self>(item).waits_for, std::forward<Self>(item).amount));
+  }
 };
 
 struct Loss {
@@ -235,11 +251,12 @@ struct Copier {
 
   static Position copy(Position position) { return position; }
   static PropertyLoss copy(const PropertyLoss &item) { return item; }
+  static Period copy(const Period &period) { return period; }
   static GapFinding copy(const GapFinding &gap) { return gap; }
   static WallFinding copy(const WallFinding &wall) { return wall; }
 
   static ProductionLoss copy(const fireloss_ProductionLoss &item) {
-    ProductionLoss copied{item.department, item.days, std::nullopt, item.amount};
+    ProductionLoss copied{item.department, item.days, std::nullopt, item.amount, list(item.periods)};
     if (item.waits_for.is_some) copied.waits_for = item.waits_for.value;
     return copied;
   }
@@ -290,3 +307,12 @@ inline Estimate estimate(const Site &site) {
 
 // A caller may know a Point by a C name, as it may a Separation.
 using fireloss_Point = fireloss::Point;
+
+// What a structured binding finds in a struct that has its own `get`.
+template <>
+struct std::tuple_size<fireloss::ProductionLoss> : std::integral_constant<std::size_t, 4> {};
+
+template <std::size_t at>
+struct std::tuple_element<at, fireloss::ProductionLoss> {
+  using type = std::remove_reference_t<decltype(get<at>(fireloss::ProductionLoss{}))>;
+};

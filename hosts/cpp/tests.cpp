@@ -59,6 +59,8 @@ static void every_field_of_a_scenario_arrives() {
   EXPECT(loss.production[0].days == 30 && !loss.production[0].waits_for);
   EXPECT(loss.production[1].department == 1 && loss.production[1].days == 26);
   EXPECT(loss.production[1].waits_for == 0 && loss.production[1].amount == 52);
+  EXPECT(loss.production[1].periods.size() == 1 && loss.production[1].periods[0].days == 26);
+  EXPECT(loss.production[1].periods[0].percent_lost == 100);
   EXPECT(loss.property_total == 7'069 && loss.production_total == 352 && loss.total == 7'421);
 }
 
@@ -245,6 +247,15 @@ static void calling_code_keeps_its_meaning() {
   EXPECT(has_worst_losses(site, 880, 1'180));
 }
 
+static void an_item_is_still_built_from_four_values_and_taken_apart_into_them() {
+  ProductionLoss item{1, 26, 0, 52};
+  auto [department, days, waits_for, amount] = item;
+  EXPECT(department == 1 && days == 26 && waits_for == 0 && amount == 52);
+
+  const auto &[its_department, its_days, its_cause, its_amount] = item;
+  EXPECT(&its_amount == &item.amount);
+}
+
 static void what_may_be_left_out_gives_no_protection() {
   EXPECT(!Area{}.has_sprinklers && !Wall{}.rating_minutes && !Link{}.stock);
 }
@@ -283,6 +294,7 @@ int main() {
   a_coordinate_that_is_left_out_is_refused();
   a_figure_that_is_written_as_0_is_accepted();
   calling_code_keeps_its_meaning();
+  an_item_is_still_built_from_four_values_and_taken_apart_into_them();
   what_may_be_left_out_gives_no_protection();
   threads_can_estimate_one_site_at_once();
 }
