@@ -20,6 +20,7 @@ pub table Fault          | complaint: Str {
   coordinate_too_far     | "has a coordinate more than 1,000 km from the origin"
   name_not_utf8          | "has a name that isn't UTF-8"
   figure_left_out        | "leaves out a figure"
+  too_little_supply      | "has regular shares that total less than 100"
 }
 
 // The part of the survey that has a fault, by its position.
@@ -143,8 +144,15 @@ fn wall_fault(site: Site, wall: Wall) -> Fault? {
 }
 
 fn link_fault(site: Site, link: Link) -> Fault? {
-  if max(link.supplier, link.customer) >= site.departments.size { return :unknown_department }
+  count = site.departments.size
+  if link.customer >= count or link.suppliers.any(supplier => supplier.department >= count) {
+    return :unknown_department
+  }
+
   if link.stock is some(stock) and stock.area >= site.areas.size { return :unknown_area }
+
+  regular = link.suppliers.sum(supplier => if supplier.lead_days == 0 { supplier.share } else { 0 })
+  if regular < 100 { return :too_little_supply }
   none
 }
 

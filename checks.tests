@@ -1,4 +1,4 @@
-import ./samples { department, link, shape, shed, site_of, wall }
+import ./samples { department, link, shape, shared_link, shed, site_of, wall }
 import ./survey { Contents, Stock }
 
 fn sound_site() -> Site {
@@ -83,6 +83,16 @@ test "production can only refer to what's there" {
 
   site.departments[1].areas = [2]
   expect check(site) fails Refusal { fault: :unknown_area, subject: :department(1), .. }
+}
+
+test "the regular shares have to meet all of the customer's need" {
+  var site = sound_site()
+  site.departments.push(department([]))
+  site.links.push(shared_link([(0, 50, 0), (2, 50, 0)], 1))
+  check(site)
+
+  site.links[1] = shared_link(each([(0, 50, 0), (2, 49, 0)], [(0, 50, 0), (2, 100, 1)], []), 1)
+  expect check(site) fails Refusal { fault: :too_little_supply, subject: :link(1), .. }
 }
 
 test "a site is refused just when its whole value wouldn't fit" {

@@ -167,8 +167,9 @@ fn read_link(link: Link) -> survey.Link {
     every other: survey.Link { not link.says(other) }
   }
 
+  department = read_position(link.supplier, :unknown_department, "its supplier")
   survey.Link {
-    supplier: read_position(link.supplier, :unknown_department, "its supplier"),
+    suppliers: [survey.Supplier { department, share: 100, lead_days: 0 }],
     customer: read_position(link.customer, :unknown_department, "its customer"),
     stock: link.stock.map(stock => survey.Stock {
       days: read_figure(stock.days, "its days of stock"),

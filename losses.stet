@@ -1,17 +1,18 @@
 // Prices a fire that destroys some areas.
 
 import ./periods { Period }
-import ./production { Stoppage }
+import ./production { Shortage }
 import ./survey { Area, Days, Money, Site }
+import ./sweep
 
 // What's lost in one burned area. `contents` is the sum of all that the area holds.
 pub data PropertyLoss { area: Size, building: Money, contents: Money }
 
-// What's lost in one stopped department.
+// What's lost in one department that loses any output.
 pub data ProductionLoss {
   department: Size,
   days: Days,
-  // The supplier that keeps the department stopped longest, or none if its own damage does.
+  // A supplier whose lost output causes the last short day, or none if its own damage does.
   waits_for: Size?,
   amount: Money,
   // In order of time, from the day of the fire. Their days add up to `days`.
@@ -40,18 +41,20 @@ pub spec fn Loss.adds_up(self) -> Bool {
     and @total == @property_total + @production_total
 }
 
-// The loss is the whole value of the burned areas, and of the shortest stoppages that are possible.
+// The loss is the whole value of the burned areas, and of the least lost output that's possible.
 pub spec fn Loss.is_for(self, site: Site, burned: [Size]) -> Bool {
   is_burned = range_list(0, site.areas.size).map(area => burned.has(area))
   lists_property(@property, site, is_burned)
     and @property_total == property_value(site, is_burned)
-    and any stoppages: List<Stoppage> {
-      production.is_long_enough(site, is_burned, stoppages)
-        and production.is_forced(site, is_burned, stoppages)
-        and production.names_causes(site, is_burned, stoppages)
-        and production.has_no_circle(stoppages)
-        and lists_production(@production, site, stoppages)
-        and @production_total == production_value(site, stoppages)
+    and any shortages: List<Shortage> {
+      shortages.size == site.departments.size
+        and (every shortage in shortages { shortage.is_tidy() })
+        and production.is_deep_enough(site, is_burned, shortages)
+        and production.is_forced(site, is_burned, shortages)
+        and production.names_causes(site, is_burned, shortages)
+        and production.has_no_circle(shortages)
+        and lists_production(@production, site, shortages)
+        and @production_total == production_value(site, shortages)
     }
 }
 
@@ -70,17 +73,18 @@ spec fn lists_property(items: [PropertyLoss], site: Site, is_burned: [Bool]) -> 
     }
 }
 
-// The items are for just the stopped departments, even those whose days cost nothing.
-spec fn lists_production(items: [ProductionLoss], site: Site, stoppages: [Stoppage]) -> Bool {
+// The items are for just the departments that lose output, even those whose days cost nothing.
+spec fn lists_production(items: [ProductionLoss], site: Site, shortages: [Shortage]) -> Bool {
   (every item in items {
-    stoppages.get(item.department) is some(stoppage)
+    shortages.get(item.department) is some(shortage)
       and item.days > 0
-      and item.days == stoppage.days
-      and item.waits_for == stoppage.waits_for
-      and item.amount == stoppage_value(site, stoppages, item.department)
+      and item.days == shortage.days
+      and item.periods == shortage.periods
+      and item.waits_for == shortage.waits_for
+      and item.amount == shortage_value(site, shortages, item.department)
   })
-    and every at in 0..site.departments.size {
-      if production.days_of(stoppages, at) > 0 {
+    and every at, shortage in shortages {
+      if shortage.days > 0 {
         any item in items { item.department == at }
       }
     }
@@ -96,12 +100,13 @@ spec fn burned_value(site: Site, is_burned: [Bool], at: Int) -> Int {
   if is_burned.get(at) == true { whole } else { 0 }
 }
 
-spec fn production_value(site: Site, stoppages: [Stoppage]) -> Int {
-  range_list(0, site.departments.size).sum(at => stoppage_value(site, stoppages, at))
+spec fn production_value(site: Site, shortages: [Shortage]) -> Int {
+  range_list(0, site.departments.size).sum(at => shortage_value(site, shortages, at))
 }
 
-spec fn stoppage_value(site: Site, stoppages: [Stoppage], at: Int) -> Int {
-  (site.departments.get(at)?.daily_value else 0) * production.days_of(stoppages, at)
+spec fn shortage_value(site: Site, shortages: [Shortage], at: Int) -> Int {
+  shortage = shortages.get(at) else return 0
+  periods.value_of(shortage.periods, site.departments.get(at)?.daily_value else 0)
 }
 
 // No sum here overflows for a site that has passed its checks.
@@ -118,7 +123,7 @@ pub fn assess(site: Site, burned: [Size]) -> Loss {
   }
 
   property = property_items(site, is_burned)
-  stopped = production_items(site, production.follow_stoppages(site, is_burned))
+  stopped = production_items(site, sweep.follow_shortages(site, is_burned))
   property_total = property.sum(item => item.building + item.contents)
   production_total = stopped.sum(item => item.amount)
   total = property_total + production_total
@@ -146,24 +151,23 @@ fn property_items(site: Site, is_burned: [Bool]) -> List<PropertyLoss> {
   items
 }
 
-fn production_items(site: Site, stoppages: [Stoppage]) -> List<ProductionLoss> {
-  claim lists_production(result, site, stoppages)
+fn production_items(site: Site, shortages: [Shortage]) -> List<ProductionLoss> {
+  claim lists_production(result, site, shortages)
   claim every j in 0..result.size {
     every i in 0..j { result[i].department < result[j].department }
   }
 
-  claim result.sum(item => item.amount) == production_value(site, stoppages)
+  claim result.sum(item => item.amount) == production_value(site, shortages)
 
   var items = List<ProductionLoss>()
   for at, department in site.departments {
     invariant every item in items { item.department < at }
 
     invariant items.sum(item => item.amount)
-      == range_list(0, at).sum(done => stoppage_value(site, stoppages, done))
+      == range_list(0, at).sum(done => shortage_value(site, shortages, done))
 
-    Stoppage { days, waits_for } = stoppages[at]
+    Shortage { days, periods: lost, waits_for } = shortages[at]
     if days == 0 { continue }
-    lost: List<Period> = [Period { days, percent_lost: 100 }]
     amount = periods.price(lost, department.daily_value)
     items.push(ProductionLoss { department: at, days, waits_for, amount, periods: lost })
   }
@@ -191,20 +195,10 @@ pub proof fn less_fire_costs_no_more(
     at => burned_value(other_site, is_more, at),
   )
 
-  // Stoppages that are long enough for the larger fire are long enough for the smaller one.
-  prove every longer: List<Stoppage> {
-    if production.is_long_enough(other_site, is_more, longer) {
-      production.is_long_enough(site, is_burned, longer)
-    }
-  }
-
-  prove every shorter: List<Stoppage> {
-    every longer: List<Stoppage> {
-      if shorter.size == site.departments.size
-          and production.is_forced(site, is_burned, shorter)
-          and production.is_long_enough(site, is_burned, longer) {
-        production_value(site, shorter) <= production_value(other_site, longer)
-      }
+  // Shortages that are deep enough for the larger fire are deep enough for the smaller one.
+  prove every deeper: List<Shortage> {
+    if production.is_deep_enough(other_site, is_more, deeper) {
+      production.is_deep_enough(site, is_burned, deeper)
     }
   }
 }

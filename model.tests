@@ -135,12 +135,14 @@ pub fn idle_days(site: Site, burned: [Int]) -> List<Int> {
 
     for _ in site.departments {
       for at, link in site.links {
-        if stocks[at] == 0 and not works[link.supplier] { works[link.customer] = false }
+        if stocks[at] == 0 and not works[link.suppliers[0].department] {
+          works[link.customer] = false
+        }
       }
     }
 
     for at, link in site.links {
-      if works[link.supplier] { stocks[at] += 1 }
+      if works[link.suppliers[0].department] { stocks[at] += 1 }
       if works[link.customer] { stocks[at] -= 1 }
     }
 

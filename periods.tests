@@ -16,3 +16,13 @@ test "a price is exact up to the largest amount" {
   expect price(periods_of([(most, 99)]), 1) == 9_131_138_316_486_228_049
   expect price(periods_of([(most, 100)]), 0) == 0
 }
+
+test "a deeper loss takes its days from the first period, and replaces it if it takes them all" {
+  var lost = List<Period>()
+  deepen(edit lost, 510, 20)
+  deepen(edit lost, 60, 40)
+  expect lost == periods_of([(60, 40), (450, 20)])
+
+  deepen(edit lost, 60, 50)
+  expect lost == periods_of([(60, 50), (450, 20)])
+}

@@ -2,7 +2,7 @@
 
 import ./geometry { Point }
 import ./periods { Period }
-import ./survey { Area, Department, Hazard, Link, Separation, Site, Stock, Wall }
+import ./survey { Area, Department, Hazard, Link, Separation, Site, Stock, Supplier, Wall }
 
 // Position 0 is a light hazard, and 1 is a heavy one.
 pub fn hazards() -> List<Hazard> {
@@ -53,7 +53,20 @@ pub fn department(areas: [Size], daily_value: Int = 1) -> Department {
 }
 
 pub fn link(supplier: Size, customer: Size, stock: Stock? = none) -> Link {
-  Link { supplier, customer, stock }
+  shared_link([(supplier, 100, 0)], customer, stock)
+}
+
+// Each supplier is a department, its share and its lead time.
+pub fn shared_link(suppliers: [(Int, Int, Int)], customer: Size, stock: Stock? = none) -> Link {
+  Link {
+    suppliers: suppliers.map(((at, share, lead_days)) => Supplier {
+      department: at,
+      share,
+      lead_days,
+    }),
+    customer,
+    stock,
+  }
 }
 
 pub fn periods_of(runs: [(Int, Int)]) -> List<Period> {

@@ -9,6 +9,7 @@ pub type Days = Int where 0 <= it
 pub type Minutes = Int where 0 <= it
 pub type Millimeters = Int where 0 <= it
 pub type Percent = Int where 0 <= it <= 100
+pub type Share = Int where 1 <= it <= 100
 
 // What stops a fire: either a gap of at least this width, or a wall of at least this rating.
 pub data Separation { gap_mm: Millimeters, wall_minutes: Minutes }
@@ -46,7 +47,7 @@ pub data Wall {
   rating_minutes: Minutes?,
 }
 
-// A part of production, which stops if any of its areas burns.
+// A part of production, which stops if any of its areas burns. An outside firm has no areas.
 pub data Department {
   name: Text,
   areas: List<Size>,
@@ -58,8 +59,21 @@ pub data Department {
 // Goods that keep a customer working for some days without its supplier, unless their area burns.
 pub data Stock { days: Days, area: Size }
 
-// Says that one department can't work without another.
-pub data Link { supplier: Size, customer: Size, stock: Stock? }
+pub data Supplier {
+  department: Size,
+  // The percent of the customer's need that it can meet at full output.
+  share: Share,
+  // The days after the fire until it starts to deliver, which is 0 for a regular supplier.
+  lead_days: Days,
+}
+
+// Says that a department can't work without some goods, which any of these suppliers can make.
+pub data Link { suppliers: List<Supplier>, customer: Size, stock: Stock? }
+
+// The percent of the customer's need that's met when nothing has burned.
+pub spec fn Link.regular_share(self) -> Int {
+  @suppliers.sum(supplier => if supplier.lead_days == 0 { supplier.share } else { 0 })
+}
 
 pub data Site {
   hazards: List<Hazard>,
@@ -72,8 +86,8 @@ pub data Site {
   gap_margin_mm: Millimeters = 0,
 }
 
-// What the estimate relies on: its positions refer to things that are there, and sprinklers never
-// call for more separation.
+// What the estimate relies on: its positions refer to things that are there, sprinklers never call
+// for more separation, and no link is short before a fire.
 pub spec fn Site.is_consistent(self) -> Bool {
   (every hazard in @hazards {
     hazard.sprinklered.gap_mm <= hazard.unsprinklered.gap_mm
@@ -84,7 +98,8 @@ pub spec fn Site.is_consistent(self) -> Bool {
       every area in department.areas { area < @areas.size }
     })
     and (every link in @links {
-      link.supplier < @departments.size
+      (every supplier in link.suppliers { supplier.department < @departments.size })
+        and link.regular_share() >= 100
         and link.customer < @departments.size
         and (if link.stock is some(stock) { stock.area < @areas.size })
     })

@@ -85,7 +85,10 @@ spec fn Department.says(self, department: survey.Department) -> Bool {
 }
 
 spec fn Link.says(self, link: survey.Link) -> Bool {
-  @supplier == link.supplier
+  link.suppliers.size == 1
+    and link.suppliers[0].department == @supplier
+    and link.suppliers[0].share == 100
+    and link.suppliers[0].lead_days == 0
     and @customer == link.customer
     and @stock?.days == link.stock?.days
     and @stock?.area == link.stock?.area
