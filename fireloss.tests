@@ -1,6 +1,6 @@
 import ./geometry { Point }
 import ./model { Sketch }
-import ./samples { department, link, shared_link, shed, site_of, wall }
+import ./samples { department, link, periods_of, shared_link, shed, site_of, wall }
 import ./survey { Separation, Stock }
 
 fn Estimate.scenarios(self, sprinklers_work: Bool) -> List<Scenario> {
@@ -63,7 +63,24 @@ test "every fire agrees with the model" (sketch: Sketch, sprinklers_work: Bool) 
 
     var days = List.filled(site.departments.size, 0)
     for item in scenario.loss.production { days[item.department] += item.days }
-    expect days == model.idle_days(site, burned)
+    expect days == model.daily_outputs(site, burned).map(outputs => outputs.count(it => it < 100))
+  }
+}
+
+test "where no supply is shared, a department stops just as if it used up real stock" (
+  sketch: Sketch,
+  sprinklers_work: Bool,
+) {
+  site = Sketch { ..sketch, shared_links: [none; 3] }.site()
+  for scenario in estimate(site).scenarios(sprinklers_work) {
+    var days = List.filled(site.departments.size, 0)
+    for item in scenario.loss.production {
+      expect item.periods == periods_of([(item.days, 100)])
+      expect item.amount == item.days * site.departments[item.department].daily_value
+      days[item.department] += item.days
+    }
+
+    expect days == model.idle_days(site, scenario.areas.map(area => Int(area)))
   }
 }
 
@@ -97,6 +114,10 @@ test "a survey at the limits of its numbers is still estimated exactly" (
 
   for edit supply in site.links {
     if edit supply.stock is some(stock) and stock.days > 6 { stock.days = Int.max_value() }
+
+    for edit supplier in supply.suppliers {
+      if supplier.lead_days > 6 { supplier.lead_days = Int.max_value() }
+    }
   }
 
   far = 999_800_000

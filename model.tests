@@ -2,7 +2,7 @@
 
 import ./samples
 import ./shapes { Footprint, Form }
-import ./survey { Area, Contents, Separation, Site, Stock }
+import ./survey { Area, Contents, Link, Separation, Share, Site, Stock }
 
 type Few = Int where 0 <= it <= 5
 type Value = Int where 0 <= it <= 1_000
@@ -29,6 +29,28 @@ data Plot {
 
 const grid_mm = [0, 10_000, 24_000, 39_000, 59_000, 76_000]
 
+// For each department, its share and its lead time if it's one of the link's suppliers.
+pub data SharedLink { customer: Few, offers: [(Share, Span?)?; 6], stock: (Span, Few)? }
+
+// If the regular shares fall short, one more supplier or else the first makes up the rest.
+pub fn SharedLink.among(self, department_count: Int) -> Link {
+  customer = @customer % department_count
+  others = List.filled_by(department_count, at => Int(at)).filter(at => at != customer)
+  var suppliers =
+    others.filter_map(at => @offers[at].map(((share, lead)) => (at, Int(share), lead else 0)))
+  missing = 100 - suppliers.sum(((_, share, lead)) => if lead == 0 { share } else { 0 })
+  if missing > 0 {
+    if others.first_where(at => @offers[at] is none) is some(at) {
+      suppliers.push((at, missing, 0))
+    } else {
+      (at, share, lead) = suppliers[0]
+      suppliers[0] = (at, missing + if lead == 0 { share } else { 0 }, 0)
+    }
+  }
+
+  samples.shared_link(suppliers, customer, @stock.map(((days, area)) => Stock { days, area }))
+}
+
 // Any sketch makes a valid site.
 pub data Sketch {
   plots: [Plot; 6],
@@ -37,6 +59,7 @@ pub data Sketch {
   walls: List<(Few, Few, Few, Rating)>,
   departments: [(Few, Few, Value); 4],
   links: List<(Few, Few, (Span, Few)?)>,
+  shared_links: [SharedLink?; 3],
   margin_meters: Span,
 }
 
@@ -65,6 +88,8 @@ pub fn Sketch.site(self) -> Site {
     stock = kept.map(((days, area)) => Stock { days, area })
     site.links.push(samples.link(supplier % 4, customer % 4, stock))
   }
+
+  site.links.extend(@shared_links.filter_map(drawn => drawn.map(link => link.among(4))))
 
   site
 }
@@ -121,14 +146,58 @@ pub fn Model.walls_between(self, a: Int, b: Int) -> List<Int> {
 
 pub fn Model.minutes_of(self, wall: Int) -> Int { @site.walls[wall].rating_minutes else 0 }
 
-// Runs the factory a day at a time, and counts the days on which each department is idle.
+// No rebuilding lasts this long, so from this day on every department has all its output.
+const horizon = 20
+
+// Each department's output on each day. They all start at 100, and are worked out again and again
+// by the rules until none changes, which leaves the highest that keep them.
+pub fn daily_outputs(site: Site, burned: [Int]) -> List<List<Int>> {
+  var outputs = site.departments.map(_ => List.filled(horizon, 100))
+  loop {
+    next = List.filled_by(outputs.size, at => List.filled_by(horizon, day => {
+      if day < days_down(site, burned, at) { return 0 }
+      links = site.links.filter(link => link.customer == at)
+      links.map(link => delivery(link, outputs, day + i128(stock_days(link, burned)))).min()
+        else 100
+    }))
+
+    if next == outputs { return outputs }
+    outputs = next
+  }
+}
+
+pub fn days_down(site: Site, burned: [Int], at: Int) -> Int {
+  ruins = site.departments[at].areas.filter(area => burned.has(area))
+  ruins.map(area => Int(site.areas[area].rebuild_days)).max() else 0
+}
+
+pub fn stock_days(link: Link, burned: [Int]) -> Int {
+  if link.stock is some(stock) and not burned.has(stock.area) { stock.days } else { 0 }
+}
+
+// What a link delivers on a day, without its stock.
+pub fn delivery(link: Link, outputs: [List<Int>], day: i128) -> Int {
+  if day >= horizon { return 100 }
+
+  var sum = 0
+  for supplier in link.suppliers {
+    if day >= supplier.lead_days {
+      sum += supplier.share * outputs[supplier.department][Int(day)]
+    }
+  }
+
+  min(sum / 100, 100)
+}
+
+// Runs the factory a day at a time, using up real stock, and counts the days on which each
+// department is idle. It's only for links that have one supplier.
 pub fn idle_days(site: Site, burned: [Int]) -> List<Int> {
   var idle = List.filled(site.departments.size, 0)
   var stocks = site.links.map(link => {
     if link.stock is some(stock) and not burned.has(stock.area) { i128(stock.days) } else { 0 }
   })
 
-  for day in 0..20 {
+  for day in 0..horizon {
     var works = site.departments.map(department => {
       not department.areas.any(area => burned.has(area) and day < site.areas[area].rebuild_days)
     })
@@ -162,6 +231,10 @@ pub fn Model.loss_from(self, origin: Int, sprinklers_work: Bool) -> Int {
     for contents in @site.areas[area].contents { total += contents.value }
   }
 
-  for at, days in idle_days(@site, burned) { total += days * @site.departments[at].daily_value }
+  for at, outputs in daily_outputs(@site, burned) {
+    hundredths = outputs.sum(output => 100 - output) * @site.departments[at].daily_value
+    total += hundredths.ceil_div(100)
+  }
+
   total
 }
