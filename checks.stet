@@ -21,6 +21,8 @@ pub table Fault          | complaint: Str {
   name_not_utf8          | "has a name that isn't UTF-8"
   figure_left_out        | "leaves out a figure"
   too_little_supply      | "has regular shares that total less than 100"
+  supplier_listed_twice  | "lists a supplier twice"
+  supplies_itself        | "has its customer as one of several suppliers"
 }
 
 // The part of the survey that has a fault, by its position.
@@ -49,6 +51,7 @@ pub spec fn makes_sense(site: Site) -> Bool {
       hazard.sprinklered.gap_mm > 0 and hazard.sprinklered.wall_minutes > 0
     })
     and (every wall in site.walls { has_two_sides(wall, site.areas.size) })
+    and (every link in site.links { has_distinct_suppliers(link) })
     and whole_value(site) <= Int.max_value()
 }
 
@@ -57,6 +60,15 @@ spec fn has_two_sides(wall: Wall, area_count: Int) -> Bool {
     and wall.other_side.size > 0
     and (every area in wall.one_side { area < area_count and not wall.other_side.has(area) })
     and every area in wall.other_side { area < area_count }
+}
+
+// A customer may be its own only supplier, which changes nothing.
+spec fn has_distinct_suppliers(link: Link) -> Bool {
+  (every j in 0..link.suppliers.size {
+    every i in 0..j { link.suppliers[i].department != link.suppliers[j].department }
+  })
+    and (link.suppliers.size == 1
+      or every supplier in link.suppliers { supplier.department != link.customer })
 }
 
 spec fn whole_value(site: Site) -> Int {
@@ -150,6 +162,13 @@ fn link_fault(site: Site, link: Link) -> Fault? {
   }
 
   if link.stock is some(stock) and stock.area >= site.areas.size { return :unknown_area }
+
+  var listed = Set<Size>()
+  for supplier in link.suppliers {
+    if not listed.add(supplier.department) { return :supplier_listed_twice }
+  }
+
+  if link.suppliers.size > 1 and listed.has(link.customer) { return :supplies_itself }
 
   regular = link.suppliers.sum(supplier => if supplier.lead_days == 0 { supplier.share } else { 0 })
   if regular < 100 { return :too_little_supply }

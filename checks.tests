@@ -95,6 +95,21 @@ test "the regular shares have to meet all of the customer's need" {
   expect check(site) fails Refusal { fault: :too_little_supply, subject: :link(1), .. }
 }
 
+test "each of a link's suppliers is a different department, and none of several is the customer" {
+  (suppliers, expected) = each(
+    ([(0, 100, 0), (2, 10, 5)], Fault.unknown_department),
+    ([(0, 50, 0), (0, 50, 0)], Fault.supplier_listed_twice),
+    ([(0, 100, 0), (0, 10, 5)], Fault.supplier_listed_twice),
+    ([(0, 100, 0), (1, 10, 5)], Fault.supplies_itself),
+  )
+  var site = sound_site()
+  site.links.push(link(1, 1))
+  check(site)
+
+  site.links[1] = shared_link(suppliers, 1)
+  expect check(site) fails Refusal { fault, subject: :link(1), .. } and fault == expected
+}
+
 test "a site is refused just when its whole value wouldn't fit" {
   var site = sound_site()
 
