@@ -23,6 +23,7 @@ pub table Fault          | complaint: Str {
   too_little_supply      | "has regular shares that total less than 100"
   supplier_listed_twice  | "lists a supplier twice"
   supplies_itself        | "has its customer as one of several suppliers"
+  share_out_of_range     | "has a share that isn't from 1 to 100"
 }
 
 // The part of the survey that has a fault, by its position.

@@ -8,7 +8,7 @@ part proofs/intake
 
 import ./checks { Fault, Refusal, Subject }
 import ./geometry { Coordinate }
-import ./survey
+import ./survey { Share }
 
 pub data Separation { gap_mm: Int, wall_minutes: Int }
 pub data Hazard { name: List<u8>, unsprinklered: Separation, sprinklered: Separation }
@@ -28,7 +28,11 @@ pub data Area {
 pub data Wall { name: List<u8>, one_side: List<Int>, other_side: List<Int>, rating_minutes: Int? }
 pub data Department { name: List<u8>, areas: List<Int>, daily_value: Int? }
 pub data Stock { days: Int, area: Int }
-pub data Link { supplier: Int, customer: Int, stock: Stock? }
+pub data Supplier { department: Int, share: Int?, lead_days: Int? }
+
+// A link has either one `supplier`, who is regular and has a share of 100, or a list of
+// `suppliers`.
+pub data Link { supplier: Int?, customer: Int, stock: Stock?, suppliers: List<Supplier> }
 
 pub data Site {
   hazards: List<Hazard>,
@@ -167,15 +171,41 @@ fn read_link(link: Link) -> survey.Link {
     every other: survey.Link { not link.says(other) }
   }
 
-  department = read_position(link.supplier, :unknown_department, "its supplier")
   survey.Link {
-    suppliers: [survey.Supplier { department, share: 100, lead_days: 0 }],
+    suppliers: read_suppliers(link),
     customer: read_position(link.customer, :unknown_department, "its customer"),
     stock: link.stock.map(stock => survey.Stock {
       days: read_figure(stock.days, "its days of stock"),
       area: read_position(stock.area, :unknown_area, "its stock's area"),
     }),
   }
+}
+
+fn read_suppliers(link: Link) -> List<survey.Supplier> {
+  if link.suppliers.is_empty() {
+    department = read_position(link.supplier, :unknown_department, "its supplier")
+    return [survey.Supplier { department, share: 100, lead_days: 0 }]
+  }
+
+  if link.supplier is not none {
+    detail = "the share and lead time of the supplier that isn't in its list of suppliers"
+    fail Mistake { fault: :figure_left_out, detail }
+  }
+
+  List.filled_by(link.suppliers.size, at => read_supplier(link.suppliers[at], at))
+}
+
+fn read_supplier(supplier: Supplier, at: Size) -> survey.Supplier {
+  survey.Supplier {
+    department: read_position(supplier.department, :unknown_department, "supplier {at}"),
+    share: read_share(supplier.share, "the share of supplier {at}"),
+    lead_days: read_figure(supplier.lead_days, "the lead time of supplier {at}"),
+  }
+}
+
+fn read_share(written: Int?, what: Str) -> Share {
+  percent = written else fail Mistake { fault: :figure_left_out, detail: what }
+  Share.of(percent) else fail Mistake { fault: :share_out_of_range, detail: what }
 }
 
 fn read_name(name: [u8]) -> Text {
@@ -201,14 +231,14 @@ fn read_area_positions(areas: [Int]) -> List<Size> {
   areas.map(area => read_position(area, :unknown_area, "one of its areas"))
 }
 
-// C++ passes a negative position for one that was left out. One that's too large for a Size is
-// refused just as the checks refuse any other that's past the end of its list.
-fn read_position(position: Int, fault: Fault, what: Str) -> Size {
-  if position < 0 {
-    fail Mistake { fault, detail: "the position of {what} is left out or negative" }
+// C++ passes a negative position, or none, for one that was left out. One that's too large for a
+// Size is refused just as the checks refuse any other that's past the end of its list.
+fn read_position(written: Int?, fault: Fault, what: Str) -> Size {
+  if written is some(position) and position >= 0 {
+    return Size.of(position) else fail Mistake { fault, detail: none }
   }
 
-  Size.of(position) else fail Mistake { fault, detail: none }
+  fail Mistake { fault, detail: "the position of {what} is left out or negative" }
 }
 
 // A name that isn't UTF-8 is left out of the message, which then only has the part's position.

@@ -9,8 +9,18 @@ fn sound_survey() -> Site {
     ],
     areas: [shed("mill"), shed("Säge")],
     walls: [Wall { name: copy "party".bytes, one_side: [0], other_side: [1], rating_minutes: 60 }],
-    departments: [Department { name: copy "milling".bytes, areas: [0], daily_value: 2 }],
-    links: [Link { supplier: 0, customer: 0, stock: Stock { days: 30, area: 1 } }],
+    departments: ["milling", "sawing", "planing"].map(name => {
+      Department { name: copy name.bytes, areas: [0], daily_value: 2 }
+    }),
+    links: [
+      Link { supplier: 0, customer: 0, stock: Stock { days: 30, area: 1 }, suppliers: [] },
+      Link {
+        supplier: none,
+        customer: 0,
+        stock: none,
+        suppliers: [1, 2].map(department => Supplier { department, share: 50, lead_days: 0 }),
+      },
+    ],
     gap_margin_mm: 0,
   }
 }
@@ -104,6 +114,26 @@ test "a position that's too large is refused in the same words, however large" {
     == "wall 0 (party) refers to an area that isn't on the site"
   expect complaint(:unknown_area, site => site.departments[0].areas.push(position))
     == "department 0 (milling) refers to an area that isn't on the site"
-  expect complaint(:unknown_department, site => site.links[0].customer = position)
+  expect complaint(:unknown_department, site => site.links[0].customer = max(position, 3))
     == "link 0 refers to a department that isn't on the site"
+}
+
+test "a mistake in a list of suppliers is named" {
+  expect complaint(:figure_left_out, site => site.links[1].suppliers[0].share = none)
+    == "link 1 leaves out a figure: the share of supplier 0"
+  expect complaint(:figure_left_out, site => site.links[1].suppliers[1].lead_days = none)
+    == "link 1 leaves out a figure: the lead time of supplier 1"
+  expect complaint(:negative_figure, site => site.links[1].suppliers[1].lead_days = -1)
+    == "link 1 has a negative figure: the lead time of supplier 1"
+  expect complaint(:share_out_of_range, site => site.links[1].suppliers[1].share = each(-1, 0, 101))
+    == "link 1 has a share that isn't from 1 to 100: the share of supplier 1"
+  expect complaint(:unknown_department, site => site.links[1].suppliers[1].department = -1)
+    .ends_with(": the position of supplier 1 is left out or negative")
+}
+
+test "a link needs one supplier or a list of them, and can't have both" {
+  expect complaint(:unknown_department, site => site.links[1].suppliers.clear())
+    .ends_with(": the position of its supplier is left out or negative")
+  expect complaint(:figure_left_out, site => site.links[1].supplier = 1)
+    .ends_with(": the share and lead time of the supplier that isn't in its list of suppliers")
 }

@@ -21,6 +21,11 @@ pub spec fn Site.says(self, site: survey.Site) -> Bool {
 
 pub spec fn Site.gives_all_its_figures(self) -> Bool {
   (every department in @departments { department.daily_value is not none })
+    and (every link in @links {
+      every supplier in link.suppliers {
+        supplier.share is not none and supplier.lead_days is not none
+      }
+    })
     and every area in @areas {
       area.building_value is not none
         and area.rebuild_days is not none
@@ -85,13 +90,29 @@ spec fn Department.says(self, department: survey.Department) -> Bool {
 }
 
 spec fn Link.says(self, link: survey.Link) -> Bool {
-  link.suppliers.size == 1
-    and link.suppliers[0].department == @supplier
-    and link.suppliers[0].share == 100
-    and link.suppliers[0].lead_days == 0
+  @names(link.suppliers)
     and @customer == link.customer
     and @stock?.days == link.stock?.days
     and @stock?.area == link.stock?.area
+}
+
+spec fn Link.names(self, suppliers: [survey.Supplier]) -> Bool {
+  if @supplier is some(only) {
+    @suppliers.is_empty()
+      and suppliers.size == 1
+      and suppliers[0].department == only
+      and suppliers[0].share == 100
+      and suppliers[0].lead_days == 0
+  } else {
+    @suppliers.size == suppliers.size > 0
+      and every at, supplier in @suppliers { supplier.says(suppliers[at]) }
+  }
+}
+
+spec fn Supplier.says(self, supplier: survey.Supplier) -> Bool {
+  @department == supplier.department
+    and @share == supplier.share
+    and @lead_days == supplier.lead_days
 }
 
 spec fn are_same(written: [Int], positions: [Size]) -> Bool {

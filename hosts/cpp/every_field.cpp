@@ -1,4 +1,5 @@
 // Makes each kind of mistake in every field of a survey, and tests what comes back.
+#include <algorithm>
 #include <map>
 #include <random>
 
@@ -15,11 +16,12 @@ static Site sound_site() {
                      {{"racks", 10}, {"planks", 70}}, 60}},
           .walls = {{"north wall", {0}, {1}, 90}, {"south wall", {1}, {0}, 120}},
           .departments = {{"milling", {0}, 2}, {"packing", {1, 0}, 3}},
-          .links = {{0, 1, Stock{30, 1}}, {1, 0, Stock{5, 0}}},
+          .links = {{0, 1, Stock{30, 1}}, {1, 0, Stock{5, 0}},
+                    {.customer = 1, .stock = Stock{9, 0}, .suppliers = {{0, 100, 0}}}},
           .gap_margin_mm = 7'000};
 }
 
-enum class Kind { figure, position, coordinate, name, left_out };
+enum class Kind { figure, position, coordinate, share, name, left_out };
 
 struct Part {
   std::string subject, name;
@@ -112,10 +114,19 @@ struct Fields {
   }
 
   void add(Link &link) {
+    // A Link's binding is its own, and leaves out `suppliers`, so its size shows if it gains a field.
     auto &[supplier, customer, stock] = link;
+    static_assert(sizeof link == sizeof supplier + sizeof customer + sizeof stock + sizeof link.suppliers);
+
     auto &[days, area] = stock.value();
-    add(Kind::position, {&supplier, &customer, &area});
+    if (link.suppliers.empty()) add(Kind::position, {&supplier});
+    add(Kind::position, {&customer, &area});
     add(Kind::figure, {&days});
+    for (auto &[department, share, lead_days] : link.suppliers) {
+      add(Kind::position, {&department});
+      add(Kind::share, {&share});
+      add(Kind::figure, {&lead_days});
+    }
   }
 };
 
@@ -131,6 +142,7 @@ static const std::vector<std::string> bad_names = {
 
 static bool is_mistake(Kind kind, std::int64_t number) {
   if (kind == Kind::coordinate) return number < -limit_mm || number > limit_mm;
+  if (kind == Kind::share) return number < 1 || number > 100;
   return number < 0 || (kind == Kind::position && number >= 2);
 }
 
@@ -189,7 +201,10 @@ static Site with_numbers_left_out(Site site) {
     department = {.name = department.name, .areas = department.areas};
   }
 
-  for (Link &link : site.links) link = {.stock = Stock{}};
+  for (Link &link : site.links) {
+    link = {.stock = Stock{}, .suppliers = std::vector<Supplier>(link.suppliers.size())};
+  }
+
   site.gap_margin_mm = Site{}.gap_margin_mm;
   return site;
 }
@@ -209,8 +224,8 @@ static void a_number_that_is_left_out_is_refused_or_harmless() {
     if (*value == *blanks[at].value) continue;
 
     *value = *blanks[at].value;
-    if (value == &site.gap_margin_mm || value == &site.links[0].stock->days ||
-        value == &site.links[1].stock->days) {
+    const auto is_its_stock = [days = value](const Link &link) { return days == &link.stock->days; };
+    if (value == &site.gap_margin_mm || std::ranges::any_of(site.links, is_its_stock)) {
       EXPECT(*value == 0 && is_no_lower(site, sound_site()));
     } else {
       expect_refusal(site, part, kind == Kind::position ? kind : Kind::left_out);

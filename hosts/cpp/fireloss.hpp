@@ -85,10 +85,26 @@ struct Stock {
   Position area = not_given;
 };
 
+struct Supplier {
+  Position department = not_given;
+  std::int64_t share = detail::no_figure;
+  std::int64_t lead_days = detail::no_figure;
+};
+
+// Give either one `supplier`, who is regular and has a share of 100, or a list of `suppliers`.
 struct Link {
   Position supplier = not_given;
   Position customer = not_given;
-  std::optional<Stock> stock;
+  std::optional<Stock> stock = {};
+  std::vector<Supplier> suppliers = {};
+
+  // Keeps `auto [supplier, customer, stock] = link`, from before supply could be shared.
+  template <std::size_t at, detail::RefersTo<Link> Self>
+  friend auto &&get(Self &&link) {
+    return std::get<at>(std::forward_as_tuple(std::forward<Self>(link).supplier,
+                                              std::forward<Self>(link).customer,
+                                              std::forward<Self>(link).stock));
+  }
 };
 
 struct Site {
@@ -233,10 +249,17 @@ class Lender {
 
   fireloss_Stock lend(const Stock &stock) { return {.days = stock.days, .area = stock.area}; }
 
+  fireloss_Supplier lend(const Supplier &supplier) {
+    return {.department = supplier.department,
+            .share = figure(supplier.share),
+            .lead_days = figure(supplier.lead_days)};
+  }
+
   fireloss_Link lend(const Link &link) {
-    return {.supplier = link.supplier,
+    return {.supplier = {link.supplier != not_given, link.supplier},
             .customer = link.customer,
-            .stock = {link.stock.has_value(), link.stock ? lend(*link.stock) : fireloss_Stock{}}};
+            .stock = {link.stock.has_value(), link.stock ? lend(*link.stock) : fireloss_Stock{}},
+            .suppliers = list<fireloss_SupplierList>(link.suppliers)};
   }
 };
 
@@ -309,6 +332,14 @@ inline Estimate estimate(const Site &site) {
 using fireloss_Point = fireloss::Point;
 
 // What a structured binding finds in a struct that has its own `get`.
+template <>
+struct std::tuple_size<fireloss::Link> : std::integral_constant<std::size_t, 3> {};
+
+template <std::size_t at>
+struct std::tuple_element<at, fireloss::Link> {
+  using type = std::remove_reference_t<decltype(get<at>(fireloss::Link{}))>;
+};
+
 template <>
 struct std::tuple_size<fireloss::ProductionLoss> : std::integral_constant<std::size_t, 4> {};
 

@@ -39,6 +39,18 @@ static Site mill_and_store() {
   return site;
 }
 
+enum Works { press_a, press_b, assembly, firm };
+
+// Twin presses, each in a shop of its own, and the assembly hall that these suppliers feed.
+static Site works(std::vector<Supplier> suppliers) {
+  Site site = small_site();
+  site.areas = {shed("shop A", 0, 77, 540), shed("shop B", 50'000, 77, 540), shed("hall", 100'000, 77, 100)};
+  site.walls = {};
+  site.departments = {{"press A", {0}, 5}, {"press B", {1}, 5}, {"assembly", {2}, 90}, {"firm", {}, 0}};
+  site.links = {{.customer = assembly, .suppliers = suppliers}};
+  return site;
+}
+
 static bool has_worst_losses(const Site &site, Money working, Money failed) {
   const Estimate found = estimate(site);
   return found.sprinklers_working[0].loss.total == working &&
@@ -62,6 +74,43 @@ static void every_field_of_a_scenario_arrives() {
   EXPECT(loss.production[1].periods.size() == 1 && loss.production[1].periods[0].days == 26);
   EXPECT(loss.production[1].periods[0].percent_lost == 100);
   EXPECT(loss.property_total == 7'069 && loss.production_total == 352 && loss.total == 7'421);
+}
+
+static void a_shared_link_goes_in_and_its_periods_arrive() {
+  Site site = works({{press_a, 50, 0}, {press_b, 50, 0}, {.department = firm, .share = 30, .lead_days = 90}});
+  site.links[0].stock = Stock{.days = 30, .area = 2};
+  const Loss loss = estimate(site).sprinklers_failed[0].loss;
+  EXPECT(loss.total == 13'600 && loss.production.size() == 2);
+
+  const ProductionLoss &item = loss.production[1];
+  EXPECT(item.department == assembly && item.days == 510 && item.waits_for == press_a);
+  EXPECT(item.amount == 10'800 && item.periods.size() == 2);
+  EXPECT(item.periods[0].days == 60 && item.periods[0].percent_lost == 50);
+  EXPECT(item.periods[1].days == 450 && item.periods[1].percent_lost == 20);
+}
+
+static void a_mistake_in_a_shared_link_is_placed() {
+  const auto is_refused_for = [](const char *words, std::vector<Supplier> suppliers) {
+    return is_refused(works(suppliers), "link 0", {words});
+  };
+
+  const Supplier half_a{press_a, 50, 0}, half_b{press_b, 50, 0};
+  EXPECT(is_refused_for("total less than 100", {half_a, {press_b, 49, 0}}));
+  EXPECT(is_refused_for("from 1 to 100", {{press_a, 100, 0}, {press_b, 0, 0}}));
+  EXPECT(is_refused_for("from 1 to 100", {half_a, {press_b, 101, 0}}));
+  EXPECT(is_refused_for("leaves out a figure: the share", {{.department = press_a, .lead_days = 0}, half_b}));
+  EXPECT(is_refused_for("leaves out a figure: the share", {half_a, {.department = press_b, .lead_days = 0}}));
+  EXPECT(is_refused_for("leaves out a figure: the lead time", {half_a, {press_b, 50}}));
+  EXPECT(is_refused_for("negative figure: the lead time", {half_a, {press_b, 50, -1}}));
+  EXPECT(is_refused_for("total less than 100", {half_a, {press_b, 50, 1}}));
+  EXPECT(is_refused_for("a supplier twice", {half_a, half_a}));
+  EXPECT(is_refused_for("its customer", {half_a, half_b, {assembly, 50, 0}}));
+  EXPECT(is_refused_for("isn't on the site", {half_a, half_b, {4, 50, 0}}));
+  EXPECT(is_refused_for("leaves out a figure: the share", {{press_a}}));
+
+  Site site = works({half_a, half_b});
+  site.links[0].supplier = firm;
+  EXPECT(is_refused(site, "link 0", {"leaves out", "isn't in its list"}));
 }
 
 static void breached_gaps_and_walls_arrive() {
@@ -135,7 +184,7 @@ static void a_bad_value_is_thrown_and_the_next_call_works() {
 static void no_position_starts_as_a_real_one() {
   EXPECT(Area{}.hazard < 0);
   EXPECT(Link{}.supplier < 0 && Link{}.customer < 0);
-  EXPECT(Stock{}.area < 0);
+  EXPECT(Stock{}.area < 0 && Supplier{}.department < 0);
 }
 
 static void stock_is_not_put_in_the_first_area_by_accident() {
@@ -236,6 +285,7 @@ static void a_figure_that_is_written_as_0_is_accepted() {
 // Callers may treat figures as plain integers, and use the C names and the faults' numbers.
 static void calling_code_keeps_its_meaning() {
   static_assert(fireloss_Fault_no_areas == 0 && fireloss_Fault_unknown_department == 10);
+  static_assert(fireloss_Fault_figure_left_out == 14);
 
   Site site = mill_and_store();
   std::int64_t &days = site.areas[0].rebuild_days;
@@ -277,6 +327,8 @@ static void threads_can_estimate_one_site_at_once() {
 
 int main() {
   every_field_of_a_scenario_arrives();
+  a_shared_link_goes_in_and_its_periods_arrive();
+  a_mistake_in_a_shared_link_is_placed();
   breached_gaps_and_walls_arrive();
   holding_gaps_and_walls_arrive();
   a_wall_without_a_rating_offers_no_protection();
