@@ -3,6 +3,7 @@
 import graph
 import ./losses
 import ./spread { Neighbors, Sprinklers }
+import ./supplies { SupplyIndex }
 import ./survey { Millimeters, Minutes, Money, Separation, Site }
 
 pub data GapFinding {
@@ -54,15 +55,20 @@ pub fn find_boundaries(site: Site, pairs: [Neighbors], sprinklers: Sprinklers) -
 }
 
 // The gaps and walls that the fire in these areas passes through, each with the worst loss that
-// would be left among the areas if it were made safe.
-pub fn find_breached(site: Site, boundaries: [Boundary], areas: [Size]) -> Findings {
+// would be left among the areas if it were made safe. `whole_loss` is the fire's as it is.
+pub fn find_breached(
+  site: Site,
+  supplies: SupplyIndex,
+  boundaries: [Boundary],
+  areas: [Size],
+  whole_loss: Money,
+) -> Findings {
   proved require site.is_consistent()
   claim result.has_lowest_loss_first()
 
   burned = Set.of(areas)
   crossed = boundaries.filter(boundary => boundary.is_crossed and burned.has(boundary.pair.first))
 
-  whole_loss = losses.assess(site, areas).total
   var gaps = List<GapFinding>(), needs = Map<Size, Minutes>(), joined = graph.UnionFind.new()
   var walls_to_try = Set<Size>()
   for boundary in crossed {
@@ -74,7 +80,7 @@ pub fn find_breached(site: Site, boundaries: [Boundary], areas: [Size]) -> Findi
       loss = if has_way_around {
         whole_loss
       } else {
-        worst_loss(site, areas, crossed, other => other.pair == boundary.pair)
+        worst_loss(site, supplies, areas, crossed, other => other.pair == boundary.pair)
       }
 
       gaps.push(boundary.gap_finding(loss))
@@ -90,7 +96,7 @@ pub fn find_breached(site: Site, boundaries: [Boundary], areas: [Size]) -> Findi
   var walls = List<WallFinding>()
   for wall, needed_minutes in needs {
     loss_if_changed = if walls_to_try.has(wall) {
-      worst_loss(site, areas, crossed, other => other.only_fails_at(site, wall))
+      worst_loss(site, supplies, areas, crossed, other => other.only_fails_at(site, wall))
     } else {
       whole_loss
     }
@@ -105,7 +111,12 @@ pub fn find_breached(site: Site, boundaries: [Boundary], areas: [Size]) -> Findi
 
 // For each of the fires, the gaps and walls that keep it from the others, each with what the fire
 // would cost without it. A failure is priced once for all of the fires that it would join.
-pub fn find_holding(site: Site, boundaries: [Boundary], fires: [List<Size>]) -> List<Findings> {
+pub fn find_holding(
+  site: Site,
+  supplies: SupplyIndex,
+  boundaries: [Boundary],
+  fires: [List<Size>],
+) -> List<Findings> {
   proved require site.is_consistent()
   claim result.size == fires.size, every found in result { found.has_highest_loss_first() }
 
@@ -124,13 +135,13 @@ pub fn find_holding(site: Site, boundaries: [Boundary], fires: [List<Size>]) -> 
       duty = Duty { fires: [a, b], minutes: boundary.needed.wall_minutes }
       for wall in boundary.walls { duties.get_or_insert(wall, []).push(duty) }
     } else if boundary.spare_mm() < site.gap_margin_mm and not boundary.is_walled_off(site) {
-      gap = boundary.gap_finding(losses.assess(site, fires[a] + fires[b]).total)
+      gap = boundary.gap_finding(losses.assess(site, supplies, fires[a] + fires[b]).total)
       for fire in [a, b] { holding[fire].gaps.push(gap) }
     }
   }
 
   for wall, its_duties in duties {
-    for fire, finding in price_failure(site, fires, wall, its_duties) {
+    for fire, finding in price_failure(site, supplies, fires, wall, its_duties) {
       holding[fire].walls.push(finding)
     }
   }
@@ -145,6 +156,7 @@ data Duty { fires: [Size; 2], minutes: Minutes }
 // pass through it more than once.
 fn price_failure(
   site: Site,
+  supplies: SupplyIndex,
   fires: [List<Size>],
   wall: Size,
   duties: [Duty],
@@ -159,7 +171,7 @@ fn price_failure(
 
   var findings = Map<Size, WallFinding>()
   for _, joined in needs.keys().group_by(fire => sets.find(fire)) {
-    loss_if_changed = losses.assess(site, joined.flat_map(fire => fires[fire])).total
+    loss_if_changed = losses.assess(site, supplies, joined.flat_map(fire => fires[fire])).total
     for fire in joined {
       findings[fire] = WallFinding { wall, needed_minutes: needs[fire], loss_if_changed }
     }
@@ -180,6 +192,7 @@ fn with_highest_loss_first(found: Findings) -> Findings {
 // The worst fire among the areas, once the boundaries that are made safe can't be crossed.
 fn worst_loss(
   site: Site,
+  supplies: SupplyIndex,
   areas: [Size],
   crossed: [Boundary],
   is_made_safe: fn(Boundary) -> Bool,
@@ -193,7 +206,7 @@ fn worst_loss(
 
   var worst: Money = 0
   for _, part in areas.group_by(area => sets.find(area)) {
-    worst = max(worst, losses.assess(site, part).total)
+    worst = max(worst, losses.assess(site, supplies, part).total)
   }
 
   worst

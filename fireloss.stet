@@ -7,6 +7,7 @@ import ./intake
 import ./losses { Loss }
 import ./outlines
 import ./spread { Neighbors, Sprinklers }
+import ./supplies { SupplyIndex }
 import ./survey { Site }
 
 // A fire that starts in any of these areas, and destroys them all.
@@ -107,11 +108,12 @@ fn rank_scenarios(site: Site, pairs: [Neighbors], sprinklers: Sprinklers) -> Lis
   crossings = spread.find_crossings(site, pairs, sprinklers)
   boundaries = barriers.find_boundaries(site, pairs, sprinklers)
   fires = groups.group_areas(site.areas.size, crossings)
-  holding = barriers.find_holding(site, boundaries, fires)
+  supplies = SupplyIndex.of(site)
+  holding = barriers.find_holding(site, supplies, boundaries, fires)
   var scenarios = List<Scenario>()
   for at, areas in fires {
-    loss = losses.assess(site, areas)
-    breached = barriers.find_breached(site, boundaries, areas)
+    loss = losses.assess(site, supplies, areas)
+    breached = barriers.find_breached(site, supplies, boundaries, areas, loss.total)
     scenarios.push(Scenario { areas, loss, breached, holding: holding[at] })
   }
 

@@ -2,6 +2,7 @@
 
 import ./periods { Period }
 import ./production { Shortage }
+import ./supplies { SupplyIndex }
 import ./survey { Area, Days, Money, Site }
 import ./sweep
 
@@ -110,7 +111,7 @@ spec fn shortage_value(site: Site, shortages: [Shortage], at: Int) -> Int {
 }
 
 // No sum here overflows for a site that has passed its checks.
-pub fn assess(site: Site, burned: [Size]) -> Loss {
+pub fn assess(site: Site, supplies: SupplyIndex, burned: [Size]) -> Loss {
   proved require site.is_consistent()
   claim result.adds_up()
   claim result.is_for(site, burned)
@@ -123,7 +124,7 @@ pub fn assess(site: Site, burned: [Size]) -> Loss {
   }
 
   property = property_items(site, is_burned)
-  stopped = production_items(site, sweep.follow_shortages(site, is_burned))
+  stopped = production_items(site, sweep.follow_shortages(site, supplies, is_burned))
   property_total = property.sum(item => item.building + item.contents)
   production_total = stopped.sum(item => item.amount)
   total = property_total + production_total
@@ -151,24 +152,24 @@ fn property_items(site: Site, is_burned: [Bool]) -> List<PropertyLoss> {
   items
 }
 
-fn production_items(site: Site, shortages: [Shortage]) -> List<ProductionLoss> {
-  claim lists_production(result, site, shortages)
+fn production_items(site: Site, take shortages: List<Shortage>) -> List<ProductionLoss> {
+  claim lists_production(result, site, old shortages)
   claim every j in 0..result.size {
     every i in 0..j { result[i].department < result[j].department }
   }
 
-  claim result.sum(item => item.amount) == production_value(site, shortages)
+  claim result.sum(item => item.amount) == production_value(site, old shortages)
 
   var items = List<ProductionLoss>()
-  for at, department in site.departments {
+  for at, shortage in take shortages {
     invariant every item in items { item.department < at }
 
     invariant items.sum(item => item.amount)
-      == range_list(0, at).sum(done => shortage_value(site, shortages, done))
+      == range_list(0, at).sum(done => shortage_value(site, old shortages, done))
 
-    Shortage { days, periods: lost, waits_for } = shortages[at]
+    Shortage { days, periods: lost, waits_for } = take shortage
     if days == 0 { continue }
-    amount = periods.price(lost, department.daily_value)
+    amount = periods.price(lost, site.departments[at].daily_value)
     items.push(ProductionLoss { department: at, days, waits_for, amount, periods: lost })
   }
 

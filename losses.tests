@@ -12,12 +12,14 @@ fn factory() -> Site {
   site
 }
 
+fn loss_from(site: Site, burned: [Size]) -> Loss { assess(site, SupplyIndex.of(site), burned) }
+
 fn stoppage(at: Size, days: Days, waits_for: Size?, amount: Money) -> ProductionLoss {
   ProductionLoss { department: at, days, waits_for, amount, periods: periods_of([(days, 100)]) }
 }
 
 test "a loss lists the burned areas and the stopped departments" {
-  expect assess(factory(), [0, 1]) == Loss {
+  expect loss_from(factory(), [0, 1]) == Loss {
     property: [
       PropertyLoss { area: 0, building: 100, contents: 8 },
       PropertyLoss { area: 1, building: 200, contents: 0 },
@@ -33,14 +35,14 @@ test "a loss lists the burned areas and the stopped departments" {
 }
 
 test "an area that's reached twice is counted once" {
-  expect assess(factory(), [1, 0, 1]) == assess(factory(), [0, 1])
+  expect loss_from(factory(), [1, 0, 1]) == loss_from(factory(), [0, 1])
 }
 
 test "what burns or stops is listed even if it's worth nothing, and nothing else is" {
   var site = site_of([shed(0, value: 0), shed(0, value: 5, rebuild_days: 0), shed(0)])
   site.departments = [department([0], 0), department([1], 7), department([2], 7)]
   site.links = [link(0, 2, Stock { days: 30, area: 2 })]
-  loss = assess(site, [0, 1])
+  loss = loss_from(site, [0, 1])
   expect loss.property.map(item => item.area) == [0, 1]
   expect loss.production == [stoppage(0, days: 30, waits_for: none, amount: 0)]
 }

@@ -24,12 +24,15 @@ pub fn deepest(periods: [Period]) -> Percent { periods.first()?.percent_lost els
 
 // Makes the first days lose more. They have to lie within the first period, if there is one.
 pub fn deepen(edit periods: List<Period>, days: Days, percent_lost: Percent) {
-  if not periods.is_empty() {
+  deeper = Period { days, percent_lost }
+  if periods.is_empty() {
+    periods = [deeper]
+  } else if periods[0].days == days {
+    periods[0] = deeper
+  } else {
     periods[0].days -= days
-    if periods[0].days == 0 { _ = periods.remove(0) }
+    periods.insert(0, deeper)
   }
-
-  periods.insert(0, Period { days, percent_lost })
 }
 
 // The days' worth of output that's lost, in hundredths.

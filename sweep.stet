@@ -8,12 +8,10 @@ import ./periods
 import ./production { Shortage }
 import ./supplies { Supply, SupplyIndex }
 import ./survey { Days, Department, Link, Percent, Site }
+import ./tallies { Tallies }
 
 // Says that a department loses at least this much on each of its first `days` days.
 data Notice { department: Size, days: Days, percent_lost: Percent, cause: Size? }
-
-// What each of a link's suppliers is still counted on for, in hundredths of a percent of the need.
-data Tally { offers: List<Int>, total: Int }
 
 type Sweep {
   // This day and those after it are settled.
@@ -24,20 +22,19 @@ type Sweep {
   notices: Heap<Notice>,
   // How long each department is known to lose everything for. A shorter notice would add nothing.
   stopped_days: List<Days>,
-  // One for each link.
-  tallies: List<Tally>,
+  // What each link's suppliers are still counted on for.
+  tallies: Tallies,
 }
 
 // Returns a shortage for each department, which is 0 days for one that keeps all its output.
-pub fn follow_shortages(site: Site, is_burned: [Bool]) -> List<Shortage> {
+pub fn follow_shortages(site: Site, index: SupplyIndex, is_burned: [Bool]) -> List<Shortage> {
   proved require site.is_consistent(), is_burned.size == site.areas.size
   claim result.size == site.departments.size, every shortage in result { shortage.is_tidy() }
   claim production.is_deep_enough(site, is_burned, result)
   claim production.is_forced(site, is_burned, result)
   claim production.names_causes(site, is_burned, result), production.has_no_circle(result)
 
-  index = SupplyIndex.of(site.links)
-  var sweep = Sweep.start(site, is_burned)
+  var sweep = Sweep.start(site, index, is_burned)
   for supply in index.late {
     sweep.go_back_to(supply.lead_days, site, index, is_burned)
     sweep.cut(supply, 0, site, is_burned)
@@ -48,7 +45,7 @@ pub fn follow_shortages(site: Site, is_burned: [Bool]) -> List<Shortage> {
 }
 
 // Every supplier is at full output, and the only notices are of each department's own damage.
-fn Sweep.start(site: Site, is_burned: [Bool]) -> Sweep {
+fn Sweep.start(site: Site, index: SupplyIndex, is_burned: [Bool]) -> Sweep {
   stopped_days = site.departments.map(department => days_to_rebuild(site, department, is_burned))
   var notices = Heap<Notice>()
   for department, days in stopped_days {
@@ -62,7 +59,7 @@ fn Sweep.start(site: Site, is_burned: [Bool]) -> Sweep {
     shortages: site.departments.map(_ => Shortage { days: 0, periods: [], waits_for: none }),
     notices,
     stopped_days,
-    tallies: site.links.map(Tally.full),
+    tallies: index.full,
   }
 }
 
@@ -80,8 +77,9 @@ fn Sweep.go_back_to(edit self, day: Days, site: Site, index: SupplyIndex, is_bur
     }
 
     periods.deepen(edit shortage.periods, notice.days, notice.percent_lost)
-    outlets = index.by_department.get(notice.department) else continue
-    for supply in outlets { @cut(supply, 100 - notice.percent_lost, site, is_burned) }
+    for supply in index.by_department[notice.department] {
+      @cut(supply, 100 - notice.percent_lost, site, is_burned)
+    }
   }
 
   @day = day
@@ -89,10 +87,9 @@ fn Sweep.go_back_to(edit self, day: Days, site: Site, index: SupplyIndex, is_bur
 
 // Counts on no more than this output from a supplier, on the days that aren't settled.
 fn Sweep.cut(edit self, supply: Supply, output: Percent, site: Site, is_burned: [Bool]) {
-  edit tally = @tallies[supply.link]
-  lost_before = tally.percent_lost()
-  tally.lower(supply.at, supply.share * output)
-  percent_lost = tally.percent_lost()
+  lost_before = @tallies.percent_lost(supply.link)
+  @tallies.lower(supply.link, supply.at, supply.share * output)
+  percent_lost = @tallies.percent_lost(supply.link)
 
   link = site.links[supply.link]
   days = @day - days_of_stock(link, is_burned)
@@ -113,21 +110,6 @@ fn worst_supplier(link: Link, shortages: [Shortage], day: Days) -> Size {
 
   worst?.department else panic("a link has a supplier")
 }
-
-fn Tally.full(link: Link) -> Tally {
-  offers = link.suppliers.map(supplier => supplier.share * 100)
-  total = offers.sum()
-  Tally { offers, total }
-}
-
-fn Tally.lower(edit self, at: Size, offer: Int) {
-  if offer < @offers[at] {
-    @total -= @offers[at] - offer
-    @offers[at] = offer
-  }
-}
-
-fn Tally.percent_lost(self) -> Percent { 100 - min(100, @total / 100) }
 
 fn is_longer(a: Notice, b: Notice) -> Bool { a.days > b.days }
 

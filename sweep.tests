@@ -13,7 +13,7 @@ fn factory(links: [Link]) -> Site {
 }
 
 fn after_fire(site: Site, burned: [Int]) -> List<Shortage> {
-  follow_shortages(site, List.filled_by(4, area => burned.has(area)))
+  follow_shortages(site, SupplyIndex.of(site), List.filled_by(4, area => burned.has(area)))
 }
 
 fn days_lost(site: Site, burned: [Int]) -> List<Int> {
@@ -126,7 +126,8 @@ test "each day's output is the model's, and each cause is a real one" (odd: Netw
   network = each(odd, Network.drawn(seed))
   (site, burned) = (network.site(), network.burned().map(area => Int(area)))
   outputs = model.daily_outputs(site, burned)
-  shortages = follow_shortages(site, network.rebuild_days.map(days => days is not none))
+  shortages =
+    follow_shortages(site, SupplyIndex.of(site), network.rebuild_days.map(days => days is not none))
   for at, shortage in shortages {
     short_days = outputs[at].filter(output => output < 100)
     runs = short_days.chunks_by(output => output).map(run => (Int(run.size), 100 - run[0]))
@@ -161,7 +162,7 @@ test "one more supplier, a higher share or a shorter lead time never raises a lo
 ) {
   network = Network.drawn(seed)
   site = network.site()
-  was = losses.assess(site, network.burned()).total
+  was = losses.assess(site, SupplyIndex.of(site), network.burned()).total
   for position, link in site.links {
     for at in 0..6 {
       var better = copy site
@@ -173,7 +174,7 @@ test "one more supplier, a higher share or a shorter lead time never raises a lo
         suppliers.insert(0, Supplier { department: at, share, lead_days })
       }
 
-      expect losses.assess(better, network.burned()).total <= was
+      expect losses.assess(better, SupplyIndex.of(better), network.burned()).total <= was
     }
   }
 }

@@ -268,6 +268,7 @@ struct Copier {
   template <class List>
   static auto list(const List &items) {
     std::vector<decltype(copy(items.data[0]))> copies;
+    copies.reserve(items.size);
     for (const auto &item : std::span(items.data, items.size)) copies.push_back(copy(item));
     return copies;
   }
