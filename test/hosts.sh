@@ -17,6 +17,9 @@ $out/tests
 compile every_field
 $out/every_field
 
+compile plain_links
+$out/plain_links
+
 compile demo
 $out/demo > $out/demo.txt
 diff hosts/cpp/demo.txt $out/demo.txt

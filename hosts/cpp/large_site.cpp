@@ -35,6 +35,19 @@ static void add_walls(Site &site, std::int64_t side) {
   }
 }
 
+// In place of the chain, each bay meets 1% of an assembly line's need. Those after the first hundred
+// each have a lead time of their own, and the shortest is 100 days.
+static void share_supply(Site &site, std::int64_t rebuild_days) {
+  Link link{.customer = std::ssize(site.departments)};
+  for (Position at = 0; at < link.customer; at++) {
+    site.areas[at].rebuild_days = rebuild_days;
+    link.suppliers.push_back({at, 1, at < 100 ? 0 : at});
+  }
+
+  site.departments.push_back({"assembly", {}, 100});
+  site.links = {link};
+}
+
 static bool check(const char *name, const Site &site, Money working, Money failed) {
   const auto start = std::chrono::steady_clock::now();
   const Estimate found = estimate(site);
@@ -52,7 +65,14 @@ int main(int argc, char **argv) {
 
   Site walled = grid(side, 5'000);
   add_walls(walled, side);
-  const bool is_right = check("open plan", grid(side, 25'000), everything, everything) &&
-                        check("walled", walled, one_bay, everything);
+  bool is_right = check("open plan", grid(side, 25'000), everything, everything) &&
+                  check("walled", walled, one_bay, everything);
+
+  if (count > 100) {
+    const std::int64_t days = 1'000'000'000'000;
+    share_supply(walled, days);
+    is_right &= check("one shared link", walled, 1'000 + days + 100, count * (1'000 + days) + 100 * days);
+  }
+
   return is_right ? 0 : 1;
 }
