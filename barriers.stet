@@ -63,7 +63,7 @@ pub fn find_breached(
   areas: [Size],
   whole_loss: Money,
 ) -> Findings {
-  proved require site.is_consistent()
+  proved require site.is_consistent(), supplies.is_for(site)
   claim result.has_lowest_loss_first()
 
   burned = Set.of(areas)
@@ -117,7 +117,7 @@ pub fn find_holding(
   boundaries: [Boundary],
   fires: [List<Size>],
 ) -> List<Findings> {
-  proved require site.is_consistent()
+  proved require site.is_consistent(), supplies.is_for(site)
   claim result.size == fires.size, every found in result { found.has_highest_loss_first() }
 
   var fire_of = Map<Size, Size>()
@@ -161,7 +161,7 @@ fn price_failure(
   wall: Size,
   duties: [Duty],
 ) -> Map<Size, WallFinding> {
-  proved require site.is_consistent()
+  proved require site.is_consistent(), supplies.is_for(site)
 
   var needs = Map<Size, Minutes>(), sets = graph.UnionFind.new()
   for duty in duties {
@@ -197,7 +197,7 @@ fn worst_loss(
   crossed: [Boundary],
   is_made_safe: fn(Boundary) -> Bool,
 ) -> Money {
-  proved require site.is_consistent()
+  proved require site.is_consistent(), supplies.is_for(site)
 
   var sets = graph.UnionFind.new()
   for boundary in crossed {

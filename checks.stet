@@ -122,6 +122,10 @@ pub fn check(site: Site) fails Refusal {
   }
 
   for at, link in site.links {
+    invariant every done in site.links[..at] {
+      site.is_consistent_with(done) and has_distinct_suppliers(done)
+    }
+
     if link_fault(site, link) is some(fault) { fail refusal(site, :link(at), fault) }
   }
 
@@ -157,6 +161,8 @@ fn wall_fault(site: Site, wall: Wall) -> Fault? {
 }
 
 fn link_fault(site: Site, link: Link) -> Fault? {
+  claim (result is none) == (site.is_consistent_with(link) and has_distinct_suppliers(link))
+
   count = site.departments.size
   if link.customer >= count or link.suppliers.any(supplier => supplier.department >= count) {
     return :unknown_department
@@ -165,7 +171,15 @@ fn link_fault(site: Site, link: Link) -> Fault? {
   if link.stock is some(stock) and stock.area >= site.areas.size { return :unknown_area }
 
   var listed = Set<Size>()
-  for supplier in link.suppliers {
+  for at, supplier in link.suppliers {
+    invariant every department: Size {
+      listed.has(department) == link.suppliers[..at].any(done => done.department == department)
+    }
+
+    invariant every j in 0..at {
+      every i in 0..j { link.suppliers[i].department != link.suppliers[j].department }
+    }
+
     if not listed.add(supplier.department) { return :supplier_listed_twice }
   }
 

@@ -48,15 +48,20 @@ pub spec fn Loss.is_for(self, site: Site, burned: [Size]) -> Bool {
   lists_property(@property, site, is_burned)
     and @property_total == property_value(site, is_burned)
     and any shortages: List<Shortage> {
-      shortages.size == site.departments.size
-        and (every shortage in shortages { shortage.is_tidy() })
-        and production.is_deep_enough(site, is_burned, shortages)
-        and production.is_forced(site, is_burned, shortages)
+      keep_the_rules(site, is_burned, shortages)
         and production.names_causes(site, is_burned, shortages)
         and production.has_no_circle(shortages)
         and lists_production(@production, site, shortages)
         and @production_total == production_value(site, shortages)
     }
+}
+
+// Each department has the highest output that the rules allow, on every day.
+spec fn keep_the_rules(site: Site, is_burned: [Bool], shortages: [Shortage]) -> Bool {
+  shortages.size == site.departments.size
+    and (every shortage in shortages { shortage.is_tidy() })
+    and production.is_deep_enough(site, is_burned, shortages)
+    and production.is_forced(site, is_burned, shortages)
 }
 
 // The items are for just the burned areas, even those that are worth nothing.
@@ -112,7 +117,7 @@ spec fn shortage_value(site: Site, shortages: [Shortage], at: Int) -> Int {
 
 // No sum here overflows for a site that has passed its checks.
 pub fn assess(site: Site, supplies: SupplyIndex, burned: [Size]) -> Loss {
-  proved require site.is_consistent()
+  proved require site.is_consistent(), supplies.is_for(site)
   claim result.adds_up()
   claim result.is_for(site, burned)
 
@@ -153,6 +158,8 @@ fn property_items(site: Site, is_burned: [Bool]) -> List<PropertyLoss> {
 }
 
 fn production_items(site: Site, take shortages: List<Shortage>) -> List<ProductionLoss> {
+  proved require shortages.size == site.departments.size,
+    every shortage in shortages { shortage.is_tidy() }
   claim lists_production(result, site, old shortages)
   claim every j in 0..result.size {
     every i in 0..j { result[i].department < result[j].department }
@@ -184,7 +191,7 @@ pub proof fn less_fire_costs_no_more(
   more: [Size],
   other: Loss,
 ) {
-  require other_site.differs_only_in_walls(site), every area in burned { more.has(area) }
+  require site.is_supplied_as_well_as(other_site), every area in burned { more.has(area) }
   require loss.is_for(site, burned), loss.adds_up(), other.is_for(other_site, more), other.adds_up()
   claim loss.total <= other.total
 
@@ -196,10 +203,44 @@ pub proof fn less_fire_costs_no_more(
     at => burned_value(other_site, is_more, at),
   )
 
-  // Shortages that are deep enough for the larger fire are deep enough for the smaller one.
-  prove every deeper: List<Shortage> {
-    if production.is_deep_enough(other_site, is_more, deeper) {
-      production.is_deep_enough(site, is_burned, deeper)
+  prove every mine: List<Shortage> {
+    every deeper: List<Shortage> {
+      if keep_the_rules(site, is_burned, mine) and keep_the_rules(other_site, is_more, deeper) {
+        production_value(site, mine) <= production_value(other_site, deeper)
+      }
     }
+  } by {
+    production.a_milder_fire_forces_no_more(site, is_burned, other_site, is_more, deeper)
+    less_loss_is_worth_no_more(site, mine, other_site, deeper)
+  }
+}
+
+proof fn less_loss_is_worth_no_more(
+  site: Site,
+  less: [Shortage],
+  other_site: Site,
+  more: [Shortage],
+) {
+  require site.departments == other_site.departments,
+    less.size == more.size == site.departments.size
+  require every shortage in less { shortage.is_tidy() }
+  require every shortage in more { shortage.is_tidy() }
+  require production.are_no_deeper(less, more)
+  claim production_value(site, less) <= production_value(other_site, more)
+
+  prove every at in 0..less.size {
+    shortage_value(site, less, at) <= shortage_value(other_site, more, at)
+  } by {
+    prove every day in 0..Int.max_value() {
+      periods.lost_on(less[at].periods, day) <= periods.lost_on(more[at].periods, day)
+    } by {
+      prove production.lost_by(less, at, day) <= production.lost_by(more, at, day)
+    }
+
+    periods.less_loss_is_worth_no_more(
+      less[at].periods,
+      more[at].periods,
+      site.departments[at].daily_value,
+    )
   }
 }

@@ -1,5 +1,7 @@
 // A department's lost output, as periods that follow each other from the day of the fire.
 
+part proofs/periods
+
 import ./survey { Days, Money, Percent }
 
 // A run of days on which the same part of a department's output is lost.
@@ -22,8 +24,21 @@ pub spec fn are_easing(periods: [Period]) -> Bool {
 // What's lost at the start, which is the most on any day.
 pub fn deepest(periods: [Period]) -> Percent { periods.first()?.percent_lost else 0 }
 
-// Makes the first days lose more. They have to lie within the first period, if there is one.
+// The days lie within the first period, if there is one, and would lose more than they do.
+pub spec fn can_deepen(periods: [Period], days: Int, percent_lost: Int) -> Bool {
+  days > 0
+    and percent_lost > 0
+    and (periods.size == 0 or (days <= periods[0].days and percent_lost > periods[0].percent_lost))
+}
+
+// Makes the first days lose more.
 pub fn deepen(edit periods: List<Period>, days: Days, percent_lost: Percent) {
+  proved require can_deepen(periods, days, percent_lost)
+  claim is_deepened(old periods, periods, days, percent_lost)
+  claim if are_easing(old periods) { are_easing(periods) }
+  claim periods.sum(period => period.days)
+    == if (old periods).size == 0 { days } else { (old periods).sum(period => period.days) }
+
   deeper = Period { days, percent_lost }
   if periods.is_empty() {
     periods = [deeper]
@@ -50,6 +65,11 @@ pub fn price(periods: [Period], daily_value: Money) -> Money {
   claim result == value_of(periods, daily_value)
 
   var lost: i128 = 0
-  for period in periods { lost += i128(period.days) * period.percent_lost }
+  for at, period in periods {
+    invariant lost == percent_days(periods[..at]) and lost >= 0
+
+    lost += i128(period.days) * period.percent_lost
+  }
+
   Int((lost * daily_value + 99) / 100)
 }

@@ -1,5 +1,7 @@
 // The rules for the output that a fire costs each department. sweep.stet works it out.
 
+part proofs/production
+
 import ./periods { Period }
 import ./survey { Days, Link, Site, Supplier }
 

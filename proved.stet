@@ -39,6 +39,36 @@ pub proof fn better_walls_never_raise_a_loss(before: Site, after: Site) {
   }
 }
 
+// Suppliers may have been added, shares raised and lead times shortened, on any number of links.
+pub proof fn better_supply_never_raises_a_loss(before: Site, after: Site) {
+  require after.is_supplied_as_well_as(before),
+    identical(after, Site { ..before, links: after.links })
+  claim if estimate(before) returns was and estimate(after) returns now {
+    are_no_worse(now.sprinklers_working, was.sprinklers_working)
+      and are_no_worse(now.sprinklers_failed, was.sprinklers_failed)
+  }
+
+  if estimate(before) returns was and estimate(after) returns now {
+    pairs = find_neighbors(before.areas, before.hazards, before.gap_margin_mm)
+    fewer_crossings_cost_no_more(
+      after,
+      crossings_among(after, pairs, :working),
+      now.sprinklers_working,
+      before,
+      crossings_among(before, pairs, :working),
+      was.sprinklers_working,
+    )
+    fewer_crossings_cost_no_more(
+      after,
+      crossings_among(after, pairs, :failed),
+      now.sprinklers_failed,
+      before,
+      crossings_among(before, pairs, :failed),
+      was.sprinklers_failed,
+    )
+  }
+}
+
 pub proof fn sprinklers_never_raise_a_loss(site: Site) {
   claim if estimate(site) returns found {
     are_no_worse(found.sprinklers_working, found.sprinklers_failed)
@@ -202,7 +232,7 @@ proof fn fewer_crossings_cost_no_more(
   more: [Neighbors],
   others: [Scenario],
 ) {
-  require other_site.differs_only_in_walls(site), every pair in fewer { more.has(pair) }
+  require site.is_supplied_as_well_as(other_site), every pair in fewer { more.has(pair) }
   require are_ranked(site, fewer, scenarios), are_ranked(other_site, more, others)
   claim are_no_worse(scenarios, others)
 

@@ -97,12 +97,14 @@ pub spec fn Site.is_consistent(self) -> Bool {
     and (every department in @departments {
       every area in department.areas { area < @areas.size }
     })
-    and (every link in @links {
-      (every supplier in link.suppliers { supplier.department < @departments.size })
-        and link.regular_share() >= 100
-        and link.customer < @departments.size
-        and (if link.stock is some(stock) { stock.area < @areas.size })
-    })
+    and (every link in @links { @is_consistent_with(link) })
+}
+
+pub spec fn Site.is_consistent_with(self, link: Link) -> Bool {
+  (every supplier in link.suppliers { supplier.department < @departments.size })
+    and link.regular_share() >= 100
+    and link.customer < @departments.size
+    and (if link.stock is some(stock) { stock.area < @areas.size })
 }
 
 pub spec fn Site.differs_only_in_walls(self, other: Site) -> Bool {
@@ -111,4 +113,29 @@ pub spec fn Site.differs_only_in_walls(self, other: Site) -> Bool {
     and @departments == other.departments
     and @links == other.links
     and @gap_margin_mm == other.gap_margin_mm
+}
+
+// The sites have the same things to lose, and each link is supplied at least as well in this one.
+pub spec fn Site.is_supplied_as_well_as(self, other: Site) -> Bool {
+  @areas == other.areas
+    and @departments == other.departments
+    and @links.size == other.links.size
+    and every at, link in @links {
+      link.customer == other.links[at].customer
+        and link.stock == other.links[at].stock
+        and supply_no_less(link.suppliers, other.links[at].suppliers)
+    }
+}
+
+// Each of the others is still listed, in the same order, with no lower share and no longer lead
+// time. New suppliers may have been added anywhere.
+pub spec fn supply_no_less(suppliers: [Supplier], others: [Supplier]) -> Bool {
+  claim if suppliers == others { result }
+
+  was = others.last() else return true
+  now = suppliers.last() else return false
+  rest = suppliers[..suppliers.size - 1]
+  is_kept =
+    now.department == was.department and now.share >= was.share and now.lead_days <= was.lead_days
+  (is_kept and supply_no_less(rest, others[..others.size - 1])) or supply_no_less(rest, others)
 }
