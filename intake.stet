@@ -56,28 +56,39 @@ pub fn read_site(written: Site) -> survey.Site fails Refusal {
   claim if fails Refusal { subject, .. } { written.cannot_be_read_at(subject) }
   claim never panics
 
-  survey.Site {
-    hazards: List.filled_by(written.hazards.size, at => {
-      read_hazard(written.hazards[at]) catch mistake { fail placed(written, :hazard(at), mistake) }
-    }),
-    areas: List.filled_by(written.areas.size, at => {
-      read_area(written.areas[at]) catch mistake { fail placed(written, :area(at), mistake) }
-    }),
-    walls: List.filled_by(written.walls.size, at => {
-      read_wall(written.walls[at]) catch mistake { fail placed(written, :wall(at), mistake) }
-    }),
-    departments: List.filled_by(written.departments.size, at => {
-      read_department(written.departments[at]) catch mistake {
-        fail placed(written, :department(at), mistake)
-      }
-    }),
-    links: List.filled_by(written.links.size, at => {
-      read_link(written.links[at]) catch mistake { fail placed(written, :link(at), mistake) }
-    }),
-    gap_margin_mm: read_figure(written.gap_margin_mm, "its gap margin") catch mistake {
-      fail placed(written, :site, mistake)
-    },
+  hazards = List.filled_by(written.hazards.size, at => {
+    read_hazard(written.hazards[at]) catch mistake { fail placed(written, :hazard(at), mistake) }
+  })
+
+  areas = List.filled_by(written.areas.size, at => {
+    read_area(written.areas[at]) catch mistake { fail placed(written, :area(at), mistake) }
+  })
+
+  walls = List.filled_by(written.walls.size, at => {
+    read_wall(written.walls[at]) catch mistake { fail placed(written, :wall(at), mistake) }
+  })
+
+  departments = List.filled_by(written.departments.size, at => {
+    read_department(written.departments[at]) catch mistake {
+      fail placed(written, :department(at), mistake)
+    }
+  })
+
+  links = List.filled_by(written.links.size, at => {
+    read_link(written.links[at]) catch mistake { fail placed(written, :link(at), mistake) }
+  })
+
+  gap_margin_mm = read_figure(written.gap_margin_mm, "its gap margin") catch mistake {
+    fail placed(written, :site, mistake)
   }
+
+  // Without these steps, the proof takes a long search, which doesn't always succeed.
+  prove every at, hazard in written.hazards { hazard.says(hazards[at]) }
+  prove every at, area in written.areas { area.says(areas[at]) }
+  prove every at, wall in written.walls { wall.says(walls[at]) }
+  prove every at, department in written.departments { department.says(departments[at]) }
+  prove every at, link in written.links { link.says(links[at]) }
+  survey.Site { hazards, areas, walls, departments, links, gap_margin_mm }
 }
 
 fn read_hazard(hazard: Hazard) -> survey.Hazard {

@@ -48,6 +48,9 @@ pub fn follow_shortages(site: Site, index: SupplyIndex, is_burned: [Bool]) -> Li
   }
 
   sweep.go_back_to(0, site, index, is_burned)
+
+  // With no day left to settle, no notice is left either, and so all that's owed has been lost.
+  proof a_finished_sweep_keeps_the_rules(sweep, site, is_burned)
   take sweep.shortages
 }
 

@@ -577,3 +577,17 @@ proof fn a_lower_tally_is_covered(
 
   claim after.covers_links(site, is_burned)
 }
+
+proof fn a_finished_sweep_keeps_the_rules(sweep: Sweep, site: Site, is_burned: [Bool]) {
+  require sweep.day == 0, sweep.is_sound(site, is_burned)
+  require outlast_damage(sweep.stopped_days, site, is_burned)
+  claim production.is_deep_enough(site, is_burned, sweep.shortages)
+  claim production.is_forced(site, is_burned, sweep.shortages)
+  claim production.names_causes(site, is_burned, sweep.shortages)
+  claim production.has_no_circle(sweep.shortages)
+
+  // This saves a long search.
+  prove every at: Size {
+    every day: Days { sweep.owed(at, day) == lost_by(sweep.shortages, at, day) }
+  }
+}
