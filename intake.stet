@@ -30,8 +30,7 @@ pub data Department { name: List<u8>, areas: List<Int>, daily_value: Int? }
 pub data Stock { days: Int, area: Int }
 pub data Supplier { department: Int, share: Int?, lead_days: Int? }
 
-// A link has either one `supplier`, who is regular and has a share of 100, or a list of
-// `suppliers`.
+// A link has a list of `suppliers`, or else one `supplier`, who is regular and has a share of 100.
 pub data Link { supplier: Int?, customer: Int, stock: Stock?, suppliers: List<Supplier> }
 
 pub data Site {

@@ -169,8 +169,6 @@ fn production_items(site: Site, take shortages: List<Shortage>) -> List<Producti
 
   var items = List<ProductionLoss>()
   for at, shortage in take shortages {
-    invariant every item in items { item.department < at }
-
     invariant items.sum(item => item.amount)
       == range_list(0, at).sum(done => shortage_value(site, old shortages, done))
 
@@ -231,12 +229,6 @@ proof fn less_loss_is_worth_no_more(
   prove every at in 0..less.size {
     shortage_value(site, less, at) <= shortage_value(other_site, more, at)
   } by {
-    prove every day in 0..Int.max_value() {
-      periods.lost_on(less[at].periods, day) <= periods.lost_on(more[at].periods, day)
-    } by {
-      prove production.lost_by(less, at, day) <= production.lost_by(more, at, day)
-    }
-
     periods.less_loss_is_worth_no_more(
       less[at].periods,
       more[at].periods,

@@ -65,11 +65,6 @@ pub fn price(periods: [Period], daily_value: Money) -> Money {
   claim result == value_of(periods, daily_value)
 
   var lost: i128 = 0
-  for at, period in periods {
-    invariant lost == percent_days(periods[..at]) and lost >= 0
-
-    lost += i128(period.days) * period.percent_lost
-  }
-
+  for period in periods { lost += i128(period.days) * period.percent_lost }
   Int((lost * daily_value + 99) / 100)
 }

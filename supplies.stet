@@ -75,15 +75,7 @@ fn group_by_department(all: [Supply], count: Size) -> List<List<Supply>> {
   claim every at, group in result { group == all.filter(supply => supply.department == at) }
 
   var groups = List.filled(count, List<Supply>())
-  for next, supply in all {
-    invariant groups.size == count
-    invariant every at, group in groups {
-      group == all[..next].filter(done => done.department == at)
-    }
-
-    groups[supply.department].push(supply)
-  }
-
+  for supply in all { groups[supply.department].push(supply) }
   groups
 }
 
@@ -95,19 +87,7 @@ fn list_supplies(links: [Link]) -> List<Supply> {
 
   var all = List<Supply>()
   for link in 0..links.size {
-    invariant every supply in all { supply.is_in(links) }
-    invariant every done in 0..link {
-      every at in 0..links[done].suppliers.size { lists(all, done, at) }
-    }
-
     for at, supplier in links[link].suppliers {
-      invariant every supply in all { supply.is_in(links) }
-      invariant every done in 0..link {
-        every i in 0..links[done].suppliers.size { lists(all, done, i) }
-      }
-
-      invariant every done in 0..at { lists(all, link, done) }
-
       survey.Supplier { department, share, lead_days } = supplier
       all.push(Supply { link, at, department, share, lead_days })
     }

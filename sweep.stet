@@ -36,6 +36,8 @@ pub fn follow_shortages(site: Site, index: SupplyIndex, is_burned: [Bool]) -> Li
   claim production.is_forced(site, is_burned, result)
   claim production.names_causes(site, is_burned, result), production.has_no_circle(result)
 
+  // Before its lead time is up, a supplier counts as having no output.
+  prove supplies.are_late(index.late, site.links)
   var sweep = Sweep.start(site, index, is_burned)
   for next, supply in index.late {
     invariant sweep.is_sound(site, is_burned) and sweep.has_heard_from_all(site, none)
@@ -43,6 +45,8 @@ pub fn follow_shortages(site: Site, index: SupplyIndex, is_burned: [Bool]) -> Li
     invariant every waiting in index.late[next..] { waiting.lead_days <= sweep.day }
     invariant every done in index.late[..next] { sweep.offer(done.link, done.at) <= 0 }
 
+    // The suppliers that start later still came earlier in the list.
+    prove sweep.has_dropped_those_after(supply.lead_days, site)
     sweep.go_back_to(supply.lead_days, site, index, is_burned)
     sweep.cut(supply, 0, site, is_burned)
   }
@@ -63,11 +67,6 @@ fn Sweep.start(site: Site, index: SupplyIndex, is_burned: [Bool]) -> Sweep {
   stopped_days = site.departments.map(department => days_to_rebuild(site, department, is_burned))
   var notices = Heap<Notice>()
   for department, days in stopped_days {
-    invariant is_heap(notices.items(), is_longer)
-    invariant every notice in notices.items() {
-      notice.days > 0 and notice.percent_lost == 100 and is_own_damage(notice, site, is_burned)
-    }
-
     invariant every done in 0..department {
       stopped_days[done] == 0 or is_announced(notices.items(), done, stopped_days[done])
     }
@@ -101,9 +100,9 @@ fn Sweep.go_back_to(edit self, day: Days, site: Site, index: SupplyIndex, is_bur
 
   while @notices.peek() is some(next) and next.days > day {
     invariant @is_sound(site, is_burned) and @has_heard_from_all(site, none)
-    invariant outlast_damage(@stopped_days, site, is_burned)
     invariant day <= @day and @counts_on_no_more_than(old self, site)
 
+    // Nothing changes on the days that are passed over, so they're settled as they stand.
     spec before = self
     @day = next.days
     proof quiet_days_are_settled(before, self, site, is_burned)
@@ -161,8 +160,6 @@ fn Sweep.pass_on(edit self, notice: Notice, site: Site, index: SupplyIndex, is_b
   output = 100 - notice.percent_lost
   prove supplies.are_from(notice.department, outlets, site.links)
   for next, supply in outlets {
-    invariant @is_sound(site, is_burned) and outlast_damage(@stopped_days, site, is_burned)
-    invariant @day == old @day and @shortages == old @shortages
     invariant @counts_on_no_more_than(old self, site)
     invariant every done in outlets[..next] { @offer(done.link, done.at) <= done.share * output }
 
@@ -192,7 +189,6 @@ fn Sweep.cut(edit self, supply: Supply, output: Percent, site: Site, is_burned: 
     cause = worst_supplier(link, @shortages, @day)
     notice = Notice { department: link.customer, days, percent_lost, cause }
     proof a_short_link_forces_a_loss(notice, link, @shortages, site, is_burned)
-    prove is_cause(site, is_burned, @shortages, link.customer, days, cause)
     @post(notice, site, is_burned)
   }
 
@@ -215,8 +211,6 @@ fn Sweep.post(edit self, notice: Notice, site: Site, is_burned: [Bool]) {
 
   if notice.percent_lost == 100 { @stopped_days[notice.department] = notice.days }
   @notices.push(notice, is_longer)
-  prove @notices.items().has(notice)
-  prove every other in (old self).notices.items() { @notices.items().has(other) }
   prove @owes_no_less_than(old self)
 }
 

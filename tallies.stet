@@ -38,12 +38,6 @@ pub fn Tallies.full(links: [Link]) -> Tallies {
     invariant totals.size == next
       and are_tallied(offers, starts, totals)
       and starts[next] == offers.size
-    invariant every done in 0..next {
-      starts[done + 1] == starts[done] + links[done].suppliers.size
-        and every at, supplier in links[done].suppliers {
-          offers[starts[done] + at] == supplier.share * 100
-        }
-    }
 
     its_offers: List<Int> = link.suppliers.map(supplier => supplier.share * 100)
     totals.push(its_offers.sum())

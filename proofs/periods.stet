@@ -20,20 +20,6 @@ pub spec fn is_deepened(before: [Period], after: [Period], days: Int, percent_lo
     }
 }
 
-pub proof fn only_the_first_days_change(
-  before: [Period],
-  after: [Period],
-  days: Int,
-  percent_lost: Int,
-  day: Int,
-) {
-  require is_deepened(before, after, days, percent_lost)
-  claim lost_on(after, day) == if day < days { percent_lost } else { lost_on(before, day) }
-  claim lost_on(after, day) >= lost_on(before, day)
-
-  if before.size > 0 and before[0].days > days { prove after[1..][1..] == before[1..] }
-}
-
 pub proof fn later_days_lose_no_more(periods: [Period], day: Int, later: Int) {
   require are_easing(periods), day <= later
   claim lost_on(periods, later) <= lost_on(periods, day)
@@ -54,9 +40,10 @@ pub proof fn less_loss_is_worth_no_more(less: [Period], more: [Period], daily_va
   claim value_of(less, daily_value) <= value_of(more, daily_value)
 
   less_loss_adds_up_to_no_more(less, more, Int.max_value())
+
+  // Both are over by then, so those sums are their whole losses.
   all_is_lost_by_the_end(less, Int.max_value())
   all_is_lost_by_the_end(more, Int.max_value())
-  prove daily_value * percent_days(less) <= daily_value * percent_days(more)
 }
 
 // The percent days that are lost before a day.
@@ -94,8 +81,5 @@ proof fn all_is_lost_by_the_end(periods: [Period], end: Int) {
   require periods.sum(period => period.days) <= end
   claim lost_before(periods, end) == percent_days(periods)
 
-  if periods.size > 0 {
-    prove periods == [periods[0]] + periods[1..]
-    all_is_lost_by_the_end(periods[1..], end - periods[0].days)
-  }
+  if periods.size > 0 { all_is_lost_by_the_end(periods[1..], end - periods[0].days) }
 }

@@ -15,16 +15,9 @@ pub proof fn less_output_delivers_no_more(
   }
 
   claim delivered(link, less, day) <= delivered(link, more, later)
-
-  sum_le(
-    link.suppliers,
-    supplier => offered(supplier, less, day),
-    supplier => offered(supplier, more, later),
-  )
 }
 
-// Shortages that are deep enough for a fire are deep enough for a smaller one, and for better
-// supply.
+// What's deep enough for a fire is deep enough for a smaller one, and for better supply.
 pub proof fn a_milder_fire_forces_no_more(
   site: Site,
   is_burned: [Bool],

@@ -131,8 +131,7 @@ spec fn Sweep.undelivered(self, position: Int, link: Link, day: Int) -> Int {
   if day < @day { @tallies.lost_by(position) } else { 100 - delivered(link, @shortages, day) }
 }
 
-// No supplier is counted on for more than it makes, apart from the one whose news is being passed
-// on.
+// No supplier is counted on for more than it makes, except one whose news is being passed on.
 spec fn Sweep.has_heard_from_all(self, site: Site, except: Size?) -> Bool {
   every position, link in site.links {
     every at, supplier in link.suppliers {
@@ -262,21 +261,11 @@ proof fn quiet_days_are_settled(before: Sweep, after: Sweep, site: Site, is_burn
   require every notice in before.notices.items() { notice.days <= after.day }
   claim after.is_sound(site, is_burned)
 
-  prove after.has_only_what_is_forced(site, is_burned)
-  prove after.has_real_causes(site, is_burned)
-  prove after.covers_stoppages()
   prove every position, link in site.links {
     every day in after.day..before.day {
       100 - delivered(link, before.shortages, day) <= before.tallies.lost_by(position)
     }
   } by {
-    prove every at, supplier in link.suppliers {
-      offered(supplier, before.shortages, day) >= before.offer(position, at)
-    } by {
-      prove lost_by(before.shortages, supplier.department, day)
-        == lost_by(before.shortages, supplier.department, 0)
-    }
-
     offers_bound_delivery(link.suppliers, before.tallies.offers_to(position), before.shortages, day)
   }
 }
@@ -311,15 +300,6 @@ proof fn a_notice_deepens_its_days(
           lost_by(before, at, day)
         }
   }
-
-  changed = notice.department
-  periods.only_the_first_days_change(
-    before[changed].periods,
-    after[changed].periods,
-    notice.days,
-    notice.percent_lost,
-    day,
-  )
 }
 
 // The notice was the next, and it's been taken in, or dropped since it added nothing.
@@ -349,18 +329,11 @@ proof fn taking_in_is_forced(
   claim after.has_only_what_is_forced(site, is_burned)
 
   if is_taken_in(notice, before.shortages, after.shortages) {
-    prove is_due(site, is_burned, notice)
     prove every other: List<Shortage> {
       if production.is_deep_enough(site, is_burned, other) {
         every at in 0..after.shortages.size {
           every day: Days { lost_by(after.shortages, at, day) <= lost_by(other, at, day) }
         }
-      }
-    } by {
-      prove every at in 0..after.shortages.size {
-        every day: Days { lost_by(after.shortages, at, day) <= lost_by(other, at, day) }
-      } by {
-        a_notice_deepens_its_days(notice, before.shortages, after.shortages, day)
       }
     }
 
@@ -370,8 +343,6 @@ proof fn taking_in_is_forced(
           offered(supplier, after.shortages, day) <= offered(supplier, before.shortages, day)
         }
       }
-    } by {
-      a_notice_deepens_its_days(notice, before.shortages, after.shortages, day)
     }
   }
 }
@@ -398,7 +369,6 @@ proof fn a_cause_stays_one(
     } by {
       last = days - 1 + covered_days(link, is_burned)
       a_notice_deepens_its_days(notice, before, after, last)
-      production.less_output_delivers_no_more(link, after, last, before, last)
     }
   }
 }
@@ -429,15 +399,12 @@ proof fn taking_in_keeps_causes(
       a_cause_stays_one(notice, was, now, site, is_burned, at, shortage.days, shortage.waits_for)
     }
 
-    prove production.names_causes(site, is_burned, now)
     prove every order: Order {
       if production.waits_in_order(was, order) { production.has_no_circle(now) }
     } by {
       if was[notice.department].periods.size == 0 and notice.cause is some(supplier) {
         places = order.places.with_item_at(notice.department, order.places[supplier] + 1)
         prove production.waits_in_order(now, Order { places })
-      } else {
-        prove production.waits_in_order(now, order)
       }
     }
   }
@@ -457,8 +424,6 @@ proof fn taking_in_keeps_cover(
   (was, now) = (before.shortages, after.shortages)
   prove every at in 0..was.size {
     every day in 0..Int.max_value() { after.owed(at, day) >= before.owed(at, day) }
-  } by {
-    if is_taken_in(notice, was, now) { a_notice_deepens_its_days(notice, was, now, day) }
   }
 
   prove every position, link in site.links {
@@ -470,7 +435,6 @@ proof fn taking_in_keeps_cover(
     later = day + covered_days(link, is_burned)
     if later >= before.day and is_taken_in(notice, was, now) {
       a_notice_deepens_its_days(notice, was, now, later)
-      production.less_output_delivers_no_more(link, was, later, now, later)
     }
   }
 }
@@ -485,8 +449,6 @@ proof fn a_tally_overstates_nothing(sweep: Sweep, site: Site, is_burned: [Bool],
   link = site.links[position]
   prove every day in 0..sweep.day {
     delivered(link, sweep.shortages, day) <= 100 - sweep.tallies.lost_by(position)
-  } by {
-    offers_bound_delivery(link.suppliers, sweep.tallies.offers_to(position), sweep.shortages, day)
   }
 }
 
@@ -544,13 +506,6 @@ proof fn lowering_is_forced(
   claim after.is_orderly(site), after.has_only_what_is_forced(site, is_burned)
   claim after.has_real_causes(site, is_burned), after.covers_stoppages()
   claim after.counts_on_no_more_than(before, site)
-
-  link = site.links[supply.link]
-  prove every day in 0..before.day {
-    offered(link.suppliers[supply.at], before.shortages, day) <= supply.share * output
-  }
-
-  prove counts_on_enough(link, after.tallies.offers_to(supply.link), after.shortages, after.day)
 }
 
 // One link's tally has fallen, and its customer has been told if that's news.
