@@ -2,9 +2,8 @@
 
 ## Open questions about the spec
 - **Which supplier is named if several have lost output on a department's last short day?** Here it's
-  one whose loss, alone or with others, makes a link short on that day, and never one that has yet to
-  start. Of those that together first make it short, the one that has lost most of the customer's need
-  is named. No amount depends on the choice.
+  one whose loss, alone or with others, makes a link short on that day. It's never one that has yet to
+  start, or one that's only short because this department is. No amount depends on the choice.
 - **May a link give both its one `supplier`, as before, and a list of `suppliers`?** Here it's refused,
   since that supplier's share and lead time are left out, and a guess of 100 could lower the estimate.
 

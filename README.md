@@ -52,8 +52,8 @@ areas.
 | `hazards` | The insurer's table: for each class, the safe gap and the wall rating that's needed, with and without sprinklers |
 | `areas` | Buildings, or parts of them, that burn as a whole. Floors are areas whose outlines overlap |
 | `walls` | The areas on each side of a wall or floor, and its rating if that's known |
-| `departments` | The areas that each works in, and its own share of a day's gross profit |
-| `links` | Which department can't work without which, and the days of stock between them |
+| `departments` | The areas that each works in, and its own share of a day's gross profit. An outside firm has no areas |
+| `links` | Which department needs goods from which suppliers, and the days of stock between them |
 | `gap_margin_mm` | How little a safe gap must have to spare for it to be reported |
 
 **Spread.** A fire passes between two areas that are nearer than the safe gap of either, unless
@@ -62,18 +62,51 @@ names, so name all that are near it, including those that just meet at a corner.
 name the same two areas, the weakest decides. So where they stand one behind another, as floors do,
 name those two only on the strongest. Draw a conveyor bridge or a tunnel as a thin area.
 
-**Stoppages.** A department stops until its burned areas are rebuilt. Its customers stop for as long,
-less the days of their stock if that hasn't burned, and so on down the links. If only a part of a
-department depends on a supplier, make that part a department. If a supplier stops when its
-customer does, add a link the other way.
+**Shared supply.** A link such as `{supplier, customer, stock}` has one regular supplier, who meets all
+of the customer's need. Where several make the same goods, leave `supplier` out, and list them in
+`suppliers`. Each has a `share`, the whole percent of the need that it can meet at full output, and
+`lead_days`, the days after the fire until it starts to deliver. That's 0 for a regular supplier. The
+regular shares have to total at least 100, and any more is spare capacity. Stock belongs to the whole
+link.
+
+```cpp
+// Department, share and lead time. Twin presses each feed half of the line, and a firm could help.
+site.links = {{.customer = assembly,
+               .stock = fireloss::Stock{.days = 30, .area = hall},
+               .suppliers = {{press_a, 50, 0}, {press_b, 50, 0}, {firm, 30, 90}}}};
+```
+
+If a fire stops press A for 540 days, assembly loses 50% for 60 days, and then 20% for 450.
+
+**Output** is a whole percent, for each day from the fire.
+
+1. A department's output is 0 until its burned areas are rebuilt. After that it's the least that any
+   link to it delivers, or 100 if there's none.
+2. A link delivers the sum of share times output, over the suppliers that have started. That's
+   rounded down to a whole percent, and is 100 at most.
+3. Unburned stock takes its days off the start of the link's shortage. With 30 days of stock, a link
+   delivers on each day what it otherwise would 30 days later.
+4. Where links form a loop, the outputs are the highest that keep these rules.
+
+The rules are cautious in two places. Stock lasts no longer in a slight shortage than in a full
+stoppage. And a loop can feed a shortage back until everything in it stops: if a department gets 1% of
+its need from a burned shop, and 99% from one of its own customers, both stop altogether.
+
+If only a part of a department depends on a supplier, make that part a department. If a supplier stops
+when its customer does, add a link the other way.
 
 ## What comes out
 Each `Scenario` has the `areas` that burn together, and:
 
-- `loss`: an item for each burned area and each stopped department, and their totals.
+- `loss`: an item for each burned area and each department that loses any output, and their totals.
 - `breached`: the gaps and walls that the fire passes, each with the worst loss that would be left
   among these areas if that one alone were made safe.
 - `holding`: the walls and barely safe gaps that stop it, each with the loss if that one failed.
+
+A department's item lists its `periods` in order of time, each with its `days` and its `percent_lost`.
+A plain stoppage is one period at 100. The item's `days` are their sum, and its `amount` is the daily
+value times the days' worth of output lost, rounded up once. It `waits_for` nobody if its own damage
+lasts all its days, and otherwise for a supplier whose lost output causes its last short day.
 
 Any mistake in the survey throws a `fireloss::Refusal`. Its `subject` is the part that has the
 mistake, and `what()` is a message such as "area 1 (store) has a negative figure: its building
@@ -81,38 +114,47 @@ value". Its `fault` is the kind of mistake. checks.stet lists them all, and thes
 
 | `fireloss_Fault_…` | The mistake |
 |-|-|
-| `figure_left_out` | A building value, a value of contents, a daily value, the days to rebuild, or an x or a y that's left out |
+| `figure_left_out` | A building value, a value of contents, a daily value, the days to rebuild, a share, a lead time, or an x or a y that's left out. A link with a `supplier` as well as `suppliers` has left out the first one's share |
 | `negative_figure` | A negative amount, number of days, gap or rating |
 | `unknown_hazard`, `unknown_area`, `unknown_department` | A position that's left out, negative or too large |
 | `coordinate_too_far` | An x or a y that's more than 1,000 km from the origin |
+| `share_out_of_range` | A share that isn't from 1 to 100 |
 | `name_not_utf8` | A name that isn't UTF-8 |
+
+A link is also refused for `too_little_supply`, if its regular shares total less than 100, for
+`supplier_listed_twice`, and for `supplies_itself`, if its customer is one of several suppliers.
 
 `fireloss::Stopped` means a bug in the library. The library keeps no state, so threads can call it
 at once.
 
-Time and memory grow with about the square of a site's size. On a grid of bays with a department in
-each, 100 areas took 0.005 s, 1,000 took 0.4 s, and 5,000 took 11 s and 1.3 GB. Each gap that's
-reported is priced, so keep `gap_margin_mm` to a few meters. With a margin that took in the whole
-site, time grew with the cube, and 500 areas took 6 s.
+Time and memory grow with about the square of a site's size, and not with the number of days. On a
+grid of bays with a department in each, 100 areas took 0.008 s, 1,000 took 0.5 s, and 5,000 took 10
+to 16 s and 2.8 GB. A loop of shared links can multiply that by up to 100, since its output may fall
+a percent at a time. Each gap that's reported is priced, so keep `gap_margin_mm` to a few meters. With
+a margin that took in the whole site, time grew with the cube, and 500 areas took 6 s.
 
 ## What's proved, and what's tested
 These are proved of every estimate that the library returns:
 
 - It's for the survey just as it was passed in, and no building value, value of contents, daily value,
-  days to rebuild or coordinate was marked as left out. The C++ header does that marking, which is
-  only tested.
+  days to rebuild, share, lead time or coordinate was marked as left out. The C++ header does that
+  marking, which is only tested.
 - Each area is in exactly one scenario, and its value is counted there once. The items sum to the total.
-- A loss has an item for each burned area and each stopped department, even one that's worth 0, and
-  for nothing else.
+- A loss has an item for each burned area and each department that loses output, even one that's
+  worth 0, and for nothing else.
 - A scenario has just the areas that its fire can reach, by the outlines, the walls and the insurer's
   table. The distances behind that are exact, from any point of one outline to any point of another.
 - Two areas that are too close burn together if a wall between them has no known rating. Two that
   touch and have no rated wall between them burn together whatever the table says.
 - Raising walls' ratings, or rating a wall that had none, never raises the worst loss, or the loss
   from a fire in any one area. Nor do working sprinklers.
-- Each stoppage is the shortest that the damage, the links and the unburned stock allow.
-- `waits_for` names a supplier just when the department's own damage would stop it for less time.
-  That supplier accounts for the whole stoppage, and departments never wait for each other in a circle.
+- Adding suppliers to links, raising shares or shortening lead times never raises those losses either.
+- On every day, each department has the highest output that the four rules allow.
+- Each period has some days and loses something, but less than the one before it. An item's days are
+  the sum of its periods', and its amount is their exact value, rounded up once.
+- `waits_for` names a supplier just when the department's own damage lasts less than all its days. On
+  the last of them, allowing for stock, that supplier has started and has lost output, and its link is
+  short. Departments never wait for each other in a circle.
 - The worst scenario is first, and equal ones are in the order of their first areas. The `breached`
   lists have the lowest `loss_if_changed` first, and the `holding` lists the highest.
 
@@ -128,10 +170,12 @@ The proofs stop at these, which are only tested:
 | Whether an outline crosses itself or encloses nothing | Examples, and for crossings a slow model that pulls small outlines apart |
 | That one outline is inside another. The proofs define that by counting windings around its first corner, as the code does | A model that measures slanted, hollow and nested shapes in another way |
 | What the `breached` and `holding` lists hold, their prices, and their order where prices are equal | A model that changes each gap and wall in turn, on generated sites |
+| Which supplier is named, if several fit | Examples, and for links with one supplier, the answers to 20,000 surveys from before supply could be shared |
 | A refusal's fault and message, and the subject of any other refusal | Examples, and each kind of bad value in every field of one site |
 | The C++ header, and how long a call takes | The programs in hosts/cpp |
 
-The losses on generated sites are also compared with a model that runs the factory a day at a time.
+The losses on generated sites are also compared with a model that works out every day by the four
+rules, and where no supply is shared, with one that runs the factory and uses up real stock.
 
 The proofs are about calls that return or refuse. Indexes and sums are checked at run time, and that
 none of those checks fails is only tested, with surveys at the limits of their numbers among others.

@@ -12,7 +12,7 @@ using namespace fireloss;
 
 enum Hazards { ordinary, high };
 enum Areas { timber_store, machine_shop, paint_shop, assembly, warehouse };
-enum Departments { machining, finishing, assembling, dispatch };
+enum Departments { machining, finishing, assembling, dispatch, joinery };
 
 // A building 40 m deep, between two distances in meters along the site.
 static std::vector<Point> block(std::int64_t west, std::int64_t east) {
@@ -46,10 +46,12 @@ static Site survey() {
       {"finishing", {paint_shop}, 4'000},
       {"assembling", {assembly}, 5'000},
       {"dispatch", {warehouse}, 2'000},
+      {"outside joinery", {}, 0},
   };
 
+  // An outside firm could machine 40% of the parts, from 60 days after a fire.
   site.links = {
-      {machining, finishing, std::nullopt},
+      {.customer = finishing, .suppliers = {{machining, 100, 0}, {joinery, 40, 60}}},
       {finishing, assembling, Stock{.days = 5, .area = assembly}},
       {assembling, dispatch, Stock{.days = 20, .area = warehouse}},
   };
@@ -66,6 +68,21 @@ static std::string meters(std::int64_t mm) {
   return std::to_string(mm / 1'000) + "." + std::to_string(mm % 1'000 / 100) + " m";
 }
 
+static void print_shared_links(const Site &site) {
+  for (const Link &link : site.links) {
+    if (link.suppliers.empty()) continue;
+
+    std::cout << "Shared supply of " << site.departments[link.customer].name << "\n";
+    for (const Supplier &supplier : link.suppliers) {
+      std::cout << std::setw(11) << supplier.share << "%  " << site.departments[supplier.department].name;
+      if (supplier.lead_days > 0) std::cout << ", after " << supplier.lead_days << " days";
+      std::cout << "\n";
+    }
+
+    std::cout << "\n";
+  }
+}
+
 static void print_items(const Site &site, const Loss &loss) {
   for (const PropertyLoss &item : loss.property) {
     print_line(item.building, site.areas[item.area].name + ", building");
@@ -74,9 +91,15 @@ static void print_items(const Site &site, const Loss &loss) {
 
   for (const ProductionLoss &item : loss.production) {
     std::string label = site.departments[item.department].name;
-    label += ", stopped " + std::to_string(item.days) + " days";
+    const bool is_stoppage = item.periods.back().percent_lost == 100;
+    label += (is_stoppage ? ", stopped " : ", held back ") + std::to_string(item.days) + " days";
     if (item.waits_for) label += " by " + site.departments[*item.waits_for].name;
     print_line(item.amount, label);
+    if (is_stoppage) continue;
+
+    for (const Period &period : item.periods) {
+      std::cout << std::setw(19) << period.days << " days with " << period.percent_lost << "% lost\n";
+    }
   }
 }
 
@@ -111,6 +134,7 @@ int main() {
   const Site site = survey();
   try {
     const Estimate found = estimate(site);
+    print_shared_links(site);
     print_report(site, found.sprinklers_failed, "Sprinklers failed");
     print_report(site, found.sprinklers_working, "\nSprinklers working");
   } catch (const std::exception &error) {

@@ -1,5 +1,9 @@
+Shared supply of finishing
+        100%  machining
+         40%  outside joinery, after 60 days
+
 Sprinklers failed
-    10305000  timber store, machine shop, paint shop
+    10041000  timber store, machine shop, paint shop
      4140000  warehouse
      3110000  assembly
   The worst fire's items
@@ -10,17 +14,23 @@ Sprinklers failed
       700000  paint shop, building
       900000  paint shop, contents
      1440000  machining, stopped 240 days
-      960000  finishing, stopped 240 days by machining
-     1175000  assembling, stopped 235 days by finishing
-      430000  dispatch, stopped 215 days by assembling
+      864000  finishing, held back 240 days by machining
+                180 days with 100% lost
+                 60 days with 60% lost
+     1055000  assembling, held back 235 days by finishing
+                175 days with 100% lost
+                 60 days with 60% lost
+      382000  dispatch, held back 215 days by assembling
+                155 days with 100% lost
+                 60 days with 60% lost
   Its loss if one of these were made safe
-     8705000  paint shop partition, needs 240 minutes
-     9305000  timber store to machine shop, 12.0 m, needs 20.0 m
+     7913000  paint shop partition, needs 240 minutes
+     9041000  timber store to machine shop, 12.0 m, needs 20.0 m
   Its loss if one of these failed
-    12440000  fire wall, needs 240 minutes
+    12176000  fire wall, needs 240 minutes
 
 Sprinklers working
-     9305000  machine shop, paint shop
+     9041000  machine shop, paint shop
      4140000  warehouse
      3110000  assembly
      1000000  timber store
@@ -30,11 +40,17 @@ Sprinklers working
       700000  paint shop, building
       900000  paint shop, contents
      1440000  machining, stopped 240 days
-      960000  finishing, stopped 240 days by machining
-     1175000  assembling, stopped 235 days by finishing
-      430000  dispatch, stopped 215 days by assembling
+      864000  finishing, held back 240 days by machining
+                180 days with 100% lost
+                 60 days with 60% lost
+     1055000  assembling, held back 235 days by finishing
+                175 days with 100% lost
+                 60 days with 60% lost
+      382000  dispatch, held back 215 days by assembling
+                155 days with 100% lost
+                 60 days with 60% lost
   Its loss if one of these were made safe
-     7705000  paint shop partition, needs 120 minutes
+     6913000  paint shop partition, needs 120 minutes
   Its loss if one of these failed
-    11440000  fire wall, needs 120 minutes
-    10305000  timber store to machine shop, 12.0 m, needs 10.0 m
+    11176000  fire wall, needs 120 minutes
+    10041000  timber store to machine shop, 12.0 m, needs 10.0 m
