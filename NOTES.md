@@ -1,16 +1,14 @@
 # Notes
 
 ## Open questions about the spec
-- **Which supplier is named if several have lost output on a department's last short day?** Here it's
-  one whose loss, alone or with others, makes a link short on that day. It's never one that has yet to
-  start, or one that's only short because this department is. No amount depends on the choice.
-- **May a link give both its one `supplier`, as before, and a list of `suppliers`?** Here it's refused,
-  since that supplier's share and lead time are left out, and a guess of 100 could lower the estimate.
+- **What does an area lose if one fire's smoke reaches it through several leaking walls?** Here it's the
+  highest of their percents, in one item, just as the weakest of several walls decides for flames. So
+  leaks of 25% and 10% cost 25%. Adding them would count some of the same contents twice.
 
 ## Rules that must always hold
 1. Each area's value is counted at most once in a scenario, and the items sum to its total.
 2. A wall with no known rating offers no protection.
-3. Improving a wall never raises the estimated loss.
+3. Improving a wall, by its rating or its leak, never raises the estimated loss.
 4. Areas that a fire can cross between are in one scenario, no others are, and no area is left out.
 5. On each day a department loses the output that its own damage or its links force it to, and no
    more. README.md has the four rules that say what they force.
@@ -23,6 +21,10 @@
 12. Departments never wait for each other in a circle.
 13. Every amount within the limit on a site's worth is exact, and a call's time doesn't grow with the
     number of days.
+14. Marking a wall as leaking, or raising its percent, never lowers any fire's loss.
+15. Smoke only spoils the contents of unburned areas. It stops no department, takes no days off a
+    stock, and goes no further.
+16. A survey with no leak takes no time to speak of over smoke, however many walls it has.
 
 ## Other rules
 - Stock takes its days off the start of a link's shortage, and a department's own stoppage and a
@@ -30,6 +32,7 @@
   boiler between them has fuel for 30. The dye house loses 70 days.
 - A lead time counts from the fire, so it runs while stock is being used. A supplier with a lead time
   delivers by its own output, which the same fire may have cut.
+- If several suppliers cause a department's last short day, any of them may be named.
 - No indemnity period cuts a stoppage short.
 - Working sprinklers shorten the gap and lower the wall rating that an area needs, by the insurer's
   table. They never save a part of an area that's alight, and never stop a fire between areas that
@@ -53,6 +56,9 @@
   1 to 100. It's also refused if its regular shares total less than 100, if it lists a supplier twice,
   or if its customer is one of several suppliers. A customer may be its link's only supplier, which
   changes nothing.
+- A link that gives both its one `supplier` and a list of `suppliers` is refused, as leaving out a share.
+- A wall is refused if its leak has a percent that's left out, or isn't from 1 to 100. A wall that's
+  given no leak at all lets no smoke through.
 - A part is refused if it has a negative amount, number of days, gap or rating, a position that's
   left out or refers to nothing, or a name that isn't UTF-8. A mistake in an item of contents is its
   area's, and a negative `gap_margin_mm` is the site's.
@@ -72,4 +78,6 @@
 - Where a fire passes through a wall, the wall is listed and not the gap. A breach is listed even if
   mending it alone would save nothing.
 - A wall that's tried as failed fails along its whole length.
+- A wall that's tried as made safe, or as failed, leaks just as it did. A leak alone doesn't make a wall
+  breached, and sealing one isn't priced.
 - A barely safe gap isn't listed if a wall between the same areas would hold the fire anyway.
