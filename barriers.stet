@@ -1,9 +1,8 @@
 // Finds the gaps and walls that decide the size of a fire, and prices a change to each one alone.
 
 import graph
-import ./losses
+import ./losses { SiteIndex }
 import ./spread { Neighbors, Sprinklers }
-import ./supplies { SupplyIndex }
 import ./survey { Millimeters, Minutes, Money, Separation, Site }
 
 pub data GapFinding {
@@ -58,12 +57,12 @@ pub fn find_boundaries(site: Site, pairs: [Neighbors], sprinklers: Sprinklers) -
 // would be left among the areas if it were made safe. `whole_loss` is the fire's as it is.
 pub fn find_breached(
   site: Site,
-  supplies: SupplyIndex,
+  index: SiteIndex,
   boundaries: [Boundary],
   areas: [Size],
   whole_loss: Money,
 ) -> Findings {
-  proved require site.is_consistent(), supplies.is_for(site)
+  proved require site.is_consistent(), index.is_for(site)
   claim result.has_lowest_loss_first()
 
   burned = Set.of(areas)
@@ -80,7 +79,7 @@ pub fn find_breached(
       loss = if has_way_around {
         whole_loss
       } else {
-        worst_loss(site, supplies, areas, crossed, other => other.pair == boundary.pair)
+        worst_loss(site, index, areas, crossed, other => other.pair == boundary.pair)
       }
 
       gaps.push(boundary.gap_finding(loss))
@@ -96,7 +95,7 @@ pub fn find_breached(
   var walls = List<WallFinding>()
   for wall, needed_minutes in needs {
     loss_if_changed = if walls_to_try.has(wall) {
-      worst_loss(site, supplies, areas, crossed, other => other.only_fails_at(site, wall))
+      worst_loss(site, index, areas, crossed, other => other.only_fails_at(site, wall))
     } else {
       whole_loss
     }
@@ -113,11 +112,11 @@ pub fn find_breached(
 // would cost without it. A failure is priced once for all of the fires that it would join.
 pub fn find_holding(
   site: Site,
-  supplies: SupplyIndex,
+  index: SiteIndex,
   boundaries: [Boundary],
   fires: [List<Size>],
 ) -> List<Findings> {
-  proved require site.is_consistent(), supplies.is_for(site)
+  proved require site.is_consistent(), index.is_for(site)
   claim result.size == fires.size, every found in result { found.has_highest_loss_first() }
 
   var fire_of = Map<Size, Size>()
@@ -135,13 +134,13 @@ pub fn find_holding(
       duty = Duty { fires: [a, b], minutes: boundary.needed.wall_minutes }
       for wall in boundary.walls { duties.get_or_insert(wall, []).push(duty) }
     } else if boundary.spare_mm() < site.gap_margin_mm and not boundary.is_walled_off(site) {
-      gap = boundary.gap_finding(losses.assess(site, supplies, fires[a] + fires[b]).total)
+      gap = boundary.gap_finding(losses.assess(site, index, fires[a] + fires[b]).total)
       for fire in [a, b] { holding[fire].gaps.push(gap) }
     }
   }
 
   for wall, its_duties in duties {
-    for fire, finding in price_failure(site, supplies, fires, wall, its_duties) {
+    for fire, finding in price_failure(site, index, fires, wall, its_duties) {
       holding[fire].walls.push(finding)
     }
   }
@@ -156,12 +155,12 @@ data Duty { fires: [Size; 2], minutes: Minutes }
 // pass through it more than once.
 fn price_failure(
   site: Site,
-  supplies: SupplyIndex,
+  index: SiteIndex,
   fires: [List<Size>],
   wall: Size,
   duties: [Duty],
 ) -> Map<Size, WallFinding> {
-  proved require site.is_consistent(), supplies.is_for(site)
+  proved require site.is_consistent(), index.is_for(site)
 
   var needs = Map<Size, Minutes>(), sets = graph.UnionFind.new()
   for duty in duties {
@@ -171,7 +170,7 @@ fn price_failure(
 
   var findings = Map<Size, WallFinding>()
   for _, joined in needs.keys().group_by(fire => sets.find(fire)) {
-    loss_if_changed = losses.assess(site, supplies, joined.flat_map(fire => fires[fire])).total
+    loss_if_changed = losses.assess(site, index, joined.flat_map(fire => fires[fire])).total
     for fire in joined {
       findings[fire] = WallFinding { wall, needed_minutes: needs[fire], loss_if_changed }
     }
@@ -192,12 +191,12 @@ fn with_highest_loss_first(found: Findings) -> Findings {
 // The worst fire among the areas, once the boundaries that are made safe can't be crossed.
 fn worst_loss(
   site: Site,
-  supplies: SupplyIndex,
+  index: SiteIndex,
   areas: [Size],
   crossed: [Boundary],
   is_made_safe: fn(Boundary) -> Bool,
 ) -> Money {
-  proved require site.is_consistent(), supplies.is_for(site)
+  proved require site.is_consistent(), index.is_for(site)
 
   var sets = graph.UnionFind.new()
   for boundary in crossed {
@@ -206,7 +205,7 @@ fn worst_loss(
 
   var worst: Money = 0
   for _, part in areas.group_by(area => sets.find(area)) {
-    worst = max(worst, losses.assess(site, supplies, part).total)
+    worst = max(worst, losses.assess(site, index, part).total)
   }
 
   worst

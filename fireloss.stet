@@ -4,10 +4,9 @@ import ./barriers { Findings }
 import ./checks { Refusal }
 import ./groups
 import ./intake
-import ./losses { Loss }
+import ./losses { Loss, SiteIndex }
 import ./outlines
 import ./spread { Neighbors, Sprinklers }
-import ./supplies { SupplyIndex }
 import ./survey { Site }
 
 // A fire that starts in any of these areas, and destroys them all.
@@ -108,12 +107,12 @@ fn rank_scenarios(site: Site, pairs: [Neighbors], sprinklers: Sprinklers) -> Lis
   crossings = spread.find_crossings(site, pairs, sprinklers)
   boundaries = barriers.find_boundaries(site, pairs, sprinklers)
   fires = groups.group_areas(site.areas.size, crossings)
-  supplies = SupplyIndex.of(site)
-  holding = barriers.find_holding(site, supplies, boundaries, fires)
+  index = SiteIndex.of(site)
+  holding = barriers.find_holding(site, index, boundaries, fires)
   var scenarios = List<Scenario>()
   for at, areas in fires {
-    loss = losses.assess(site, supplies, areas)
-    breached = barriers.find_breached(site, supplies, boundaries, areas, loss.total)
+    loss = losses.assess(site, index, areas)
+    breached = barriers.find_breached(site, index, boundaries, areas, loss.total)
     scenarios.push(Scenario { areas, loss, breached, holding: holding[at] })
   }
 

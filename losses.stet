@@ -2,11 +2,13 @@
 
 import ./periods { Period }
 import ./production { Shortage }
+import ./smoke { LeakIndex }
 import ./supplies { SupplyIndex }
-import ./survey { Area, Days, Money, Site }
+import ./survey { Area, Days, Money, Percent, Site }
 import ./sweep
 
-// What's lost in one burned area. `contents` is the sum of all that the area holds.
+// What's lost in one area. If it burned, `contents` is the sum of all that it holds. If only smoke
+// reached it, that's the part which is spoiled, and `building` is 0.
 pub data PropertyLoss { area: Size, building: Money, contents: Money }
 
 // What's lost in one department that loses any output.
@@ -115,9 +117,20 @@ spec fn shortage_value(site: Site, shortages: [Shortage], at: Int) -> Int {
   periods.value_of(shortage.periods, site.departments.get(at)?.daily_value else 0)
 }
 
+// What every fire on a site looks up, so it's only worked out once.
+pub type SiteIndex { supplies: SupplyIndex, leaks: LeakIndex }
+
+pub spec fn SiteIndex.is_for(self, site: Site) -> Bool { @supplies.is_for(site) }
+
+pub fn SiteIndex.of(site: Site) -> SiteIndex {
+  claim result.is_for(site)
+
+  SiteIndex { supplies: SupplyIndex.of(site), leaks: LeakIndex.of(site) }
+}
+
 // No sum here overflows for a site that has passed its checks.
-pub fn assess(site: Site, supplies: SupplyIndex, burned: [Size]) -> Loss {
-  proved require site.is_consistent(), supplies.is_for(site)
+pub fn assess(site: Site, index: SiteIndex, burned: [Size]) -> Loss {
+  proved require site.is_consistent(), index.is_for(site)
   claim result.adds_up()
   claim result.is_for(site, burned)
 
@@ -128,15 +141,15 @@ pub fn assess(site: Site, supplies: SupplyIndex, burned: [Size]) -> Loss {
     is_burned[area] = true
   }
 
-  property = property_items(site, is_burned)
-  stopped = production_items(site, sweep.follow_shortages(site, supplies, is_burned))
+  property = property_items(site, is_burned, smoke.follow_smoke(index.leaks, burned, is_burned))
+  stopped = production_items(site, sweep.follow_shortages(site, index.supplies, is_burned))
   property_total = property.sum(item => item.building + item.contents)
   production_total = stopped.sum(item => item.amount)
   total = property_total + production_total
   Loss { property, production: stopped, property_total, production_total, total }
 }
 
-fn property_items(site: Site, is_burned: [Bool]) -> List<PropertyLoss> {
+fn property_items(site: Site, is_burned: [Bool], smoked: [Percent]) -> List<PropertyLoss> {
   claim lists_property(result, site, is_burned)
   claim every j in 0..result.size {
     every i in 0..j { result[i].area < result[j].area }
@@ -149,9 +162,15 @@ fn property_items(site: Site, is_burned: [Bool]) -> List<PropertyLoss> {
     invariant items.sum(item => item.building + item.contents)
       == range_list(0, at).sum(done => burned_value(site, is_burned, done))
 
-    if not is_burned[at] { continue }
+    if not is_burned[at] and smoked[at] == 0 { continue }
     contents = area.contents.sum(contents => contents.value)
-    items.push(PropertyLoss { area: at, building: area.building_value, contents })
+    items.push(
+      if is_burned[at] {
+        PropertyLoss { area: at, building: area.building_value, contents }
+      } else {
+        PropertyLoss { area: at, building: 0, contents: smoke.price(contents, smoked[at]) }
+      }
+    )
   }
 
   items

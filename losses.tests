@@ -12,7 +12,7 @@ fn factory() -> Site {
   site
 }
 
-fn loss_from(site: Site, burned: [Size]) -> Loss { assess(site, SupplyIndex.of(site), burned) }
+fn loss_from(site: Site, burned: [Size]) -> Loss { assess(site, SiteIndex.of(site), burned) }
 
 fn stoppage(at: Size, days: Days, waits_for: Size?, amount: Money) -> ProductionLoss {
   ProductionLoss { department: at, days, waits_for, amount, periods: periods_of([(days, 100)]) }

@@ -48,6 +48,10 @@ pub fn wall(one_side: [Size], other_side: [Size], rating_minutes: Int?) -> Wall 
   Wall { name: "wall", one_side, other_side, rating_minutes }
 }
 
+pub fn leaking_wall(one_side: [Size], other_side: [Size], rating: Int?, percent: Int) -> Wall {
+  Wall { ..wall(one_side, other_side, rating), leak_percent: percent }
+}
+
 pub fn department(areas: [Size], daily_value: Int = 1) -> Department {
   Department { name: "department", areas, daily_value }
 }

@@ -262,12 +262,13 @@ spec fn WallIndex.covers(self, walls: [Wall]) -> Bool {
   }
 }
 
+pub fn WallIndex.naming(self, area: Size) -> [Size] { @by_area.get(area) else [] }
+
 pub fn WallIndex.between(self, walls: [Wall], pair: Neighbors) -> List<Size> {
   proved require @covers(walls)
   claim are_between(result, walls, pair)
 
-  named = @by_area.get(pair.first) else return []
-  named.filter(at => separates(walls[at], pair))
+  @naming(pair.first).filter(at => separates(walls[at], pair))
 }
 
 // These are the positions of just the walls that stand between the two areas.

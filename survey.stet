@@ -10,6 +10,7 @@ pub type Minutes = Int where 0 <= it
 pub type Millimeters = Int where 0 <= it
 pub type Percent = Int where 0 <= it <= 100
 pub type Share = Int where 1 <= it <= 100
+pub type LeakPercent = Int where 1 <= it <= 100
 
 // What stops a fire: either a gap of at least this width, or a wall of at least this rating.
 pub data Separation { gap_mm: Millimeters, wall_minutes: Minutes }
@@ -45,6 +46,9 @@ pub data Wall {
   other_side: List<Size>,
   // Leave this out if it isn't known, and the wall then offers no protection.
   rating_minutes: Minutes?,
+  // If the wall lets smoke through, the percent of an area's contents that's spoiled by a fire on
+  // the far side.
+  leak_percent: LeakPercent? = none,
 }
 
 // A part of production, which stops if any of its areas burns. An outside firm has no areas.

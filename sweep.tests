@@ -162,7 +162,7 @@ test "one more supplier, a higher share or a shorter lead time never raises a lo
 ) {
   network = Network.drawn(seed)
   site = network.site()
-  was = losses.assess(site, SupplyIndex.of(site), network.burned()).total
+  was = losses.assess(site, losses.SiteIndex.of(site), network.burned()).total
   for position, link in site.links {
     for at in 0..6 {
       var better = copy site
@@ -174,7 +174,7 @@ test "one more supplier, a higher share or a shorter lead time never raises a lo
         suppliers.insert(0, Supplier { department: at, share, lead_days })
       }
 
-      expect losses.assess(better, SupplyIndex.of(better), network.burned()).total <= was
+      expect losses.assess(better, losses.SiteIndex.of(better), network.burned()).total <= was
     }
   }
 }
