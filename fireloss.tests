@@ -58,7 +58,9 @@ test "every fire agrees with the model" (sketch: Sketch, sprinklers_work: Bool) 
 
     burned = plan.burned_from(origin, sprinklers_work)
     expect scenario.areas.map(area => Int(area)) == burned
-    expect scenario.loss.property.map(item => Int(item.area)) == burned
+    expect scenario.loss.property.map(
+      item => (Int(item.area), Int(item.building), Int(item.contents))
+    ) == plan.property_lost(burned)
     expect scenario.loss.total == plan.loss_from(origin, sprinklers_work)
 
     var days = List.filled(site.departments.size, 0)
@@ -100,6 +102,7 @@ test "giving a wall a higher rating never raises the worst loss" (sketch: Sketch
 test "a survey at the limits of its numbers is still estimated exactly" (
   sketch: Sketch,
   has_endless_reach: Bool,
+  is_in_contents: Bool,
   sprinklers_work: Bool,
 ) {
   var plan = sketch.model()
@@ -128,7 +131,13 @@ test "a survey at the limits of its numbers is still estimated exactly" (
   longest = site.areas.map(area => area.rebuild_days).max() else 0
   worth = site.areas.sum(area => area.building_value + area.contents.sum(item => item.value))
     + site.departments.sum(part => part.daily_value) * longest
-  site.areas[0].building_value += Int.max_value() - worth
+  edit dearest = if is_in_contents {
+    site.areas[0].contents[0].value
+  } else {
+    site.areas[0].building_value
+  }
+
+  dearest += Int.max_value() - worth
 
   for scenario in estimate(plan.site).scenarios(sprinklers_work) {
     expect scenario.loss.total == plan.loss_from(scenario.areas[0], sprinklers_work)

@@ -2,7 +2,7 @@
 
 import ./samples
 import ./shapes { Footprint, Form }
-import ./survey { Area, Contents, Link, Separation, Share, Site, Stock }
+import ./survey { Area, Contents, LeakPercent, Link, Separation, Share, Site, Stock, Wall }
 
 type Few = Int where 0 <= it <= 5
 type Value = Int where 0 <= it <= 1_000
@@ -51,12 +51,26 @@ pub fn SharedLink.among(self, department_count: Int) -> Link {
   samples.shared_link(suppliers, customer, @stock.map(((days, area)) => Stock { days, area }))
 }
 
+type Side = neither | one | other
+
+// The side that each area is on.
+data LeakingWall { sides: [Side; 6], rating: Rating, percent: LeakPercent }
+
+fn LeakingWall.built(self) -> Wall? {
+  areas: List<Size> = List.filled_by(@sides.size, at => at)
+  one = areas.filter(at => @sides[at] is :one)
+  other = areas.filter(at => @sides[at] is :other)
+  if one.is_empty() or other.is_empty() { return none }
+  samples.leaking_wall(one, other, @rating.minutes, @percent)
+}
+
 // Any sketch makes a valid site.
 pub data Sketch {
   plots: [Plot; 6],
   // The forms of the first few areas. The rest are upright 10 m squares.
   forms: List<Form>,
   walls: List<(Few, Few, Few, Rating)>,
+  leaking_walls: [LeakingWall?; 3],
   departments: [(Few, Few, Value); 4],
   links: List<(Few, Few, (Span, Few)?)>,
   shared_links: [SharedLink?; 3],
@@ -82,6 +96,8 @@ pub fn Sketch.site(self) -> Site {
   for (a, b, c, rating) in @walls {
     if a != b and a != c { site.walls.push(samples.wall([a], [b, c], rating.minutes)) }
   }
+
+  site.walls.extend(@leaking_walls.filter_map(drawn => (try drawn).built()))
 
   site.departments = @departments.map(((a, b, value)) => samples.department([a, b], value))
   for (supplier, customer, kept) in @links {
@@ -223,14 +239,25 @@ pub fn idle_days(site: Site, burned: [Int]) -> List<Int> {
   idle
 }
 
-pub fn Model.loss_from(self, origin: Int, sprinklers_work: Bool) -> Int {
-  burned = @burned_from(origin, sprinklers_work)
-  var total = 0
-  for area in burned {
-    total += @site.areas[area].building_value
-    for contents in @site.areas[area].contents { total += contents.value }
+// Each area that burns or that smoke reaches, and what it loses of its building and its contents.
+pub fn Model.property_lost(self, burned: [Int]) -> List<(Int, Int, Int)> {
+  var lost = List<(Int, Int, Int)>()
+  for at, area in @site.areas {
+    contents = area.contents.sum(item => item.value)
+    walls = burned.flat_map(alight => @walls_between(alight, at))
+    if burned.has(at) {
+      lost.push((at, area.building_value, contents))
+    } else if walls.filter_map(wall => @site.walls[wall].leak_percent).max() is some(percent) {
+      lost.push((at, 0, contents / 100 * percent + (contents % 100 * percent).ceil_div(100)))
+    }
   }
 
+  lost
+}
+
+pub fn Model.loss_from(self, origin: Int, sprinklers_work: Bool) -> Int {
+  burned = @burned_from(origin, sprinklers_work)
+  var total = @property_lost(burned).sum(((_, building, contents)) => building + contents)
   for at, outputs in daily_outputs(@site, burned) {
     hundredths = outputs.sum(output => 100 - output) * @site.departments[at].daily_value
     total += hundredths.ceil_div(100)

@@ -1,7 +1,8 @@
 import ./barriers { WallFinding }
 import ./fireloss { Scenario, estimate }
+import ./model { Sketch }
 import ./samples { box, department, leaking_wall, link, shed, site_of, wall }
-import ./survey { Area, Contents, Stock }
+import ./survey { Area, Contents, LeakPercent, Stock }
 
 const bake_house = 0
 const store = 1
@@ -127,4 +128,21 @@ test "an area that smoke reaches through several walls loses the highest percent
   (percent, spoiled) = each((10, 250), (25, 250), (90, 900))
   site.walls.insert(each(0, 2), leaking_wall([store, store], [bake_house], 240, percent))
   expect items(fire_in(site, bake_house)) == [(bake_house, 500, 200), (store, 0, spoiled)]
+}
+
+test "a new or worse leak lowers no fire's loss, and changes neither its areas nor its production" (
+  sketch: Sketch,
+  percent: LeakPercent,
+) {
+  before = sketch.site()
+  fires = List.filled_by(before.areas.size, area => fire_in(before, area))
+  for at, section in before.walls {
+    var after = copy before
+    after.walls[at].leak_percent = max(section.leak_percent else 1, percent)
+    for now in estimate(after).sprinklers_failed {
+      was = fires[now.areas[0]]
+      expect now.loss.total >= was.loss.total
+      expect now.areas == was.areas and now.loss.production == was.loss.production
+    }
+  }
 }
