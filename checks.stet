@@ -24,6 +24,7 @@ pub table Fault          | complaint: Str {
   supplier_listed_twice  | "lists a supplier twice"
   supplies_itself        | "has its customer as one of several suppliers"
   share_out_of_range     | "has a share that isn't from 1 to 100"
+  leak_out_of_range      | "has a leak whose percent isn't from 1 to 100"
 }
 
 // The part of the survey that has a fault, by its position.

@@ -8,7 +8,7 @@ part proofs/intake
 
 import ./checks { Fault, Refusal, Subject }
 import ./geometry { Coordinate }
-import ./survey { Share }
+import ./survey { LeakPercent, Share }
 
 pub data Separation { gap_mm: Int, wall_minutes: Int }
 pub data Hazard { name: List<u8>, unsprinklered: Separation, sprinklered: Separation }
@@ -25,7 +25,16 @@ pub data Area {
   rebuild_days: Int?,
 }
 
-pub data Wall { name: List<u8>, one_side: List<Int>, other_side: List<Int>, rating_minutes: Int? }
+pub data Leak { percent: Int? }
+
+pub data Wall {
+  name: List<u8>,
+  one_side: List<Int>,
+  other_side: List<Int>,
+  rating_minutes: Int?,
+  leak: Leak?,
+}
+
 pub data Department { name: List<u8>, areas: List<Int>, daily_value: Int? }
 pub data Stock { days: Int, area: Int }
 pub data Supplier { department: Int, share: Int?, lead_days: Int? }
@@ -157,7 +166,14 @@ fn read_wall(wall: Wall) -> survey.Wall {
     one_side: read_area_positions(wall.one_side),
     other_side: read_area_positions(wall.other_side),
     rating_minutes: wall.rating_minutes.map(minutes => read_figure(minutes, "its rating")),
+    leak_percent: wall.leak.map(read_leak),
   }
+}
+
+fn read_leak(leak: Leak) -> LeakPercent {
+  percent = leak.percent
+    else fail Mistake { fault: :figure_left_out, detail: "the percent of its leak" }
+  LeakPercent.of(percent) else fail Mistake { fault: :leak_out_of_range, detail: none }
 }
 
 fn read_department(department: Department) -> survey.Department {

@@ -8,7 +8,15 @@ fn sound_survey() -> Site {
       },
     ],
     areas: [shed("mill"), shed("Säge")],
-    walls: [Wall { name: copy "party".bytes, one_side: [0], other_side: [1], rating_minutes: 60 }],
+    walls: [
+      Wall {
+        name: copy "party".bytes,
+        one_side: [0],
+        other_side: [1],
+        rating_minutes: 60,
+        leak: none,
+      },
+    ],
     departments: ["milling", "sawing", "planing"].map(name => {
       Department { name: copy name.bytes, areas: [0], daily_value: 2 }
     }),
@@ -136,4 +144,21 @@ test "a link needs one supplier or a list of them, and can't have both" {
     .ends_with(": the position of its supplier is left out or negative")
   expect complaint(:figure_left_out, site => site.links[1].supplier = 1)
     .ends_with(": the share and lead time of the supplier that isn't in its list of suppliers")
+}
+
+test "a wall may have no leak, or one of any percent from 1 to 100" {
+  var written = sound_survey()
+  expect read_site(written).walls[0].leak_percent is none
+
+  percent = each(1, 25, 100)
+  written.walls[0].leak = Leak { percent }
+  expect read_site(written).walls[0].leak_percent == percent
+}
+
+test "a mistake in a leak is named" {
+  expect complaint(:figure_left_out, site => site.walls[0].leak = Leak { percent: none })
+    == "wall 0 (party) leaves out a figure: the percent of its leak"
+  expect complaint(:leak_out_of_range, site => site.walls[0].leak = Leak {
+    percent: each(0, 101, -1),
+  }) == "wall 0 (party) has a leak whose percent isn't from 1 to 100"
 }

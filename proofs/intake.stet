@@ -21,6 +21,9 @@ pub spec fn Site.says(self, site: survey.Site) -> Bool {
 
 pub spec fn Site.gives_all_its_figures(self) -> Bool {
   (every department in @departments { department.daily_value is not none })
+    and (every wall in @walls {
+      if wall.leak is some(leak) { leak.percent is not none }
+    })
     and (every link in @links {
       every supplier in link.suppliers {
         supplier.share is not none and supplier.lead_days is not none
@@ -81,6 +84,8 @@ spec fn Wall.says(self, wall: survey.Wall) -> Bool {
     and are_same(@one_side, wall.one_side)
     and are_same(@other_side, wall.other_side)
     and @rating_minutes == wall.rating_minutes
+    and (@leak is none) == (wall.leak_percent is none)
+    and @leak?.percent == wall.leak_percent
 }
 
 spec fn Department.says(self, department: survey.Department) -> Bool {

@@ -14,14 +14,14 @@ static Site sound_site() {
                      {{"saws", 200}, {"logs", 40}}, 90},
                     {"store", {{45'000, 9'000}, {60'000, 1'000}, {60'000, 20'000}}, 1, true, 300,
                      {{"racks", 10}, {"planks", 70}}, 60}},
-          .walls = {{"north wall", {0}, {1}, 90}, {"south wall", {1}, {0}, 120}},
+          .walls = {{"north wall", {0}, {1}, 90, Leak{25}}, {"south wall", {1}, {0}, 120, Leak{10}}},
           .departments = {{"milling", {0}, 2}, {"packing", {1, 0}, 3}},
           .links = {{0, 1, Stock{30, 1}}, {1, 0, Stock{5, 0}},
                     {.customer = 1, .stock = Stock{9, 0}, .suppliers = {{0, 100, 0}}}},
           .gap_margin_mm = 7'000};
 }
 
-enum class Kind { figure, position, coordinate, share, name, left_out };
+enum class Kind { figure, position, coordinate, share, leak, name, left_out };
 
 struct Part {
   std::string subject, name;
@@ -99,11 +99,17 @@ struct Fields {
   }
 
   void add(Wall &wall) {
+    // A Wall's binding is its own, and leaves out `leak`, so its size shows if it gains a field.
     auto &[name, one_side, other_side, rating_minutes] = wall;
+    static_assert(sizeof wall ==
+                  sizeof name + sizeof one_side + sizeof other_side + sizeof rating_minutes + sizeof wall.leak);
+
+    auto &[percent] = wall.leak.value();
     add(name);
     add(one_side);
     add(other_side);
     add(Kind::figure, {&rating_minutes.value()});
+    add(Kind::leak, {&percent});
   }
 
   void add(Department &department) {
@@ -142,7 +148,7 @@ static const std::vector<std::string> bad_names = {
 
 static bool is_mistake(Kind kind, std::int64_t number) {
   if (kind == Kind::coordinate) return number < -limit_mm || number > limit_mm;
-  if (kind == Kind::share) return number < 1 || number > 100;
+  if (kind == Kind::share || kind == Kind::leak) return number < 1 || number > 100;
   return number < 0 || (kind == Kind::position && number >= 2);
 }
 
@@ -197,6 +203,7 @@ static Site with_numbers_left_out(Site site) {
             .contents = std::vector<Contents>(area.contents.size())};
   }
 
+  for (Wall &wall : site.walls) wall.leak = Leak{};
   for (Department &department : site.departments) {
     department = {.name = department.name, .areas = department.areas};
   }

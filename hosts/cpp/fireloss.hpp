@@ -67,11 +67,25 @@ struct Area {
   std::int64_t rebuild_days = detail::no_figure;
 };
 
+// Smoke that gets through a wall, and the percent of the contents beyond it that it spoils.
+struct Leak {
+  std::int64_t percent = detail::no_figure;
+};
+
 struct Wall {
   std::string name;
   std::vector<Position> one_side;
   std::vector<Position> other_side;
   std::optional<std::int64_t> rating_minutes;
+  std::optional<Leak> leak = {};
+
+  // Keeps `auto [name, one_side, other_side, rating_minutes] = wall`, from before walls could leak.
+  template <std::size_t at, detail::RefersTo<Wall> Self>
+  friend auto &&get(Self &&wall) {
+    return std::get<at>(std::forward_as_tuple(
+        std::forward<Self>(wall).name, std::forward<Self>(wall).one_side,
+        std::forward<Self>(wall).other_side, std::forward<Self>(wall).rating_minutes));
+  }
 };
 
 struct Department {
@@ -234,11 +248,14 @@ class Lender {
             .rebuild_days = figure(area.rebuild_days)};
   }
 
+  fireloss_Leak lend(const Leak &leak) { return {.percent = figure(leak.percent)}; }
+
   fireloss_Wall lend(const Wall &wall) {
     return {.name = lend(wall.name),
             .one_side = list<fireloss_IntList>(wall.one_side),
             .other_side = list<fireloss_IntList>(wall.other_side),
-            .rating_minutes = {wall.rating_minutes.has_value(), wall.rating_minutes.value_or(0)}};
+            .rating_minutes = {wall.rating_minutes.has_value(), wall.rating_minutes.value_or(0)},
+            .leak = {wall.leak.has_value(), wall.leak ? lend(*wall.leak) : fireloss_Leak{}}};
   }
 
   fireloss_Department lend(const Department &department) {
@@ -333,6 +350,14 @@ inline Estimate estimate(const Site &site) {
 using fireloss_Point = fireloss::Point;
 
 // What a structured binding finds in a struct that has its own `get`.
+template <>
+struct std::tuple_size<fireloss::Wall> : std::integral_constant<std::size_t, 4> {};
+
+template <std::size_t at>
+struct std::tuple_element<at, fireloss::Wall> {
+  using type = std::remove_reference_t<decltype(get<at>(fireloss::Wall{}))>;
+};
+
 template <>
 struct std::tuple_size<fireloss::Link> : std::integral_constant<std::size_t, 3> {};
 

@@ -51,6 +51,21 @@ static Site works(std::vector<Supplier> suppliers) {
   return site;
 }
 
+// Three bays in a row, with this leak between the first two.
+static Site bakery(std::optional<Leak> leak) {
+  const auto bay = [](std::int64_t x) {
+    return std::vector<Point>{{x, 0}, {x + 30'000, 0}, {x + 30'000, 20'000}, {x, 20'000}};
+  };
+
+  return {.hazards = {{"ordinary", {15'000, 120}, {15'000, 120}}},
+          .areas = {{"bake house", bay(0), 0, false, 500, {{"ovens", 200}}, 90},
+                    {"store", bay(30'000), 0, false, 300, {{"flour", 1'000}}, 60},
+                    {"dispatch", bay(60'000), 0, false, 100, {{"bread", 50}}, 30}},
+          .walls = {{"oven wall", {0}, {1}, 240, leak}, {"store wall", {1}, {2}, 240}},
+          .departments = {{"baking", {0}, 2}, {"packing", {1}, 3}},
+          .links = {}};
+}
+
 static bool has_worst_losses(const Site &site, Money working, Money failed) {
   const Estimate found = estimate(site);
   return found.sprinklers_working[0].loss.total == working &&
@@ -111,6 +126,26 @@ static void a_mistake_in_a_shared_link_is_placed() {
   Site site = works({half_a, half_b});
   site.links[0].supplier = firm;
   EXPECT(is_refused(site, "link 0", {"leaves out", "isn't in its list"}));
+}
+
+static void a_leak_goes_in_and_its_item_arrives() {
+  const Scenario fire = estimate(bakery(Leak{.percent = 25})).sprinklers_failed[1];
+  EXPECT(fire.areas == std::vector<Position>{0} && fire.loss.total == 1'130);
+  EXPECT(fire.loss.property.size() == 2);
+
+  const auto [area, building, contents] = fire.loss.property[1];
+  EXPECT(area == 1 && building == 0 && contents == 250);
+  EXPECT(has_worst_losses(bakery(Leak{100}), 1'880, 1'880));
+  EXPECT(has_worst_losses(bakery(std::nullopt), 1'480, 1'480));
+}
+
+static void a_mistake_in_a_leak_is_placed() {
+  for (const std::int64_t percent : {0, 101, -1}) {
+    EXPECT(is_refused(bakery(Leak{percent}), "wall 0", {"oven wall", "leak", "from 1 to 100"}));
+    EXPECT(error_from<Refusal>(bakery(Leak{percent})).fault == fireloss_Fault_leak_out_of_range);
+  }
+
+  EXPECT(is_refused(bakery(Leak{}), "wall 0", {"oven wall", "leaves out", "the percent of its leak"}));
 }
 
 static void breached_gaps_and_walls_arrive() {
@@ -285,7 +320,7 @@ static void a_figure_that_is_written_as_0_is_accepted() {
 // Callers may treat figures as plain integers, and use the C names and the faults' numbers.
 static void calling_code_keeps_its_meaning() {
   static_assert(fireloss_Fault_no_areas == 0 && fireloss_Fault_unknown_department == 10);
-  static_assert(fireloss_Fault_figure_left_out == 14);
+  static_assert(fireloss_Fault_figure_left_out == 14 && fireloss_Fault_share_out_of_range == 18);
 
   Site site = mill_and_store();
   std::int64_t &days = site.areas[0].rebuild_days;
@@ -304,6 +339,15 @@ static void an_item_is_still_built_from_four_values_and_taken_apart_into_them() 
 
   const auto &[its_department, its_days, its_cause, its_amount] = item;
   EXPECT(&its_amount == &item.amount);
+}
+
+static void a_wall_is_still_built_from_four_values_and_taken_apart_into_them() {
+  Wall wall{"party wall", {0}, {1, 2}, 60};
+  auto [name, one_side, other_side, rating_minutes] = wall;
+  EXPECT(name == "party wall" && one_side.size() == 1 && other_side.size() == 2 && rating_minutes == 60);
+
+  const auto &[its_name, near, far, its_rating] = wall;
+  EXPECT(&its_rating == &wall.rating_minutes && !wall.leak);
 }
 
 static void what_may_be_left_out_gives_no_protection() {
@@ -329,6 +373,8 @@ int main() {
   every_field_of_a_scenario_arrives();
   a_shared_link_goes_in_and_its_periods_arrive();
   a_mistake_in_a_shared_link_is_placed();
+  a_leak_goes_in_and_its_item_arrives();
+  a_mistake_in_a_leak_is_placed();
   breached_gaps_and_walls_arrive();
   holding_gaps_and_walls_arrive();
   a_wall_without_a_rating_offers_no_protection();
@@ -347,6 +393,7 @@ int main() {
   a_figure_that_is_written_as_0_is_accepted();
   calling_code_keeps_its_meaning();
   an_item_is_still_built_from_four_values_and_taken_apart_into_them();
+  a_wall_is_still_built_from_four_values_and_taken_apart_into_them();
   what_may_be_left_out_gives_no_protection();
   threads_can_estimate_one_site_at_once();
 }
