@@ -48,6 +48,13 @@ static void share_supply(Site &site, std::int64_t rebuild_days) {
   site.links = {link};
 }
 
+// The last bay is still the worst fire, and spoils 2 of the 100 in each of the three bays around it.
+static Site with_leaks(Site site) {
+  for (Area &area : site.areas) area.contents = {{"goods", 100}};
+  for (Wall &wall : site.walls) wall.leak = Leak{2};
+  return site;
+}
+
 static bool check(const char *name, const Site &site, Money working, Money failed) {
   const auto start = std::chrono::steady_clock::now();
   const Estimate found = estimate(site);
@@ -69,6 +76,9 @@ int main(int argc, char **argv) {
                   check("walled", walled, one_bay, everything);
 
   if (count > 100) {
+    const Money with_smoke = one_bay + 100 + 3 * 2;
+    is_right &= check("every wall leaking", with_leaks(walled), with_smoke, everything + count * 100);
+
     const std::int64_t days = 1'000'000'000'000;
     share_supply(walled, days);
     is_right &= check("one shared link", walled, 1'000 + days + 100, count * (1'000 + days) + 100 * days);

@@ -11,7 +11,7 @@ using namespace fireloss;
 
 constexpr std::int64_t side = 32, area_count = side * side, bay_mm = 10'000;
 
-// Under 4 is usual, and work that grows with the cube of the areas takes over 25.
+// Under 4 is usual, or 7 with leaks, and work that grows with the cube of the areas takes over 25.
 constexpr double most_times_slower = 12;
 
 static Site empty_site(std::int64_t safe_mm) {
@@ -120,7 +120,7 @@ static double seconds_for(const Site &site) {
 }
 
 // Each layout's walls hold every fire while the sprinklers work, and none when they fail.
-static bool check(const char *name, const Site &site) {
+static bool check(const std::string &name, const Site &site) {
   const Estimate found = estimate(site);
   const bool is_right =
       found.sprinklers_working.size() == site.areas.size() && found.sprinklers_failed.size() == 1;
@@ -137,11 +137,17 @@ static bool check(const char *name, const Site &site) {
   return is_right && is_quick;
 }
 
+static bool check_with_and_without_leaks(const std::string &name, Site site) {
+  const bool passes = check(name, site);
+  for (Wall &wall : site.walls) wall.leak = Leak{25};
+  return check(name + ", leaking", site) && passes;
+}
+
 int main() {
-  bool passes = check("one long wall", corridor());
-  passes &= check("a wall along each grid line", walls_along_grid_lines());
-  passes &= check("a wall around each bay", walls_around_bays());
-  passes &= check("a tower of 120 floors", tower(120));
-  passes &= check("a wall between each two rooms", walls_between_rooms(10));
+  bool passes = check_with_and_without_leaks("one long wall", corridor());
+  passes &= check_with_and_without_leaks("a wall along each grid line", walls_along_grid_lines());
+  passes &= check_with_and_without_leaks("a wall around each bay", walls_around_bays());
+  passes &= check_with_and_without_leaks("a tower of 120 floors", tower(120));
+  passes &= check_with_and_without_leaks("a wall between each two rooms", walls_between_rooms(10));
   return passes ? 0 : 1;
 }
