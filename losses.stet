@@ -4,7 +4,7 @@ import ./periods { Period }
 import ./production { Shortage }
 import ./smoke { LeakIndex }
 import ./supplies { SupplyIndex }
-import ./survey { Area, Days, Money, Percent, Site }
+import ./survey { Area, Days, Money, Site }
 import ./sweep
 
 // What's lost in one area. If it burned, `contents` is the sum of all that it holds. If only smoke
@@ -44,7 +44,8 @@ pub spec fn Loss.adds_up(self) -> Bool {
     and @total == @property_total + @production_total
 }
 
-// The loss is the whole value of the burned areas, and of the least lost output that's possible.
+// The loss is the whole value of the burned areas, the contents that their smoke spoils, and the
+// least lost output that's possible.
 pub spec fn Loss.is_for(self, site: Site, burned: [Size]) -> Bool {
   is_burned = range_list(0, site.areas.size).map(area => burned.has(area))
   lists_property(@property, site, is_burned)
@@ -66,19 +67,35 @@ spec fn keep_the_rules(site: Site, is_burned: [Bool], shortages: [Shortage]) -> 
     and production.is_forced(site, is_burned, shortages)
 }
 
-// The items are for just the burned areas, even those that are worth nothing.
+// The items are for just the areas that burn or that smoke reaches, even those that lose nothing.
 spec fn lists_property(items: [PropertyLoss], site: Site, is_burned: [Bool]) -> Bool {
   (every item in items {
-    is_burned.get(item.area) == true
-      and site.areas.get(item.area) is some(area)
-      and item.building == area.building_value
-      and item.contents == area.contents.sum(contents => contents.value)
+    item.area < site.areas.size
+      and is_damaged(site, is_burned, item.area)
+      and item.building == building_lost(site, is_burned, item.area)
+      and item.contents == contents_lost(site, is_burned, item.area)
   })
     and every at in 0..site.areas.size {
-      if is_burned.get(at) == true {
+      if is_damaged(site, is_burned, at) {
         any item in items { item.area == at }
       }
     }
+}
+
+spec fn is_damaged(site: Site, is_burned: [Bool], at: Size) -> Bool {
+  is_burned.get(at) == true or smoke.percent_spoiled(site.walls, is_burned, at) > 0
+}
+
+spec fn building_lost(site: Site, is_burned: [Bool], at: Int) -> Int {
+  area = site.areas.get(at) else return 0
+  if is_burned.get(at) == true { area.building_value } else { 0 }
+}
+
+spec fn contents_lost(site: Site, is_burned: [Bool], at: Int) -> Int {
+  area = site.areas.get(at) else return 0
+  whole = area.contents.sum(contents => contents.value)
+  if is_burned.get(at) == true { return whole }
+  smoke.value_spoiled(whole, smoke.percent_spoiled(site.walls, is_burned, at))
 }
 
 // The items are for just the departments that lose output, even those whose days cost nothing.
@@ -99,13 +116,11 @@ spec fn lists_production(items: [ProductionLoss], site: Site, shortages: [Shorta
 }
 
 spec fn property_value(site: Site, is_burned: [Bool]) -> Int {
-  range_list(0, site.areas.size).sum(at => burned_value(site, is_burned, at))
+  range_list(0, site.areas.size).sum(at => value_lost(site, is_burned, at))
 }
 
-spec fn burned_value(site: Site, is_burned: [Bool], at: Int) -> Int {
-  area = site.areas.get(at) else return 0
-  whole = area.building_value + area.contents.sum(contents => contents.value)
-  if is_burned.get(at) == true { whole } else { 0 }
+spec fn value_lost(site: Site, is_burned: [Bool], at: Int) -> Int {
+  building_lost(site, is_burned, at) + contents_lost(site, is_burned, at)
 }
 
 spec fn production_value(site: Site, shortages: [Shortage]) -> Int {
@@ -120,7 +135,9 @@ spec fn shortage_value(site: Site, shortages: [Shortage], at: Int) -> Int {
 // What every fire on a site looks up, so it's only worked out once.
 pub type SiteIndex { supplies: SupplyIndex, leaks: LeakIndex }
 
-pub spec fn SiteIndex.is_for(self, site: Site) -> Bool { @supplies.is_for(site) }
+pub spec fn SiteIndex.is_for(self, site: Site) -> Bool {
+  @supplies.is_for(site) and @leaks.is_for(site)
+}
 
 pub fn SiteIndex.of(site: Site) -> SiteIndex {
   claim result.is_for(site)
@@ -141,7 +158,7 @@ pub fn assess(site: Site, index: SiteIndex, burned: [Size]) -> Loss {
     is_burned[area] = true
   }
 
-  property = property_items(site, is_burned, smoke.follow_smoke(index.leaks, burned, is_burned))
+  property = property_items(site, index.leaks, is_burned)
   stopped = production_items(site, sweep.follow_shortages(site, index.supplies, is_burned))
   property_total = property.sum(item => item.building + item.contents)
   production_total = stopped.sum(item => item.amount)
@@ -149,7 +166,8 @@ pub fn assess(site: Site, index: SiteIndex, burned: [Size]) -> Loss {
   Loss { property, production: stopped, property_total, production_total, total }
 }
 
-fn property_items(site: Site, is_burned: [Bool], smoked: [Percent]) -> List<PropertyLoss> {
+fn property_items(site: Site, leaks: LeakIndex, is_burned: [Bool]) -> List<PropertyLoss> {
+  proved require leaks.is_for(site)
   claim lists_property(result, site, is_burned)
   claim every j in 0..result.size {
     every i in 0..j { result[i].area < result[j].area }
@@ -157,10 +175,11 @@ fn property_items(site: Site, is_burned: [Bool], smoked: [Percent]) -> List<Prop
 
   claim result.sum(item => item.building + item.contents) == property_value(site, is_burned)
 
+  smoked = smoke.follow_smoke(site, leaks, is_burned)
   var items = List<PropertyLoss>()
   for at, area in site.areas {
     invariant items.sum(item => item.building + item.contents)
-      == range_list(0, at).sum(done => burned_value(site, is_burned, done))
+      == range_list(0, at).sum(done => value_lost(site, is_burned, done))
 
     if not is_burned[at] and smoked[at] == 0 { continue }
     contents = area.contents.sum(contents => contents.value)
@@ -200,6 +219,27 @@ fn production_items(site: Site, take shortages: List<Shortage>) -> List<Producti
   items
 }
 
+pub spec fn is_within_worth(site: Site, item: PropertyLoss) -> Bool {
+  site.areas.get(item.area) is some(area)
+    and item.building <= area.building_value
+    and item.contents <= area.contents.sum(contents => contents.value)
+}
+
+pub proof fn items_are_within_reason(site: Site, burned: [Size], loss: Loss, item: PropertyLoss) {
+  require loss.is_for(site, burned), loss.property.has(item)
+  claim is_within_worth(site, item)
+  claim burned.has(item.area)
+    or (item.building == 0 and smoke.has_a_way_in(site.walls, burned, item.area))
+
+  is_burned = range_list(0, site.areas.size).map(area => burned.has(area))
+  percent = smoke.percent_spoiled(site.walls, is_burned, item.area)
+  smoke.a_lower_percent_spoils_no_more(
+    site.areas[item.area].contents.sum(contents => contents.value),
+    percent,
+    100,
+  )
+}
+
 pub proof fn less_fire_costs_no_more(
   site: Site,
   burned: [Size],
@@ -209,15 +249,27 @@ pub proof fn less_fire_costs_no_more(
   other: Loss,
 ) {
   require site.is_supplied_as_well_as(other_site), every area in burned { more.has(area) }
+  require smoke.leak_no_more(site.walls, other_site.walls)
   require loss.is_for(site, burned), loss.adds_up(), other.is_for(other_site, more), other.adds_up()
   claim loss.total <= other.total
 
   is_burned = range_list(0, site.areas.size).map(area => burned.has(area))
   is_more = range_list(0, site.areas.size).map(area => more.has(area))
+  prove every at in 0..site.areas.size {
+    value_lost(site, is_burned, at) <= value_lost(other_site, is_more, at)
+  } by {
+    smoke.less_fire_spoils_no_more(site.walls, is_burned, other_site.walls, is_more, at)
+    smoke.a_lower_percent_spoils_no_more(
+      site.areas[at].contents.sum(contents => contents.value),
+      smoke.percent_spoiled(site.walls, is_burned, at),
+      smoke.percent_spoiled(other_site.walls, is_more, at),
+    )
+  }
+
   sum_le(
     range_list(0, site.areas.size),
-    at => burned_value(site, is_burned, at),
-    at => burned_value(other_site, is_more, at),
+    at => value_lost(site, is_burned, at),
+    at => value_lost(other_site, is_more, at),
   )
 
   prove every mine: List<Shortage> {

@@ -3,14 +3,17 @@
 import ./fireloss { Estimate, Scenario, are_ranked, estimate }
 import ./geometry
 import ./groups
-import ./losses
+import ./losses { PropertyLoss }
+import ./smoke
 import ./spread {
   Neighbors, Sprinklers, can_spread, crossings_among, find_neighbors, stand_too_close,
 }
-import ./survey { Site, Wall }
+import ./survey { LeakPercent, Site, Wall }
 
+// Ratings may have been raised, and leaks lowered or sealed, on any number of walls.
 pub proof fn better_walls_never_raise_a_loss(before: Site, after: Site) {
   require before.differs_only_in_walls(after), are_no_weaker(after.walls, before.walls)
+  require smoke.leak_no_more(after.walls, before.walls)
   claim if estimate(before) returns was and estimate(after) returns now {
     are_no_worse(now.sprinklers_working, was.sprinklers_working)
       and are_no_worse(now.sprinklers_failed, was.sprinklers_failed)
@@ -37,6 +40,49 @@ pub proof fn better_walls_never_raise_a_loss(before: Site, after: Site) {
       was.sprinklers_failed,
     )
   }
+}
+
+// One wall has been marked as leaking, or has had its percent raised.
+pub proof fn a_worse_leak_never_lowers_a_loss(
+  before: Site,
+  after: Site,
+  at: Size,
+  percent: LeakPercent,
+) {
+  require at < before.walls.size, percent >= (before.walls[at].leak_percent else 0)
+  require before.differs_only_in_walls(after),
+    after.walls == before.walls.with_item_at(at, Wall { ..before.walls[at], leak_percent: percent })
+  claim if estimate(before) returns was and estimate(after) returns now {
+    are_no_worse(was.sprinklers_working, now.sprinklers_working)
+      and are_no_worse(was.sprinklers_failed, now.sprinklers_failed)
+  }
+
+  better_walls_never_raise_a_loss(after, before)
+}
+
+// However many walls leak into an area, no fire costs it more than it has. An area that doesn't
+// burn keeps its building, and only loses anything if a leaking wall stands between it and one that
+// does.
+pub proof fn no_area_loses_too_much(site: Site, sprinklers: Sprinklers) {
+  claim if estimate(site) returns found {
+    every scenario in scenarios_of(found, sprinklers) {
+      every item in scenario.loss.property { is_within_reason(site, scenario.areas, item) }
+    }
+  }
+
+  if estimate(site) returns found {
+    prove every scenario in scenarios_of(found, sprinklers) {
+      every item in scenario.loss.property { is_within_reason(site, scenario.areas, item) }
+    } by {
+      losses.items_are_within_reason(site, scenario.areas, scenario.loss, item)
+    }
+  }
+}
+
+spec fn is_within_reason(site: Site, burned: [Size], item: PropertyLoss) -> Bool {
+  losses.is_within_worth(site, item)
+    and (burned.has(item.area)
+      or (item.building == 0 and smoke.has_a_way_in(site.walls, burned, item.area)))
 }
 
 // Suppliers may have been added, shares raised and lead times shortened, on any number of links.
@@ -233,6 +279,7 @@ proof fn fewer_crossings_cost_no_more(
   others: [Scenario],
 ) {
   require site.is_supplied_as_well_as(other_site), every pair in fewer { more.has(pair) }
+  require smoke.leak_no_more(site.walls, other_site.walls)
   require are_ranked(site, fewer, scenarios), are_ranked(other_site, more, others)
   claim are_no_worse(scenarios, others)
 

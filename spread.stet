@@ -256,12 +256,13 @@ spec fn WallIndex.lists(self, area: Size, wall: Size) -> Bool {
   @by_area.get(area) is some(named) and named.has(wall)
 }
 
-spec fn WallIndex.covers(self, walls: [Wall]) -> Bool {
+pub spec fn WallIndex.covers(self, walls: [Wall]) -> Bool {
   every at, wall in walls {
     every area in wall.one_side + wall.other_side { @lists(area, at) }
   }
 }
 
+// The positions of the walls that have this area on either side.
 pub fn WallIndex.naming(self, area: Size) -> [Size] { @by_area.get(area) else [] }
 
 pub fn WallIndex.between(self, walls: [Wall], pair: Neighbors) -> List<Size> {
