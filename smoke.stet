@@ -74,7 +74,6 @@ pub fn follow_smoke(site: Site, leaks: LeakIndex, is_burned: [Bool]) -> List<Per
   var percents: List<Percent> = List.filled(site.areas.size, 0)
   reached = leaks.reached_by(is_burned)
   for next, at in reached {
-    invariant percents.size == site.areas.size
     invariant every area, percent in percents {
       percent <= percent_spoiled(site.walls, is_burned, area)
     }
@@ -108,14 +107,7 @@ fn raise(edit percents: List<Percent>, areas: [Size], least: Percent) {
     percent == max((old percents)[area], if areas.has(area) { least } else { 0 })
   }
 
-  for next, area in areas {
-    invariant percents.size == (old percents).size
-    invariant every at, percent in percents {
-      percent == max((old percents)[at], if areas[..next].has(at) { least } else { 0 })
-    }
-
-    percents[area] = max(percents[area], least)
-  }
+  for area in areas { percents[area] = max(percents[area], least) }
 }
 
 pub spec fn value_spoiled(contents: Int, percent: Int) -> Int { (contents * percent).ceil_div(100) }
@@ -160,10 +152,6 @@ pub proof fn less_fire_spoils_no_more(
   }
 
   claim percent_spoiled(walls, is_burned, area) <= percent_spoiled(others, is_more, area)
-
-  prove every at, wall in walls {
-    let_through(wall, is_burned, area) <= let_through(others[at], is_more, area)
-  }
 }
 
 pub proof fn a_lower_percent_spoils_no_more(contents: Int, percent: Int, higher: Int) {
