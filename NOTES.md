@@ -24,7 +24,7 @@
 14. Marking a wall as leaking, or raising its percent, never lowers any fire's loss.
 15. Smoke only spoils the contents of unburned areas. It stops no department, takes no days off a
     stock, and goes no further.
-16. A survey with no leak takes no time to speak of over smoke, however many walls it has.
+16. A survey with no leak takes about as long as if smoke weren't followed at all.
 
 ## Other rules
 - Stock takes its days off the start of a link's shortage, and a department's own stoppage and a

@@ -44,14 +44,14 @@ of your choice. Coordinates are millimeters, within 1,000 km of an origin of you
 
 Give every figure, even one that's 0, as a yard's building value is. A sum has to start from a 0 that
 you wrote. You may only leave out what can't lower a loss: `has_sprinklers`, a wall's rating, a link's
-stock, a stock's days (0) and `gap_margin_mm` (0). An area may have no contents, and a department no
-areas.
+stock, a stock's days (0) and `gap_margin_mm` (0). An area may have no contents, a department no
+areas, and a wall no leak.
 
 | In a `Site` | What it says |
 |-|-|
 | `hazards` | The insurer's table: for each class, the safe gap and the wall rating that's needed, with and without sprinklers |
 | `areas` | Buildings, or parts of them, that burn as a whole. Floors are areas whose outlines overlap |
-| `walls` | The areas on each side of a wall or floor, and its rating if that's known |
+| `walls` | The areas on each side of a wall or floor, its rating if that's known, and its leak if it lets smoke through |
 | `departments` | The areas that each works in, and its own share of a day's gross profit. An outside firm has no areas |
 | `links` | Which department needs goods from which suppliers, and the days of stock between them |
 | `gap_margin_mm` | How little a safe gap must have to spare for it to be reported |
@@ -61,6 +61,20 @@ there's a wall between them with the rating that both need. A wall only protects
 names, so name all that are near it, including those that just meet at a corner. If several walls
 name the same two areas, the weakest decides. So where they stand one behind another, as floors do,
 name those two only on the strongest. Draw a conveyor bridge or a tunnel as a thin area.
+
+**Smoke.** A wall that lets smoke through its doors or ducts has a `leak`, with a whole `percent` from 1
+to 100. When a fire burns any area on one side, each unburned area on the other side loses that percent
+of all its contents together, rounded up. That works both ways, whatever the wall's rating, the
+distance or the sprinklers. If smoke reaches an area through several walls, the highest percent decides.
+Smoke stops no department, takes no days off a stock, and goes no further.
+
+```cpp
+// Name, the areas on each side, rating and leak.
+site.walls = {{"oven wall", {bake_house}, {store}, 240, fireloss::Leak{.percent = 25}}};
+```
+
+If the store holds 1,000, a fire in the bake house costs 250 more. Write `Leak` out, since C++ reads a
+bare `{}` there as no leak.
 
 **Shared supply.** A link such as `{supplier, customer, stock}` has one regular supplier, who meets all
 of the customer's need. Where several make the same goods, leave `supplier` out, and list them in
@@ -98,10 +112,15 @@ when its customer does, add a link the other way.
 ## What comes out
 Each `Scenario` has the `areas` that burn together, and:
 
-- `loss`: an item for each burned area and each department that loses any output, and their totals.
+- `loss`: an item for each area that burns or that smoke reaches, and for each department that loses
+  any output, and their totals.
 - `breached`: the gaps and walls that the fire passes, each with the worst loss that would be left
   among these areas if that one alone were made safe.
 - `holding`: the walls and barely safe gaps that stop it, each with the loss if that one failed.
+
+A property item is for smoke if its area isn't among the scenario's `areas`. Its `building` is then 0,
+and its `contents` is what's spoiled, which may be 0 too. Totals, rankings and the prices of gaps and
+walls all include smoke. A wall that's tried as made safe, or as failed, leaks just as it did.
 
 A department's item lists its `periods` in order of time, each with its `days` and its `percent_lost`.
 A plain stoppage is one period at 100. The item's `days` are their sum, and its `amount` is the daily
@@ -114,11 +133,12 @@ value". Its `fault` is the kind of mistake. checks.stet lists them all, and thes
 
 | `fireloss_Fault_…` | The mistake |
 |-|-|
-| `figure_left_out` | A building value, a value of contents, a daily value, the days to rebuild, a share, a lead time, or an x or a y that's left out. A link with a `supplier` as well as `suppliers` has left out the first one's share |
+| `figure_left_out` | A building value, a value of contents, a daily value, the days to rebuild, a share, a lead time, a leak's percent, or an x or a y that's left out. A link with a `supplier` as well as `suppliers` has left out the first one's share |
 | `negative_figure` | A negative amount, number of days, gap or rating |
 | `unknown_hazard`, `unknown_area`, `unknown_department` | A position that's left out, negative or too large |
 | `coordinate_too_far` | An x or a y that's more than 1,000 km from the origin |
 | `share_out_of_range` | A share that isn't from 1 to 100 |
+| `leak_out_of_range` | A leak's percent that isn't from 1 to 100 |
 | `name_not_utf8` | A name that isn't UTF-8 |
 
 A link is also refused for `too_little_supply`, if its regular shares total less than 100, for
@@ -130,25 +150,31 @@ at once.
 Time and memory grow with about the square of a site's size, and not with the number of days. On a
 grid of bays with a department in each, 100 areas took 0.008 s, 1,000 took 0.5 s, and 5,000 took 10
 to 16 s and 2.8 GB. A loop of shared links can multiply that by up to 100, since its output may fall
-a percent at a time. Each gap that's reported is priced, so keep `gap_margin_mm` to a few meters. With
-a margin that took in the whole site, time grew with the cube, and 500 areas took 6 s.
+a percent at a time. A leak in every wall took up to three times as long as none. Each gap that's
+reported is priced, so keep `gap_margin_mm` to a few meters. With a margin that took in the whole site,
+time grew with the cube, and 500 areas took 6 s.
 
 ## What's proved, and what's tested
 These are proved of every estimate that the library returns:
 
 - It's for the survey just as it was passed in, and no building value, value of contents, daily value,
-  days to rebuild, share, lead time or coordinate was marked as left out. The C++ header does that
-  marking, which is only tested.
-- Each area is in exactly one scenario, and its value is counted there once. The items sum to the total.
-- A loss has an item for each burned area and each department that loses output, even one that's
-  worth 0, and for nothing else.
+  days to rebuild, share, lead time, leak's percent or coordinate was marked as left out. The C++ header
+  does that marking, which is only tested.
+- Each area burns in exactly one scenario, and its value is counted there once. No area has two items in
+  any scenario, or loses more than it's worth. The items sum to the total.
+- A loss has an item for each area that burns or that smoke reaches, and each department that loses
+  output, even one that's worth 0, and for nothing else. Property items are in the order of their areas.
+- An unburned area loses none of its building. Of its contents, it loses exactly the highest percent
+  among the leaking walls between it and a burned area, rounded up. Lost output follows from the burned
+  areas alone.
 - A scenario has just the areas that its fire can reach, by the outlines, the walls and the insurer's
   table. The distances behind that are exact, from any point of one outline to any point of another.
 - Two areas that are too close burn together if a wall between them has no known rating. Two that
   touch and have no rated wall between them burn together whatever the table says.
-- Raising walls' ratings, or rating a wall that had none, never raises the worst loss, or the loss
-  from a fire in any one area. Nor do working sprinklers.
+- Raising walls' ratings, rating a wall that had none, or lowering or sealing leaks never raises the
+  worst loss, or the loss from a fire in any one area. Nor do working sprinklers.
 - Adding suppliers to links, raising shares or shortening lead times never raises those losses either.
+- Marking a wall as leaking, or raising its percent, never lowers them.
 - On every day, each department has the highest output that the four rules allow.
 - Each period has some days and loses something, but less than the one before it. An item's days are
   the sum of its periods', and its amount is their exact value, rounded up once.
@@ -174,8 +200,8 @@ The proofs stop at these, which are only tested:
 | A refusal's fault and message, and the subject of any other refusal | Examples, and each kind of bad value in every field of one site |
 | The C++ header, and how long a call takes | The programs in hosts/cpp |
 
-The losses on generated sites are also compared with a model that works out every day by the four
-rules, and where no supply is shared, with one that runs the factory and uses up real stock.
+The losses on generated sites are also compared with a model that works out smoke, and every day by the
+four rules, and where no supply is shared, with one that runs the factory and uses up real stock.
 
 The proofs are about calls that return or refuse. Indexes and sums are checked at run time, and that
 none of those checks fails is only tested, with surveys at the limits of their numbers among others.

@@ -2,7 +2,8 @@
 //
 //     timber store   12 m   machine shop | paint shop # assembly   16 m   warehouse
 //
-// The wall marked | has no known rating, and the one marked # is rated for four hours.
+// The wall marked | has no known rating, and the one marked # is rated for four hours but leaks smoke.
+#include <algorithm>
 #include <iomanip>
 #include <iostream>
 
@@ -38,7 +39,7 @@ static Site survey() {
 
   site.walls = {
       {"paint shop partition", {machine_shop}, {paint_shop}, std::nullopt},
-      {"fire wall", {paint_shop}, {assembly}, 240},
+      {"fire wall", {paint_shop}, {assembly}, 240, Leak{.percent = 20}},
   };
 
   site.departments = {
@@ -83,13 +84,27 @@ static void print_shared_links(const Site &site) {
   }
 }
 
-static void print_items(const Site &site, const Loss &loss) {
-  for (const PropertyLoss &item : loss.property) {
-    print_line(item.building, site.areas[item.area].name + ", building");
-    print_line(item.contents, site.areas[item.area].name + ", contents");
+static void print_leaks(const Site &site) {
+  std::cout << "Walls that leak smoke\n";
+  for (const Wall &wall : site.walls) {
+    if (wall.leak) std::cout << std::setw(11) << wall.leak->percent << "%  " << wall.name << "\n";
   }
 
-  for (const ProductionLoss &item : loss.production) {
+  std::cout << "\n";
+}
+
+static void print_items(const Site &site, const Scenario &fire) {
+  for (const PropertyLoss &item : fire.loss.property) {
+    const std::string &name = site.areas[item.area].name;
+    if (std::ranges::binary_search(fire.areas, item.area)) {
+      print_line(item.building, name + ", building");
+      print_line(item.contents, name + ", contents");
+    } else {
+      print_line(item.contents, name + ", not burned, contents spoiled by smoke");
+    }
+  }
+
+  for (const ProductionLoss &item : fire.loss.production) {
     std::string label = site.departments[item.department].name;
     const bool is_stoppage = item.periods.back().percent_lost == 100;
     label += (is_stoppage ? ", stopped " : ", held back ") + std::to_string(item.days) + " days";
@@ -125,7 +140,7 @@ static void print_report(const Site &site, const std::vector<Scenario> &ranked, 
   }
 
   std::cout << "  The worst fire's items\n";
-  print_items(site, ranked[0].loss);
+  print_items(site, ranked[0]);
   print_findings(site, ranked[0].breached, "Its loss if one of these were made safe");
   print_findings(site, ranked[0].holding, "Its loss if one of these failed");
 }
@@ -135,6 +150,7 @@ int main() {
   try {
     const Estimate found = estimate(site);
     print_shared_links(site);
+    print_leaks(site);
     print_report(site, found.sprinklers_failed, "Sprinklers failed");
     print_report(site, found.sprinklers_working, "\nSprinklers working");
   } catch (const std::exception &error) {
