@@ -155,39 +155,42 @@ reported is priced, so keep `gap_margin_mm` to a few meters. With a margin that 
 time grew with the cube, and 500 areas took 6 s.
 
 ## What's proved, and what's tested
+The proofs begin once the C++ header has handed the survey over. The header notices which figures were
+left out, and copies the survey in and the answer out. All of that is only tested.
+
 These are proved of every estimate that the library returns:
 
-- It's for the survey just as it was passed in, and no building value, value of contents, daily value,
-  days to rebuild, share, lead time, leak's percent or coordinate was marked as left out. The C++ header
-  does that marking, which is only tested.
+- It uses the survey's values unchanged, and none of them is one that the header found to be left out.
 - Each area burns in exactly one scenario, and its value is counted there once. No area has two items in
   any scenario, or loses more than it's worth. The items sum to the total.
 - A loss has an item for each area that burns or that smoke reaches, and each department that loses
   output, even one that's worth 0, and for nothing else. Property items are in the order of their areas.
-- An unburned area loses none of its building. Of its contents, it loses exactly the highest percent
-  among the leaking walls between it and a burned area, rounded up. Lost output follows from the burned
-  areas alone.
+- An unburned area loses none of its building. If leaking walls have it on one side and a burned area on
+  the other, it loses the highest of their percents of its contents, rounded up. Smoke costs no output.
 - A scenario has just the areas that its fire can reach, by the outlines, the walls and the insurer's
   table. The distances behind that are exact, from any point of one outline to any point of another.
 - Two areas that are too close burn together if a wall between them has no known rating. Two that
   touch and have no rated wall between them burn together whatever the table says.
-- Raising walls' ratings, rating a wall that had none, or lowering or sealing leaks never raises the
-  worst loss, or the loss from a fire in any one area. Nor do working sprinklers.
-- Adding suppliers to links, raising shares or shortening lead times never raises those losses either.
-- Marking a wall as leaking, or raising its percent, never lowers them.
-- On every day, each department has the highest output that the four rules allow.
-- Each period has some days and loses something, but less than the one before it. An item's days are
-  the sum of its periods', and its amount is their exact value, rounded up once.
-- `waits_for` names a supplier just when the department's own damage lasts less than all its days. On
-  the last of them, allowing for stock, that supplier has started and has lost output, and its link is
-  short. Departments never wait for each other in a circle.
+- Raising a wall's rating, rating a wall that had none, or lowering or sealing a leak never raises the
+  loss from a fire in any area, or the worst loss. That's for a wall that's already in the survey.
+  Listing another wall, or naming more areas on one, can raise a loss.
+- Marking a wall as leaking, or raising its percent, never lowers a fire's loss.
+- Adding a supplier to a link, raising a share or shortening a lead time never raises a fire's loss.
+- A fire never costs more with the sprinklers working than with them failed.
+- On every day, each department has the highest output that the four rules under **Output** allow.
+- Each of a department's periods has some days and loses something, but less than the one before it. Its
+  item's days are the sum of its periods', and its amount is their exact value, rounded up once.
+- `waits_for` names a supplier just when a department's lost output outlasts its own damage. On the last
+  short day, allowing for stock, that supplier has started and has lost output, and its link is short.
+  Departments never wait for each other in a circle.
 - The worst scenario is first, and equal ones are in the order of their first areas. The `breached`
   lists have the lowest `loss_if_changed` first, and the `holding` lists the highest.
 
-It's also proved that a survey is refused just when it has a mistake that NOTES.md lists, or an
-outline that's found to cross itself or to enclose nothing. Reading its values never stops a call.
-If one can't be read, being marked as left out, out of range or not UTF-8, the refusal's subject is a
-part that has such a value.
+It's also proved that a survey is refused just when it has a mistake that NOTES.md lists. For two kinds
+of mistake, finding them is only tested: a figure that's left out, and an outline that crosses itself
+or encloses nothing. A figure that's found to be left out, a negative amount, a percent or a
+coordinate that's out of range, or a name that isn't UTF-8 always gives a `Refusal` and never `Stopped`.
+The refusal's subject is a part that has a bad value.
 
 The proofs stop at these, which are only tested:
 
@@ -197,7 +200,7 @@ The proofs stop at these, which are only tested:
 | That one outline is inside another. The proofs define that by counting windings around its first corner, as the code does | A model that measures slanted, hollow and nested shapes in another way |
 | What the `breached` and `holding` lists hold, their prices, and their order where prices are equal | A model that changes each gap and wall in turn, on generated sites |
 | Which supplier is named, if several fit | Examples, and for links with one supplier, the answers to 20,000 surveys from before supply could be shared |
-| A refusal's fault and message, and the subject of any other refusal | Examples, and each kind of bad value in every field of one site |
+| A refusal's fault and message, and its subject for any other mistake, such as a position past the end of its list | Examples, and each kind of bad value in every field of one site |
 | The C++ header, and how long a call takes | The programs in hosts/cpp |
 
 The losses on generated sites are also compared with a model that works out smoke, and every day by the
