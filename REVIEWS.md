@@ -1,5 +1,93 @@
 # Reviews
 
+## 2027-01-07, a second look (3907855)
+Three more bugs, all of time, and no wrong amount. The code is the same as in the review below, so its
+bugs stand too. All were seen from C++, with the library from `stet release --lib c`, built as README.md
+says. Times varied by up to a half between runs.
+
+### What was tried, and was right
+- 30,000 sites of up to 40 slanted areas, each against itself reordered, mirrored, moved 999 km, and
+  with corners, links and the areas on a wall repeated. 63,000 of their prices agreed with making the
+  change and estimating again.
+- 3,000,000 small outlines, a third of them with courtyards. None was judged differently when it was
+  reversed, mirrored, begun at another corner or stretched to the limits. None that was accepted had
+  a courtyard counted as floor by being drawn the wrong way around.
+- The library inside its host: 80,000 calls and refusals, 20,000 short-lived threads, valgrind and the
+  sanitizers, with no leak. Running out of memory at 98 different limits always gave `std::bad_alloc`,
+  and the next call was right. It also worked in a fiber, before and after `main`, and with floating-point
+  traps on, and it links into a shared library.
+- Sites with up to 120,000 plain links, before and after supply could be shared. They have the same worst
+  loss, and take at most 1.5 times as long and 2.5 times the memory.
+
+### Bugs, worst first
+Each input has one hazard, `{15'000, 120}` and `{8'000, 60}`. Each area is sprinklered, with a building
+value of 1,000, contents of 100 and 10 days to rebuild. Each wall is rated 240. There are no leaks,
+departments or margin, so none of README.md's exceptions on time applies.
+
+**1. Walls that name many areas take time with the cube of the site, and swapping a wall's sides turns
+seconds into minutes.**
+
+- Input: a square grid of touching 10 m bays. Each bay has a wall around it, with that bay as
+  `other_side` and the rest of the site as `one_side`.
+- Right: a second or two, as when the same walls have their sides the other way around. The two sides
+  mean the same, and README.md says that time grows with about the square, and 5,000 areas took 10 to 16 s.
+- Seen:
+
+  | Areas | The bay is `one_side` | The bay is `other_side` |
+  |-|-|-|
+  | 1,024 | 0.2 s | 13 s |
+  | 1,600 | 0.9 s | 49 s |
+  | 2,500 | 1.6 s | 304 s, and a second run was stopped at 400 s |
+
+- Also seen, where no swap would help: a row of touching units, each 3 m wide and 6 m deep, in which each
+  party wall names all the units to its left and all those to its right. 1,000 units take 6 s, and 2,000
+  take 47 s. Naming just the six on each side gives the same worst loss in 0.07 s.
+
+**2. A round tower takes minutes or a second, by which corner its outline starts at.**
+
+- Input: each floor is one area, with the same outline. That's a circle of 25 m radius around the origin,
+  in equal steps counterclockwise and rounded to millimeters, as a drawing program might export it.
+  Each slab names all the floors below it and all those above.
+- Right: a second or two, wherever the outline starts. It's the same building, with only 100 areas.
+- Seen:
+
+  | Floors | Corners | From `{-25'000, 0}` | From `{25'000, 0}` |
+  |-|-|-|-|
+  | 60 | 1,000 | 0.3 s | 17 s |
+  | 100 | 1,000 | 0.5 s | 47 s |
+  | 100 | 2,000 | 1.6 s | 193 s |
+
+**3. Minor: listing contents item by item makes a large site 20 to 40 times slower.**
+
+- Input: a square grid of touching 10 m bays with no walls. Each has its contents as many items of 5, as
+  from a stock list, about a million in all.
+- Right: about as long as with one item in each bay, since only an area's sum is ever used or returned.
+- Seen: 2,500 bays of 400 items take 40 s, against 0.9 s. 4,900 bays of 200 take 84 s, against 3.9 s.
+
+### For the owner to decide
+Each of these follows README.md or NOTES.md, but could cost a user something.
+
+- **README.md's advice on floors gives wrong prices for slabs.** Stack three areas that are worth 1,000
+  each, with sprinklers failed, and name the bottom and the top on the stronger slab, as it says.
+  - With the lower slab rated 60 and the upper 30, mending the upper is priced at 3,000, which saves
+    nothing. Rate it 120 and follow the advice again, and the worst fire is 2,000. So a repair that's
+    worth making looks useless.
+  - With the lower rated 240 and the upper 120, the lower one's failure is priced at 3,000, though the
+    upper would still hold the fire to 2,000. It's also listed as holding the top floor's fire, which
+    never reaches it.
+- **A department whose areas are forgotten is taken for an outside firm.** In README.md's example,
+  `{.name = "milling", .daily_value = 2}` gives a worst loss of 1,000, not 1,180. Having no areas is allowed,
+  but one with a daily value, no areas and no link can never lose anything, so it's surely a mistake.
+- **A table of gaps in meters is accepted.** In the same example, `{15, 120}` and `{8, 60}` give 880 with
+  sprinklers failed, not 1,180. Only a safe gap of 0 is refused, and one of 15 mm is as unlikely.
+- **Shared supply can cost 25 times the time and 5 times the memory with no loop,** where README.md only warns
+  of loops. Take 2,000 separate sheds, each a department with 365 days to rebuild. If each needs the one
+  before it, they take 1.1 s and 0.9 GB. If each has the five before it at 20% each, and 1 to 3 days of
+  stock, they take 27 s and 4.5 GB.
+- **A figure that's left out and then indexed is accepted.** With the store's building value left out,
+  `value * 10'350 / 10'000` overflows in the caller, and the fire cost 822,452,184,114,613. The header's
+  comment says that scaling is still refused. It belongs with bug 3 of the review below.
+
 ## 2027-01-07, after "Smoke past a wall" (fcd288a)
 Three bugs: two of time, and one wrong amount that takes a very large figure. All were seen from C++,
 with the library from `stet build --lib c`. "The bakery" is the site in TICKET.md.
