@@ -1,9 +1,7 @@
 # Notes
 
 ## Open questions about the spec
-- **What does an area lose if one fire's smoke reaches it through several leaking walls?** Here it's the
-  highest of their percents, in one item, just as the weakest of several walls decides for flames. So
-  leaks of 25% and 10% cost 25%. Adding them would count some of the same contents twice.
+None.
 
 ## Rules that must always hold
 1. Each area's value is counted at most once in a scenario, and the items sum to its total.
