@@ -20,6 +20,9 @@ $out/every_field
 compile plain_links
 $out/plain_links
 
+compile floors
+$out/floors
+
 compile demo
 $out/demo > $out/demo.txt
 diff hosts/cpp/demo.txt $out/demo.txt
