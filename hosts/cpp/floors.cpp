@@ -1,5 +1,6 @@
 // Tests README.md's way of recording floors, and other walls that stand one behind another.
 #include <algorithm>
+#include <random>
 
 #include "testing.hpp"
 
@@ -22,7 +23,7 @@ static Estimate estimate_with_floors(Site site, const std::vector<Floors> &stack
   return estimate(site);
 }
 
-// Floor n is area n, and wall n is the slab above it.
+// Wall n is the slab above floor n.
 struct Stack {
   Site site;
   Floors floors;
@@ -87,7 +88,113 @@ static void two_floors_burn_between_two_sound_slabs() {
   EXPECT((prices(fire.holding) == Prices{{0, 3'000}, {2, 3'000}}));
 }
 
+// Up to 9 floors of up to 3 touching rooms. Half of the stacks lie on their sides, as rows of narrow
+// units. Some floors are worth nothing, as the space inside a double wall is.
+static Stack random_stack(std::mt19937 &random) {
+  const auto below = [&](std::int64_t limit) { return std::int64_t(random() % limit); };
+  const std::int64_t floor_count = 1 + below(9), step_mm = below(2) * 3'000;
+  Stack stack;
+  Site &site = stack.site;
+  site.hazards = {{"light", {15'000, 120}, {8'000, 60}}, {"heavy", {20'000, 240}, {10'000, 120}}};
+  site.gap_margin_mm = 5'000;
+  for (Position at = 0; at < floor_count; at++) {
+    const std::int64_t x = at * step_mm, hazard = below(2), worth = below(4) * 100;
+    const bool has_sprinklers = below(4) > 0;
+    stack.floors.emplace_back();
+    for (std::int64_t y = below(3) * 2'000; y >= 0; y -= 2'000) {
+      const std::vector<Point> outline = {{x, y}, {x + 3'000, y}, {x + 3'000, y + 2'000}, {x, y + 2'000}};
+      stack.floors[at].push_back(std::ssize(site.areas));
+      site.areas.push_back({"room", outline, hazard, has_sprinklers, worth * below(9), {{"goods", worth}}, 10});
+    }
+
+    if (at == 0) continue;
+    Wall slab{"slab", stack.floors[at - 1], stack.floors[at], std::nullopt};
+    if (below(5) > 0) slab.rating_minutes = 30 << below(4);
+    if (below(2) > 0) slab.leak = Leak{1 + below(100)};
+    site.walls.push_back(slab);
+  }
+
+  return stack;
+}
+
+// What a fire does in the building itself, where it has to pass each slab in turn.
+struct Climb {
+  const Stack &stack;
+  bool sprinklers_work;
+
+  std::int64_t needed_minutes(Position floor) const {
+    const Area &room = stack.site.areas[stack.floors[floor][0]];
+    const Hazard &hazard = stack.site.hazards[room.hazard];
+    return (sprinklers_work && room.has_sprinklers ? hazard.sprinklered : hazard.unsprinklered).wall_minutes;
+  }
+
+  bool passes(Position slab) const {
+    return stack.site.walls[slab].rating_minutes < std::max(needed_minutes(slab), needed_minutes(slab + 1));
+  }
+
+  // The lowest and the highest floor that burn.
+  std::pair<Position, Position> reach(Position floor) const {
+    Position low = floor, high = floor;
+    while (low > 0 && passes(low - 1)) low--;
+    while (high < std::ssize(stack.site.walls) && passes(high)) high++;
+    return {low, high};
+  }
+
+  Money loss_from(Position floor) const {
+    const auto [low, high] = reach(floor);
+    Money total = 0;
+    for (Position at = 0; at < std::ssize(stack.floors); at++) {
+      for (const Position area : stack.floors[at]) {
+        const Area &room = stack.site.areas[area];
+        if (low <= at && at <= high) total += room.building_value + room.contents[0].value;
+        if (at != low - 1 && at != high + 1) continue;
+
+        const auto leak = stack.site.walls[std::min(at, high)].leak;
+        if (leak) total += room.contents[0].value / 100 * leak->percent;
+      }
+    }
+
+    return total;
+  }
+};
+
+static Stack with_rating(Stack stack, Position slab, std::optional<std::int64_t> minutes) {
+  stack.site.walls[slab].rating_minutes = minutes;
+  return stack;
+}
+
+// Since each loss is the building's own, each price is also that of estimating again with one change.
+static void any_stack_has_the_losses_and_prices_of_the_building(const Stack &stack, bool sprinklers_work) {
+  const Estimate found = stack.estimate();
+  for (Position floor = 0; floor < std::ssize(stack.floors); floor++) {
+    const Climb climb{stack, sprinklers_work};
+    const auto [low, high] = climb.reach(floor);
+    Prices breached, holding;
+    for (Position slab = 0; slab < std::ssize(stack.site.walls); slab++) {
+      const Stack mended = with_rating(stack, slab, 240), failed = with_rating(stack, slab, std::nullopt);
+      const Climb once_mended{mended, sprinklers_work}, once_failed{failed, sprinklers_work};
+      if (low <= slab && slab < high) {
+        breached.push_back({slab, std::max(once_mended.loss_from(low), once_mended.loss_from(high))});
+      } else if (slab == low - 1 || slab == high) {
+        holding.push_back({slab, once_failed.loss_from(floor)});
+      }
+    }
+
+    const auto &fires = sprinklers_work ? found.sprinklers_working : found.sprinklers_failed;
+    const Scenario fire = fire_in(fires, stack.floors[floor][0]);
+    EXPECT(fire.areas.front() == stack.floors[low].front() && fire.areas.back() == stack.floors[high].back());
+    EXPECT(fire.loss.total == climb.loss_from(floor));
+    EXPECT(prices(fire.breached) == breached && prices(fire.holding) == holding);
+    EXPECT(fire.holding.gaps.empty());
+  }
+}
+
 int main() {
+  std::mt19937 random(1);
+  for (int run = 0; run < 5'000; run++) {
+    any_stack_has_the_losses_and_prices_of_the_building(random_stack(random), run % 2 == 0);
+  }
+
   mending_either_weak_slab_saves_a_floor();
   a_fire_is_only_held_by_the_slabs_beside_it();
   smoke_does_not_pass_a_sealed_slab();
