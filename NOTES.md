@@ -23,6 +23,8 @@ None.
 15. Smoke only spoils the contents of unburned areas. It stops no department, takes no days off a
     stock, and goes no further.
 16. A survey with no leak takes about as long as if smoke weren't followed at all.
+17. With floors recorded as README.md says, a slab's price is the loss that comes of changing that one
+    rating and estimating again.
 
 ## Other rules
 - Stock takes its days off the start of a link's shortage, and a department's own stoppage and a

@@ -59,8 +59,56 @@ areas, and a wall no leak.
 **Spread.** A fire passes between two areas that are nearer than the safe gap of either, unless
 there's a wall between them with the rating that both need. A wall only protects the areas that it
 names, so name all that are near it, including those that just meet at a corner. If several walls
-name the same two areas, the weakest decides. So where they stand one behind another, as floors do,
-name those two only on the strongest. Draw a conveyor bridge or a tunnel as a thin area.
+name the same two areas, the weakest decides. Draw a conveyor bridge or a tunnel as a thin area.
+
+**Floors, and other walls that stand one behind another.** On each slab, name only the floor just below
+it and the floor just above. Floors that are further apart still overlap, so part them by a *stand-in*:
+an entry in `walls` that never fails and has no leak. A fire then has to pass each slab in turn, and a
+slab's price is the loss that comes of changing its rating alone and estimating again. Stand-ins aren't
+real walls. They're never breached, but they're listed as holding, so copy this function, which adds
+them for any number of floors and takes them out of the findings.
+
+```cpp
+// A building's floors from the bottom up, or a row's units from one end, each with its areas.
+using Floors = std::vector<std::vector<fireloss::Position>>;
+
+fireloss::Estimate estimate_with_floors(fireloss::Site site, const std::vector<Floors> &buildings) {
+  const fireloss::Position first_stand_in = std::ssize(site.walls);
+  for (const Floors &floors : buildings) {
+    std::vector<fireloss::Position> further_down;
+    for (std::size_t at = 2; at < floors.size(); at++) {
+      further_down.insert(further_down.end(), floors[at - 2].begin(), floors[at - 2].end());
+      site.walls.push_back({"stand-in", further_down, floors[at], INT64_MAX});
+    }
+  }
+
+  fireloss::Estimate found = fireloss::estimate(site);
+  for (auto *fires : {&found.sprinklers_working, &found.sprinklers_failed}) {
+    for (fireloss::Scenario &fire : *fires) {
+      std::erase_if(fire.holding.walls, [&](const auto &held) { return held.wall >= first_stand_in; });
+    }
+  }
+
+  return found;
+}
+```
+
+```cpp
+site.walls = {{"lower slab", {bottom}, {middle}, 60}, {"upper slab", {middle}, {top}, 30}};
+const fireloss::Estimate found = estimate_with_floors(site, {{{bottom}, {middle}, {top}}});
+```
+
+If each floor is worth 1,000 and needs 120 minutes, all three burn, and either slab's repair is priced at
+2,000. These limits are left:
+
+- A stand-in says that a fire can't skip a floor. Where it can, by a shaft, an atrium or an overhang, list
+  that way as another wall between those two areas, with its own rating or none.
+- A slab only needs the rating of the two floors beside it, even if one beyond them is more demanding.
+- Two walls need an area between them. Draw the space inside a double wall as a thin area that's worth 0,
+  with the hazard and sprinklers of the more demanding side, and treat it as a floor. It may be listed as a
+  fire of its own, which you can ignore.
+- Smoke passes one wall, and never two. If both halves of a double wall leak, the far side's spoiled contents
+  are missed, unless you give the stand-in between the two sides a leak.
 
 **Smoke.** A wall that lets smoke through its doors or ducts has a `leak`, with a whole `percent` from 1
 to 100. When a fire burns any area on one side, each unburned area on the other side loses that percent
@@ -201,6 +249,7 @@ The proofs stop at these, which are only tested:
 | What the `breached` and `holding` lists hold, their prices, and their order where prices are equal | A model that changes each gap and wall in turn, on generated sites |
 | Which supplier is named, if several fit | Examples, and for links with one supplier, the answers to 20,000 surveys from before supply could be shared |
 | A refusal's fault and message, and its subject for any other mistake, such as a position past the end of its list | Examples, and each kind of bad value in every field of one site |
+| That floors which are recorded as above get the building's own losses and prices | The function above, on generated stacks and rows, against a model in which a fire passes one slab at a time |
 | The C++ header, and how long a call takes | The programs in hosts/cpp |
 
 The losses on generated sites are also compared with a model that works out smoke, and every day by the

@@ -20,6 +20,7 @@ $out/every_field
 compile plain_links
 $out/plain_links
 
+sed -n '/^using Floors/,/^}/p' README.md > $out/readme_floors.hpp
 compile floors
 $out/floors
 

@@ -4,24 +4,10 @@
 
 #include "testing.hpp"
 
+// test/hosts.sh copies `estimate_with_floors` out of README.md into this file.
+#include "readme_floors.hpp"
+
 using namespace fireloss;
-
-using Floors = std::vector<std::vector<Position>>;
-
-// README.md says to name two areas only on the strongest slab between them.
-static Estimate estimate_with_floors(Site site, const std::vector<Floors> &stacks) {
-  const Floors &floors = stacks[0];
-  const auto is_weaker = [](const Wall &a, const Wall &b) { return a.rating_minutes < b.rating_minutes; };
-  for (std::size_t low = 0; low < floors.size(); low++) {
-    for (std::size_t high = low + 2; high < floors.size(); high++) {
-      Wall &slab = *std::max_element(site.walls.begin() + low, site.walls.begin() + high, is_weaker);
-      for (const Position area : floors[low]) slab.one_side.push_back(area);
-      for (const Position area : floors[high]) slab.other_side.push_back(area);
-    }
-  }
-
-  return estimate(site);
-}
 
 // Wall n is the slab above floor n.
 struct Stack {
@@ -189,6 +175,13 @@ static void any_stack_has_the_losses_and_prices_of_the_building(const Stack &sta
   }
 }
 
+static void a_shaft_lets_a_fire_skip_a_floor() {
+  Stack stack = stack_of({240, 240});
+  stack.site.walls.push_back({"shaft", {0}, {2}, std::nullopt});
+  const Scenario fire = stack.estimate().sprinklers_failed[0];
+  EXPECT((fire.areas == std::vector<Position>{0, 2} && prices(fire.breached) == Prices{{2, 1'000}}));
+}
+
 int main() {
   std::mt19937 random(1);
   for (int run = 0; run < 5'000; run++) {
@@ -199,4 +192,5 @@ int main() {
   a_fire_is_only_held_by_the_slabs_beside_it();
   smoke_does_not_pass_a_sealed_slab();
   two_floors_burn_between_two_sound_slabs();
+  a_shaft_lets_a_fire_skip_a_floor();
 }
