@@ -317,6 +317,29 @@ static void a_figure_that_is_written_as_0_is_accepted() {
   EXPECT(has_worst_losses(site, 300, 300));
 }
 
+static Site mill_with_table(Separation unsprinklered, Separation sprinklered) {
+  Site site = mill_and_store();
+  site.hazards = {{"ordinary", unsprinklered, sprinklered}};
+  return site;
+}
+
+static void a_table_in_meters_or_hours_is_refused() {
+  const std::vector<std::string> gap = {"ordinary", "safe gap", "millimeters"};
+  const std::vector<std::string> rating = {"ordinary", "wall rating", "minutes"};
+  EXPECT(is_refused(mill_with_table({15, 120}, {8, 60}), "hazard 0", gap));
+  EXPECT(is_refused(mill_with_table({15'000, 120}, {999, 60}), "hazard 0", gap));
+  EXPECT(is_refused(mill_with_table({15'000, 2}, {8'000, 1}), "hazard 0", rating));
+  EXPECT(is_refused(mill_with_table({15'000, 120}, {8'000, 9}), "hazard 0", rating));
+  EXPECT(has_worst_losses(mill_with_table({1'000, 10}, {1'000, 10}), 880, 880));
+}
+
+static void a_wall_or_the_margin_may_have_a_small_figure() {
+  Site site = mill_and_store();
+  site.walls = {{"screen", {0}, {1}, 2}};
+  site.gap_margin_mm = 3;
+  EXPECT(has_worst_losses(site, 880, 1'180));
+}
+
 // Callers may treat figures as plain integers, and use the C names and the faults' numbers.
 static void calling_code_keeps_its_meaning() {
   static_assert(fireloss_Fault_no_areas == 0 && fireloss_Fault_unknown_department == 10);
@@ -391,6 +414,8 @@ int main() {
   a_figure_that_is_left_out_is_refused();
   a_coordinate_that_is_left_out_is_refused();
   a_figure_that_is_written_as_0_is_accepted();
+  a_table_in_meters_or_hours_is_refused();
+  a_wall_or_the_margin_may_have_a_small_figure();
   calling_code_keeps_its_meaning();
   an_item_is_still_built_from_four_values_and_taken_apart_into_them();
   a_wall_is_still_built_from_four_values_and_taken_apart_into_them();
