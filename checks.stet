@@ -50,7 +50,7 @@ pub spec fn makes_sense(site: Site) -> Bool {
   site.is_consistent()
     and site.areas.size > 0
     and (every hazard in site.hazards {
-      hazard.sprinklered.gap_mm > 0 and hazard.sprinklered.wall_minutes > 0
+      hazard.sprinklered.gap_mm >= 1_000 and hazard.sprinklered.wall_minutes >= 10
     })
     and (every wall in site.walls { has_two_sides(wall, site.areas.size) })
     and (every link in site.links { has_distinct_suppliers(link) })

@@ -35,6 +35,31 @@ test "a separation of 0 is refused" {
   expect check(site) fails Refusal { fault: :no_separation, subject: :hazard(1), .. }
 }
 
+type Meters = Int where 1 <= it <= 999
+type Hours = Int where 1 <= it <= 9
+
+// Any of the four figures may have been left as it was printed.
+test "an insurer's table is accepted just when all of it has been converted" (
+  meters: [Meters; 2],
+  hours: [Hours; 2],
+  is_heavy: Bool,
+) {
+  slips = [each(false, true), each(false, true), each(false, true), each(false, true)]
+  rows = List.filled_by(2, row => survey.Separation {
+    gap_mm: meters.sorted()[row] * if slips[row] { 1 } else { 1_000 },
+    wall_minutes: hours.sorted()[row] * if slips[2 + row] { 1 } else { 60 },
+  })
+
+  at = if is_heavy { 1 } else { 0 }
+  var site = sound_site()
+  site.hazards[at] = Hazard { name: "copied", sprinklered: rows[0], unsprinklered: rows[1] }
+  if slips.has(true) {
+    expect check(site) fails Refusal { subject, .. } and subject == :hazard(at)
+  } else {
+    check(site)
+  }
+}
+
 test "sprinklers may make no difference, but can't call for more" {
   var site = sound_site()
   site.hazards[0].sprinklered = site.hazards[0].unsprinklered
