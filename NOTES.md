@@ -14,7 +14,8 @@ None.
 7. A survey that makes no sense is refused, and never turned into a low estimate.
 8. Every mistake in a survey comes back as a refusal that says where it is.
 9. Leaving a figure out of a survey never lowers its estimate unnoticed.
-10. A survey that gives all its figures and is accepted keeps its answer, from the same calling code.
+10. A survey that's accepted keeps its whole answer, from the same calling code, and takes about as long
+    or less, unless the owner asks for it to be refused.
 11. Adding a supplier to a link, raising a share or shortening a lead time never raises a fire's loss.
 12. Departments never wait for each other in a circle.
 13. Every amount within the limit on a site's worth is exact, and a call's time doesn't grow with the
@@ -65,7 +66,9 @@ None.
 - The limit of 1,000 km is on each of x and y, and a corner at just 1,000 km is accepted.
 - A name that isn't UTF-8 isn't quoted in a message, which gives the part's position alone.
 - Of several mistakes in a survey, a refusal names any one.
-- A hazard is refused if a gap or a rating in it is 0, or is higher with sprinklers than without.
+- A hazard is refused if a gap in it is under 1,000 mm, a rating is under 10 minutes, or either is higher
+  with sprinklers than without. That holds even if no area has the hazard. The fault for a 0 is
+  `no_separation`, and not `wrong_unit`.
 - A wall is refused if one side is empty, or if an area is on both sides.
 - A site is refused if it has no areas, or if all its property, plus all its production for the
   longest rebuild, wouldn't fit in a signed 64-bit number.

@@ -42,6 +42,10 @@ int main() {
 Parts refer to each other by their positions in these lists. Amounts are whole numbers in one unit
 of your choice. Coordinates are millimeters, within 1,000 km of an origin of your choice.
 
+Gaps are in millimeters and ratings in minutes, though insurers print meters and hours. So a hazard is
+refused if a safe gap is under 1,000, or a rating is under 10. Other slips of unit aren't noticed, such as
+a gap in centimeters that still comes to 1,000, or a slip in an outline, a wall's own rating or the margin.
+
 Give every figure, even one that's 0, as a yard's building value is. A sum has to start from a 0 that
 you wrote. You may only leave out what can't lower a loss: `has_sprinklers`, a wall's rating, a link's
 stock, a stock's days (0) and `gap_margin_mm` (0). An area may have no contents, a department no
@@ -187,6 +191,7 @@ value". Its `fault` is the kind of mistake. checks.stet lists them all, and thes
 | `coordinate_too_far` | An x or a y that's more than 1,000 km from the origin |
 | `share_out_of_range` | A share that isn't from 1 to 100 |
 | `leak_out_of_range` | A leak's percent that isn't from 1 to 100 |
+| `wrong_unit` | A hazard's safe gap that's from 1 to 999, or its rating that's from 1 to 9. A 0 is `no_separation` |
 | `name_not_utf8` | A name that isn't UTF-8 |
 
 A link is also refused for `too_little_supply`, if its regular shares total less than 100, for

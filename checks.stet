@@ -25,6 +25,7 @@ pub table Fault          | complaint: Str {
   supplies_itself        | "has its customer as one of several suppliers"
   share_out_of_range     | "has a share that isn't from 1 to 100"
   leak_out_of_range      | "has a leak whose percent isn't from 1 to 100"
+  wrong_unit             | "has a figure that seems to be in the wrong unit"
 }
 
 // The part of the survey that has a fault, by its position.
@@ -49,12 +50,15 @@ pub fn Refusal.of(subject: Subject, name: Str?, fault: Fault, detail: Str? = non
 pub spec fn makes_sense(site: Site) -> Bool {
   site.is_consistent()
     and site.areas.size > 0
-    and (every hazard in site.hazards {
-      hazard.sprinklered.gap_mm >= 1_000 and hazard.sprinklered.wall_minutes >= 10
-    })
+    and (every hazard in site.hazards { is_plausible(hazard) })
     and (every wall in site.walls { has_two_sides(wall, site.areas.size) })
     and (every link in site.links { has_distinct_suppliers(link) })
     and whole_value(site) <= Int.max_value()
+}
+
+spec fn is_plausible(hazard: Hazard) -> Bool {
+  1_000 <= hazard.sprinklered.gap_mm <= hazard.unsprinklered.gap_mm
+    and 10 <= hazard.sprinklered.wall_minutes <= hazard.unsprinklered.wall_minutes
 }
 
 spec fn has_two_sides(wall: Wall, area_count: Int) -> Bool {
@@ -102,9 +106,9 @@ pub fn check(site: Site) fails Refusal {
 
   for at, hazard in site.hazards {
     // Without this step and the two below, the proof takes about a minute.
-    invariant every done in site.hazards[..at] { hazard_fault(done) is none }
+    invariant every done in site.hazards[..at] { is_plausible(done) }
 
-    if hazard_fault(hazard) is some(fault) { fail refusal(site, :hazard(at), fault) }
+    check_hazard(hazard, at)
   }
 
   for at, area in site.areas {
@@ -135,12 +139,33 @@ pub fn check(site: Site) fails Refusal {
   if loss_ceiling(site) is none { fail refusal(site, :site, :too_valuable) }
 }
 
-// A 0 is what C++ leaves in a field that was forgotten, and it would stop every fire.
-fn hazard_fault(hazard: Hazard) -> Fault? {
+fn check_hazard(hazard: Hazard, at: Size) fails Refusal {
+  claim succeeds == is_plausible(hazard)
+
   (wet, dry) = (hazard.sprinklered, hazard.unsprinklered)
-  if [wet.gap_mm, wet.wall_minutes, dry.gap_mm, dry.wall_minutes].has(0) { return :no_separation }
-  if wet.gap_mm > dry.gap_mm or wet.wall_minutes > dry.wall_minutes { return :sprinklers_need_more }
-  none
+  check_figure(hazard, at, :gap, dry.gap_mm, "without")
+  check_figure(hazard, at, :rating, dry.wall_minutes, "without")
+  check_figure(hazard, at, :gap, wet.gap_mm, "with")
+  check_figure(hazard, at, :rating, wet.wall_minutes, "with")
+  if wet.gap_mm > dry.gap_mm or wet.wall_minutes > dry.wall_minutes {
+    fail Refusal.of(:hazard(at), hazard.name, :sprinklers_need_more)
+  }
+}
+
+table Figure | label: Str    | least: Int | unit: Str {
+  gap        | "safe gap"    | 1_000      | "millimeters (mm)"
+  rating     | "wall rating" | 10         | "minutes"
+}
+
+// Insurers print their tables in meters and hours, and a 0 is what C++ leaves in a field that was
+// forgotten. Either would stop almost every fire.
+fn check_figure(hazard: Hazard, at: Size, figure: Figure, value: Int, with_or_without: Str) {
+  if value >= figure.least { return }
+
+  fault: Fault = if value == 0 { :no_separation } else { :wrong_unit }
+  given = "its {figure.label} {with_or_without} sprinklers is {value}"
+  wanted = "in {figure.unit}, and at least {figure.least.with_commas()}"
+  fail Refusal.of(:hazard(at), hazard.name, fault, "{given}, but should be {wanted}")
 }
 
 fn area_fault(site: Site, area: Area) -> Fault? {

@@ -35,6 +35,19 @@ test "a separation of 0 is refused" {
   expect check(site) fails Refusal { fault: :no_separation, subject: :hazard(1), .. }
 }
 
+test "a figure that's too small is named, with its unit" {
+  var site = sound_site()
+  site.hazards[1].unsprinklered.gap_mm = 20
+  expect check(site) fails Refusal { fault: :wrong_unit, message, .. }
+    and message
+      == "hazard 1 (heavy) has a figure that seems to be in the wrong unit: its safe gap without "
+        + "sprinklers is 20, but should be in millimeters (mm), and at least 1,000"
+
+  site.hazards[0].sprinklered.wall_minutes = 9
+  expect check(site) fails Refusal { fault: :wrong_unit, message, .. }
+    and message.ends_with("rating with sprinklers is 9, but should be in minutes, and at least 10")
+}
+
 type Meters = Int where 1 <= it <= 999
 type Hours = Int where 1 <= it <= 9
 
