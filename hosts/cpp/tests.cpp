@@ -340,6 +340,27 @@ static void a_wall_or_the_margin_may_have_a_small_figure() {
   EXPECT(has_worst_losses(site, 880, 1'180));
 }
 
+static void a_department_whose_areas_are_forgotten_is_refused() {
+  const std::vector<std::string> words = {"milling", "outside supplier", "daily value of 0"};
+  Site site = mill_and_store();
+  site.departments[0].areas = {};
+  EXPECT(is_refused(site, "department 0", words));
+
+  site.departments.push_back({"packing", {1}, 3});
+  site.links = {{0, 1}};
+  EXPECT(is_refused(site, "department 0", words));
+}
+
+static void an_outside_supplier_or_customer_needs_no_areas() {
+  Site site = mill_and_store();
+  site.departments.push_back({"sister plant", {}, 0});
+  EXPECT(has_worst_losses(site, 880, 1'180));
+
+  site.departments[1].daily_value = 3;
+  site.links = {{0, 1}};
+  EXPECT(has_worst_losses(site, 1'150, 1'450));
+}
+
 // Callers may treat figures as plain integers, and use the C names and the faults' numbers.
 static void calling_code_keeps_its_meaning() {
   static_assert(fireloss_Fault_no_areas == 0 && fireloss_Fault_unknown_department == 10);
@@ -416,6 +437,8 @@ int main() {
   a_figure_that_is_written_as_0_is_accepted();
   a_table_in_meters_or_hours_is_refused();
   a_wall_or_the_margin_may_have_a_small_figure();
+  a_department_whose_areas_are_forgotten_is_refused();
+  an_outside_supplier_or_customer_needs_no_areas();
   calling_code_keeps_its_meaning();
   an_item_is_still_built_from_four_values_and_taken_apart_into_them();
   a_wall_is_still_built_from_four_values_and_taken_apart_into_them();
