@@ -53,6 +53,7 @@ pub spec fn makes_sense(site: Site) -> Bool {
     and (every hazard in site.hazards { is_plausible(hazard) })
     and (every wall in site.walls { has_two_sides(wall, site.areas.size) })
     and (every link in site.links { has_distinct_suppliers(link) })
+    and (every at in 0..site.departments.size { has_nothing_out_of_reach(site, at) })
     and whole_value(site) <= Int.max_value()
 }
 
@@ -75,6 +76,14 @@ spec fn has_distinct_suppliers(link: Link) -> Bool {
   })
     and (link.suppliers.size == 1
       or every supplier in link.suppliers { supplier.department != link.customer })
+}
+
+// A fire only reaches a department's daily value through its areas, or through a link to it.
+spec fn has_nothing_out_of_reach(site: Site, at: Int) -> Bool {
+  department = site.departments.get(at) else return true
+  department.daily_value == 0
+    or department.areas.size > 0
+    or any link in site.links { link.customer == at }
 }
 
 spec fn whole_value(site: Site) -> Int {

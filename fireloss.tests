@@ -98,6 +98,32 @@ test "giving a wall a higher rating never raises the worst loss" (sketch: Sketch
   }
 }
 
+test "a department that's nobody's customer is refused just if no fire could cost its value" (
+  sketch: Sketch,
+  is_forgotten: [Bool; 4],
+  is_worthless: [Bool; 4],
+) {
+  var site = sketch.site()
+  for edit area in site.areas { area.rebuild_days += 1 }
+  for at in 0..4 {
+    if is_forgotten[at] { site.departments[at].areas = [] }
+    if is_worthless[at] { site.departments[at].daily_value = 0 }
+  }
+
+  outputs = model.daily_outputs(site, List.filled_by(site.areas.size, area => Int(area)))
+  never_lost = [0, 1, 2, 3].filter(at => {
+    site.departments[at].daily_value > 0
+      and outputs[at][0] == 100
+      and not site.links.any(supply => supply.customer == at)
+  })
+
+  if never_lost.is_empty() {
+    _ = estimate(site)
+  } else {
+    expect estimate(site) fails Refusal { subject: :department(at), .. } and never_lost.has(at)
+  }
+}
+
 // Few generated Sites get past the checks, so this takes a sound one to the limits.
 test "a survey at the limits of its numbers is still estimated exactly" (
   sketch: Sketch,
