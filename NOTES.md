@@ -1,7 +1,9 @@
 # Notes
 
 ## Open questions about the spec
-None.
+- **Should a department with no areas be refused if its links can never cut its output either?** Say its
+  only supplier is itself, or an outside firm. It's accepted, since the ticket only refuses one that's the
+  customer of no link, but no fire costs it anything.
 
 ## Rules that must always hold
 1. Each area's value is counted at most once in a scenario, and the items sum to its total.
@@ -73,7 +75,7 @@ None.
 - A site is refused if it has no areas, or if all its property, plus all its production for the
   longest rebuild, wouldn't fit in a signed 64-bit number.
 - A department may have no areas, as a sister plant or an outside firm would. Only its links can then
-  cut its output.
+  cut its output, so it's refused if it has a daily value above 0 and is the customer of no link.
 - Burned areas are rebuilt at the same time, and lost production is never made up later.
 - If a department's own damage lasts as long as any shortage of supply, its own damage is the cause.
 - Of two scenarios with equal losses, the one with the earlier area comes first.

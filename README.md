@@ -51,6 +51,10 @@ you wrote. You may only leave out what can't lower a loss: `has_sprinklers`, a w
 stock, a stock's days (0) and `gap_margin_mm` (0). An area may have no contents, a department no
 areas, and a wall no leak.
 
+A department with a daily value above 0 and no areas is refused, for `no_fire_reaches`, unless it's a
+link's customer. So give an outside supplier a daily value of 0. Forgotten areas aren't noticed in a
+department that's a link's customer, or that lists some of its areas.
+
 | In a `Site` | What it says |
 |-|-|
 | `hazards` | The insurer's table: for each class, the safe gap and the wall rating that's needed, with and without sprinklers |

@@ -26,6 +26,7 @@ pub table Fault          | complaint: Str {
   share_out_of_range     | "has a share that isn't from 1 to 100"
   leak_out_of_range      | "has a leak whose percent isn't from 1 to 100"
   wrong_unit             | "has a figure that seems to be in the wrong unit"
+  no_fire_reaches        | "has a daily value, but has no areas and is the customer of no link"
 }
 
 // The part of the survey that has a fault, by its position.
@@ -143,6 +144,11 @@ pub fn check(site: Site) fails Refusal {
     if link_fault(site, link) is some(fault) { fail refusal(site, :link(at), fault) }
   }
 
+  if find_out_of_reach(site) is some(at) {
+    advice = "its areas may be missing, and an outside supplier should have a daily value of 0"
+    fail Refusal.of(:department(at), site.departments[at].name, :no_fire_reaches, advice)
+  }
+
   // Every position has now been looked at, so only the site's whole value is left.
   prove site.is_consistent()
   if loss_ceiling(site) is none { fail refusal(site, :site, :too_valuable) }
@@ -222,6 +228,21 @@ fn link_fault(site: Site, link: Link) -> Fault? {
 
   regular = link.suppliers.sum(supplier => if supplier.lead_days == 0 { supplier.share } else { 0 })
   if regular < 100 { return :too_little_supply }
+  none
+}
+
+// No fire could cost such a department anything, so its areas have surely been forgotten.
+fn find_out_of_reach(site: Site) -> Size? {
+  claim (result is none)
+    == every at in 0..site.departments.size { has_nothing_out_of_reach(site, at) }
+
+  customers = Set.of(site.links.map(link => link.customer))
+  for at, department in site.departments {
+    if department.daily_value > 0 and department.areas.is_empty() and not customers.has(at) {
+      return at
+    }
+  }
+
   none
 }
 

@@ -123,9 +123,15 @@ test "production can only refer to what's there" {
   expect check(site) fails Refusal { fault: :unknown_area, subject: :department(1), .. }
 }
 
+test "a department with a daily value needs an area, or a link to it" {
+  var site = sound_site()
+  site.links.clear()
+  expect check(site) fails Refusal { fault: :no_fire_reaches, subject: :department(1), .. }
+}
+
 test "the regular shares have to meet all of the customer's need" {
   var site = sound_site()
-  site.departments.push(department([]))
+  site.departments.push(department([], 0))
   site.links.push(shared_link([(0, 50, 0), (2, 50, 0)], 1))
   check(site)
 
