@@ -1,0 +1,68 @@
+// Buildings of many rooms, and the ways of recording their walls, for the tests of time.
+#pragma once
+
+#include <algorithm>
+#include <ctime>
+
+#include "testing.hpp"
+
+using namespace fireloss;
+
+// Each floor is a square grid of touching rooms, on the same plan.
+struct Building {
+  std::int64_t floors, side, room_mm;
+
+  std::int64_t room_count() const { return floors * side * side; }
+  std::int64_t floor_of(Position room) const { return room / (side * side); }
+
+  std::int64_t rooms_apart(Position a, Position b) const {
+    return std::max(std::abs(a % side - b % side), std::abs(a / side % side - b / side % side));
+  }
+
+  // The rooms from floor `low` up to, but not on, floor `high`.
+  std::vector<Position> rooms(std::int64_t low, std::int64_t high) const {
+    std::vector<Position> found;
+    for (Position room = low * side * side; room < high * side * side; room++) found.push_back(room);
+    return found;
+  }
+
+  Site without_walls() const {
+    Site site;
+    site.hazards = {{"ordinary", {15'000, 120}, {8'000, 60}}};
+    for (const Position room : rooms(0, floors)) add_room(site, room % side, room / side % side);
+    return site;
+  }
+
+  // Each slab names all the rooms below it, and all those above.
+  Site with_whole_slabs(std::int64_t minutes) const {
+    Site site = without_walls();
+    for (std::int64_t at = 1; at < floors; at++) {
+      site.walls.push_back({"slab", rooms(0, at), rooms(at, floors), minutes});
+    }
+
+    return site;
+  }
+
+  void add_room(Site &site, std::int64_t column, std::int64_t row) const {
+    const std::int64_t x = column * room_mm, y = row * room_mm, right = x + room_mm, top = y + room_mm;
+    site.areas.push_back({"room", {{x, y}, {right, y}, {right, top}, {x, top}}, 0, true, 1'000, {{"goods", 100}}, 10});
+  }
+};
+
+inline double seconds_for(const Site &site) {
+  const std::clock_t start = std::clock();
+  estimate(site);
+  return double(std::clock() - start) / CLOCKS_PER_SEC;
+}
+
+// Comparing two times leaves out the machine's speed. A busy one can slow any run, so the best of
+// three counts.
+inline bool takes_at_most(double most_times, const std::string &name, const Site &site, const Site &other) {
+  double times = 1e9;
+  for (int run = 0; run < 3 && times > most_times; run++) {
+    times = std::min(times, seconds_for(site) / seconds_for(other));
+  }
+
+  std::cout << name << ": " << times << " times as long" << (times <= most_times ? "" : ", TOO SLOW") << std::endl;
+  return times <= most_times;
+}
