@@ -43,6 +43,52 @@ struct Building {
     return site;
   }
 
+  // Slabs and stand-ins, as README.md records them.
+  Site with_slabs(std::int64_t minutes) const {
+    Site site = without_walls();
+    for (std::int64_t at = 1; at < floors; at++) {
+      site.walls.push_back({"slab", rooms(at - 1, at), rooms(at, at + 1), minutes});
+      if (at > 1) site.walls.push_back({"stand-in", rooms(0, at - 1), rooms(at, at + 1), INT64_MAX});
+    }
+
+    return site;
+  }
+
+  // Each room has a wall that names the rooms before it, or else all the others.
+  Site with_a_wall_for_each_room(bool names_all) const {
+    Site site = without_walls();
+    for (Position room = 1; room < room_count(); room++) {
+      std::vector<Position> others = rooms(0, floors);
+      others.erase(others.begin() + room, names_all ? others.begin() + room + 1 : others.end());
+      site.walls.push_back({"enclosure", others, {room}, 60});
+    }
+
+    return site;
+  }
+
+  // Each two rooms that are near have a wall of their own. On the lowest `open_floors` floors, it has
+  // no rating if both rooms are on one floor.
+  Site with_a_wall_for_each_pair(std::int64_t open_floors) const {
+    Site site = without_walls();
+    site.hazards[0].sprinklered.gap_mm = 15'000;
+    for (const Position a : rooms(0, floors)) {
+      for (Position b = 0; b < a; b++) {
+        if (rooms_apart(a, b) * room_mm >= 15'000 + room_mm) continue;
+
+        site.walls.push_back({"partition", {b}, {a}, 60});
+        if (floor_of(a) == floor_of(b) && floor_of(a) < open_floors) site.walls.back().rating_minutes.reset();
+      }
+    }
+
+    return site;
+  }
+
+  // Adds a row of sheds that a fire passes along, so that each gap's repair would save something.
+  Site with_sheds(Site site, std::int64_t count) const {
+    for (std::int64_t at = 0; at < count; at++) add_room(site, side + at * (1 + 10'000 / room_mm), 0);
+    return site;
+  }
+
   void add_room(Site &site, std::int64_t column, std::int64_t row) const {
     const std::int64_t x = column * room_mm, y = row * room_mm, right = x + room_mm, top = y + room_mm;
     site.areas.push_back({"room", {{x, y}, {right, y}, {right, top}, {x, top}}, 0, true, 1'000, {{"goods", 100}}, 10});
