@@ -42,12 +42,19 @@ pub spec fn Findings.has_highest_loss_first(self) -> Bool {
 }
 
 // All that stands between two neighbors.
-pub type Boundary { pair: Neighbors, needed: Separation, walls: List<Size>, is_crossed: Bool }
+pub type Boundary { pair: Neighbors, needed: Separation, walls: [Size], is_crossed: Bool }
 
-pub fn find_boundaries(site: Site, pairs: [Neighbors], sprinklers: Sprinklers) -> List<Boundary> {
-  index = spread.WallIndex.of(site.walls)
-  pairs.map(pair => {
-    walls = index.between(site.walls, pair)
+pub fn find_boundaries(
+  site: Site,
+  pairs: [Neighbors],
+  between: [List<Size>],
+  sprinklers: Sprinklers,
+) -> List<Boundary> {
+  proved require spread.are_between_each(between, site.walls, pairs)
+
+  List.filled_by(pairs.size, at => {
+    pair = pairs[at]
+    walls = between[at][..]
     needed = spread.needed_between(site, pair, sprinklers)
     Boundary { pair, needed, walls, is_crossed: spread.fire_crosses(site, walls, pair, sprinklers) }
   })

@@ -59,9 +59,11 @@ pub fn estimate(site: Site) -> Estimate fails Refusal {
 
   checks.check(site)
   pairs = spread.find_neighbors(site.areas, site.hazards, site.gap_margin_mm)
+  between = spread.find_walls_between(site, pairs)
+  index = SiteIndex.of(site)
   Estimate {
-    sprinklers_working: rank_scenarios(site, pairs, :working),
-    sprinklers_failed: rank_scenarios(site, pairs, :failed),
+    sprinklers_working: rank_scenarios(site, index, pairs, between, :working),
+    sprinklers_failed: rank_scenarios(site, index, pairs, between, :failed),
   }
 }
 
@@ -100,14 +102,20 @@ pub spec fn is_scenario(site: Site, crossings: [Neighbors], scenario: Scenario) 
     and scenario.holding.has_highest_loss_first()
 }
 
-fn rank_scenarios(site: Site, pairs: [Neighbors], sprinklers: Sprinklers) -> List<Scenario> {
+fn rank_scenarios(
+  site: Site,
+  index: SiteIndex,
+  pairs: [Neighbors],
+  between: [List<Size>],
+  sprinklers: Sprinklers,
+) -> List<Scenario> {
   proved require site.is_consistent(), site.areas.size > 0, spread.are_among(pairs, site.areas.size)
+  proved require index.is_for(site), spread.are_between_each(between, site.walls, pairs)
   claim are_ranked(site, spread.crossings_among(site, pairs, sprinklers), result)
 
-  crossings = spread.find_crossings(site, pairs, sprinklers)
-  boundaries = barriers.find_boundaries(site, pairs, sprinklers)
+  crossings = spread.find_crossings(site, pairs, between, sprinklers)
+  boundaries = barriers.find_boundaries(site, pairs, between, sprinklers)
   fires = groups.group_areas(site.areas.size, crossings)
-  index = SiteIndex.of(site)
   holding = barriers.find_holding(site, index, boundaries, fires)
   var scenarios = List<Scenario>()
   for at, areas in fires {

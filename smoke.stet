@@ -1,6 +1,6 @@
 // Follows a fire's smoke through the walls that leak.
 
-import ./spread { WallIndex }
+import ./faces { Face, FaceIndex }
 import ./survey { Money, Percent, Site, Wall }
 
 // The area is on one side of the wall, and something on the other side has burned.
@@ -24,42 +24,35 @@ pub spec fn percent_spoiled(walls: [Wall], is_burned: [Bool], area: Size) -> Int
 }
 
 // The walls that leak. They're found once for a site, so that a fire only looks at those beside it.
-pub type LeakIndex { walls: List<Wall>, beside: WallIndex }
+pub type LeakIndex { walls: List<Wall>, beside: FaceIndex }
 
 pub spec fn LeakIndex.is_for(self, site: Site) -> Bool {
   opaque
 
   (every wall in @walls { site.walls.has(wall) })
     and (every wall in site.walls { wall.leak_percent is none or @walls.has(wall) })
-    and @beside.covers(@walls)
+    and @beside.is_for(@walls)
 }
 
 pub fn LeakIndex.of(site: Site) -> LeakIndex {
   claim result.is_for(site)
 
   walls = site.walls.filter(wall => wall.leak_percent is not none)
-  beside = WallIndex.of(walls)
+  beside = FaceIndex.of(walls)
   LeakIndex { walls, beside }
 }
 
-// The positions of the leaking walls that have a burned area on either side.
-fn LeakIndex.reached_by(self, is_burned: [Bool]) -> List<Size> {
-  proved require @beside.covers(@walls)
-  claim every at, wall in @walls {
-    every area in wall.one_side + wall.other_side {
-      if is_burned.get(area) == true { result.has(at) }
-    }
+// The faces of the leaking walls that name a burned area.
+fn LeakIndex.reached_by(self, is_burned: [Bool]) -> List<Face> {
+  proved require @beside.is_for(@walls)
+  claim every face: Face {
+    result.has(face)
+      == any area in 0..is_burned.size { is_burned[area] and face.names(@walls, area) }
   }
 
-  var reached = Set<Size>()
+  var reached = Set<Face>()
   for area, is_alight in is_burned {
-    invariant every done in 0..area {
-      if is_burned[done] {
-        every at in @beside.naming(done) { reached.has(at) }
-      }
-    }
-
-    if is_alight { reached.extend(@beside.naming(area)) }
+    if is_alight { reached.extend(@beside.faces_of(area)) }
   }
 
   reached.keys()
@@ -72,33 +65,12 @@ pub fn follow_smoke(site: Site, leaks: LeakIndex, is_burned: [Bool]) -> List<Per
   claim every area, percent in result { percent == percent_spoiled(site.walls, is_burned, area) }
 
   var percents: List<Percent> = List.filled(site.areas.size, 0)
-  reached = leaks.reached_by(is_burned)
-  for next, at in reached {
-    invariant every area, percent in percents {
-      percent <= percent_spoiled(site.walls, is_burned, area)
-    }
-
-    invariant every done in reached[..next] {
-      done < leaks.walls.size and every area, percent in percents {
-        let_through(leaks.walls[done], is_burned, area) <= percent
-      }
-    }
-
-    pass_through(edit percents, leaks.walls[at], is_burned)
+  for face in leaks.reached_by(is_burned) {
+    percent = leaks.walls[face.wall].leak_percent else panic("the index only has walls that leak")
+    raise(edit percents, face.areas_beyond(leaks.walls), percent)
   }
 
   percents
-}
-
-fn pass_through(edit percents: List<Percent>, wall: Wall, is_burned: [Bool]) {
-  claim percents.size == (old percents).size
-  claim every area, percent in percents {
-    percent == max((old percents)[area], let_through(wall, is_burned, area))
-  }
-
-  percent = wall.leak_percent else panic("the index only has walls that leak")
-  if wall.one_side.any(area => is_burned[area]) { raise(edit percents, wall.other_side, percent) }
-  if wall.other_side.any(area => is_burned[area]) { raise(edit percents, wall.one_side, percent) }
 }
 
 fn raise(edit percents: List<Percent>, areas: [Size], least: Percent) {

@@ -1,5 +1,6 @@
 // Decides where a fire can pass from one area to another.
 
+import ./faces { FaceIndex }
 import ./geometry { Bounds }
 import ./survey { Area, Hazard, Millimeters, Minutes, Separation, Site, Wall }
 
@@ -78,12 +79,22 @@ pub spec fn are_among(pairs: [Neighbors], area_count: Int) -> Bool {
   every pair in pairs { pair.first < area_count and pair.second < area_count }
 }
 
-// The neighbors that a fire can pass between.
-pub fn find_crossings(site: Site, pairs: [Neighbors], sprinklers: Sprinklers) -> List<Neighbors> {
+// The neighbors that a fire can pass between. `between` has the walls between each pair.
+pub fn find_crossings(
+  site: Site,
+  pairs: [Neighbors],
+  between: [List<Size>],
+  sprinklers: Sprinklers,
+) -> List<Neighbors> {
+  proved require are_between_each(between, site.walls, pairs)
   claim result == crossings_among(site, pairs, sprinklers)
 
-  index = WallIndex.of(site.walls)
-  pairs.filter(pair => fire_crosses(site, index.between(site.walls, pair), pair, sprinklers))
+  var crossings = List<Neighbors>()
+  for at, pair in pairs {
+    if fire_crosses(site, between[at], pair, sprinklers) { crossings.push(pair) }
+  }
+
+  crossings
 }
 
 pub spec fn crossings_among(site: Site, pairs: [Neighbors], sprinklers: Sprinklers) -> [Neighbors] {
@@ -220,56 +231,46 @@ pub fn is_walled_off(walls: [Wall], between: [Size], minutes: Minutes) -> Bool {
   not between.is_empty() and between.all(at => withstands(walls[at], minutes))
 }
 
-// The positions of the walls that name each area, so that a pair needn't look through them all.
-pub type WallIndex { by_area: Map<Size, List<Size>> }
+// For each pair, the positions of the walls between its two areas.
+pub fn find_walls_between(site: Site, pairs: [Neighbors]) -> List<List<Size>> {
+  claim are_between_each(result, site.walls, pairs)
 
-pub fn WallIndex.of(walls: [Wall]) -> WallIndex {
-  claim result.covers(walls)
+  index = FaceIndex.of(site.walls)
+  var between = List<List<Size>>()
+  while between.size < pairs.size {
+    rest = pairs[between.size..]
+    area = rest[0].first
+    count = rest.find_where(pair => pair.first != area) else rest.size
+    between.append(find_walls_around(site, index, area, rest[..count]))
+  }
 
-  var index = WallIndex { by_area: Map() }
-  for at, wall in walls {
-    areas = wall.one_side + wall.other_side
-    for next, area in areas {
-      invariant index.covers(walls[..at]) and every done in areas[..next] { index.lists(done, at) }
+  between
+}
 
-      index.add(area, at)
+// The same, for pairs that all begin with one area. In a tall building it may have as many walls as
+// it has neighbors, so its walls are read once for all of them.
+fn find_walls_around(
+  site: Site,
+  index: FaceIndex,
+  area: Size,
+  pairs: [Neighbors],
+) -> List<List<Size>> {
+  proved require index.is_for(site.walls), every pair in pairs { pair.first == area }
+  claim are_between_each(result, site.walls, pairs)
+
+  var toward = Map<Size, List<Size>>()
+  for pair in pairs { toward[pair.second] = [] }
+  for face in index.faces_of(area) {
+    for far in face.areas_beyond(site.walls) {
+      if edit toward.get(far) is some(found) and found.last() != face.wall { found.push(face.wall) }
     }
   }
 
-  index
+  pairs.map(pair => toward[pair.second])
 }
 
-// The walls are added in order, so one that names an area twice is still listed once.
-fn WallIndex.add(edit self, area: Size, wall: Size) {
-  claim @lists(area, wall)
-  claim every a: Size {
-    every w: Size {
-      if (old self).lists(a, w) { @lists(a, w) }
-    }
-  }
-
-  edit named = @by_area.get_or_insert(area, [])
-  if named.last() != wall { named.push(wall) }
-}
-
-spec fn WallIndex.lists(self, area: Size, wall: Size) -> Bool {
-  @by_area.get(area) is some(named) and named.has(wall)
-}
-
-pub spec fn WallIndex.covers(self, walls: [Wall]) -> Bool {
-  every at, wall in walls {
-    every area in wall.one_side + wall.other_side { @lists(area, at) }
-  }
-}
-
-// The positions of the walls that have this area on either side.
-pub fn WallIndex.naming(self, area: Size) -> [Size] { @by_area.get(area) else [] }
-
-pub fn WallIndex.between(self, walls: [Wall], pair: Neighbors) -> List<Size> {
-  proved require @covers(walls)
-  claim are_between(result, walls, pair)
-
-  @naming(pair.first).filter(at => separates(walls[at], pair))
+pub spec fn are_between_each(between: [List<Size>], walls: [Wall], pairs: [Neighbors]) -> Bool {
+  between.size == pairs.size and every at, pair in pairs { are_between(between[at], walls, pair) }
 }
 
 // These are the positions of just the walls that stand between the two areas.

@@ -1,8 +1,12 @@
 import ./samples { shed, site_of, wall }
 
+fn crossings_on(site: Site, sprinklers: Sprinklers = :failed) -> List<Neighbors> {
+  pairs = find_neighbors(site.areas, site.hazards, site.gap_margin_mm)
+  find_crossings(site, pairs, find_walls_between(site, pairs), sprinklers)
+}
+
 fn spreads(site: Site, sprinklers: Sprinklers = :failed) -> Bool {
-  not find_crossings(site, find_neighbors(site.areas, site.hazards, site.gap_margin_mm), sprinklers)
-    .is_empty()
+  not crossings_on(site, sprinklers).is_empty()
 }
 
 fn two_sheds(gap_mm: Int, walls: [Wall] = []) -> Site {
@@ -50,10 +54,15 @@ test "sprinklers only help an area that has them, and only while they work" {
 test "a wall only protects the areas that it names" {
   // The wall runs between the left and right halves of a square of four.
   square = [shed(0), shed(0, 10_000), shed(10_000), shed(10_000, 10_000)]
-  pairs = find_neighbors(square, samples.hazards(), 0)
-  whole = find_crossings(site_of(square, [wall([0, 1], [2, 3], 120)]), pairs, :failed)
+  whole = crossings_on(site_of(square, [wall([0, 1], [2, 3], 120)]))
   expect whole.map(pair => (pair.first, pair.second)) == [(0, 1), (2, 3)]
 
-  half = find_crossings(site_of(square, [wall([0], [2], 120)]), pairs, :failed)
+  half = crossings_on(site_of(square, [wall([0], [2], 120)]))
   expect half.size == 5
+}
+
+test "a wall is between two areas once, however often it names them" {
+  walls = [wall([0, 0], [1, 2, 1], 60), wall([2], [1], 60), wall([2, 2], [0], 60)]
+  site = site_of([shed(0), shed(0), shed(0)], walls)
+  expect find_walls_between(site, find_neighbors(site.areas, site.hazards, 0)) == [[0], [0, 2], [1]]
 }
