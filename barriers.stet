@@ -1,7 +1,9 @@
 // Finds the gaps and walls that decide the size of a fire, and prices a change to each one alone.
 
 import graph
+import ./groups
 import ./losses { SiteIndex }
+import ./repairs { Passage, Repair }
 import ./spread { Neighbors, Sprinklers }
 import ./survey { Millimeters, Minutes, Money, Separation, Site }
 
@@ -60,36 +62,38 @@ pub fn find_boundaries(
   })
 }
 
+// For each of the fires, the boundaries that it crosses.
+pub fn group_crossed(
+  site: Site,
+  boundaries: [Boundary],
+  fires: [List<Size>],
+) -> List<List<Boundary>> {
+  fire_of = groups.positions_in(fires, site.areas.size)
+  var crossed = fires.map(_ => List<Boundary>())
+  for boundary in boundaries {
+    if boundary.is_crossed { crossed[fire_of[boundary.pair.first]].push(boundary) }
+  }
+
+  crossed
+}
+
 // The gaps and walls that the fire in these areas passes through, each with the worst loss that
 // would be left among the areas if it were made safe. `whole_loss` is the fire's as it is.
 pub fn find_breached(
   site: Site,
   index: SiteIndex,
-  boundaries: [Boundary],
+  crossed: [Boundary],
   areas: [Size],
   whole_loss: Money,
 ) -> Findings {
   proved require site.is_consistent(), index.is_for(site)
   claim result.has_lowest_loss_first()
 
-  burned = Set.of(areas)
-  crossed = boundaries.filter(boundary => boundary.is_crossed and burned.has(boundary.pair.first))
-
-  var gaps = List<GapFinding>(), needs = Map<Size, Minutes>(), joined = graph.UnionFind.new()
-  var walls_to_try = Set<Size>()
+  prices = repairs.price(site, index, areas, crossed.map(boundary => boundary.passage(site)))
+  var gaps = List<GapFinding>(), needs = Map<Size, Minutes>()
   for boundary in crossed {
-    // Most boundaries join areas that earlier ones have joined already, and those need no trial.
-    has_way_around = not joined.union(boundary.pair.first, boundary.pair.second)
-    if not has_way_around { walls_to_try.extend(boundary.walls) }
-
     if boundary.walls.is_empty() {
-      loss = if has_way_around {
-        whole_loss
-      } else {
-        worst_loss(site, index, areas, crossed, other => other.pair == boundary.pair)
-      }
-
-      gaps.push(boundary.gap_finding(loss))
+      gaps.push(boundary.gap_finding(prices.get(boundary.gap_repair()) else whole_loss))
     }
 
     for wall in boundary.walls {
@@ -101,12 +105,7 @@ pub fn find_breached(
 
   var walls = List<WallFinding>()
   for wall, needed_minutes in needs {
-    loss_if_changed = if walls_to_try.has(wall) {
-      worst_loss(site, index, areas, crossed, other => other.only_fails_at(site, wall))
-    } else {
-      whole_loss
-    }
-
+    loss_if_changed = prices.get(:wall(wall)) else whole_loss
     walls.push(WallFinding { wall, needed_minutes, loss_if_changed })
   }
 
@@ -126,11 +125,7 @@ pub fn find_holding(
   proved require site.is_consistent(), index.is_for(site)
   claim result.size == fires.size, every found in result { found.has_highest_loss_first() }
 
-  var fire_of = Map<Size, Size>()
-  for fire, areas in fires {
-    for area in areas { fire_of[area] = fire }
-  }
-
+  fire_of = groups.positions_in(fires, site.areas.size)
   var holding = fires.map(_ => Findings { gaps: [], walls: [] })
   var duties = Map<Size, List<Duty>>()
   for boundary in boundaries {
@@ -139,7 +134,11 @@ pub fn find_holding(
 
     if boundary.spare_mm() < 0 {
       duty = Duty { fires: [a, b], minutes: boundary.needed.wall_minutes }
-      for wall in boundary.walls { duties.get_or_insert(wall, []).push(duty) }
+      for wall in boundary.walls {
+        // A slab has the same duty at room after room.
+        edit its_duties = duties.get_or_insert(wall, [])
+        if its_duties.last() != duty { its_duties.push(duty) }
+      }
     } else if boundary.spare_mm() < site.gap_margin_mm and not boundary.is_walled_off(site) {
       gap = boundary.gap_finding(losses.assess(site, index, fires[a] + fires[b]).total)
       for fire in [a, b] { holding[fire].gaps.push(gap) }
@@ -195,29 +194,6 @@ fn with_highest_loss_first(found: Findings) -> Findings {
   }
 }
 
-// The worst fire among the areas, once the boundaries that are made safe can't be crossed.
-fn worst_loss(
-  site: Site,
-  index: SiteIndex,
-  areas: [Size],
-  crossed: [Boundary],
-  is_made_safe: fn(Boundary) -> Bool,
-) -> Money {
-  proved require site.is_consistent(), index.is_for(site)
-
-  var sets = graph.UnionFind.new()
-  for boundary in crossed {
-    if not is_made_safe(boundary) { _ = sets.union(boundary.pair.first, boundary.pair.second) }
-  }
-
-  var worst: Money = 0
-  for _, part in areas.group_by(area => sets.find(area)) {
-    worst = max(worst, losses.assess(site, index, part).total)
-  }
-
-  worst
-}
-
 // Keeps the highest rating that's needed under each key.
 fn note_need(edit needs: Map<Size, Minutes>, key: Size, minutes: Minutes) {
   edit highest = needs.get_or_insert(key, 0)
@@ -235,10 +211,20 @@ fn Boundary.is_held_by(self, site: Site, wall: Size) -> Bool {
   spread.withstands(site.walls[wall], @needed.wall_minutes)
 }
 
-// The wall is a part of this boundary, and every other part holds.
-fn Boundary.only_fails_at(self, site: Site, wall: Size) -> Bool {
-  @walls.has(wall) and @walls.all(other => other == wall or @is_held_by(site, other))
+// Where two of its walls fail, no one repair closes a boundary.
+fn Boundary.passage(self, site: Site) -> Passage {
+  repair: Repair? = if @walls.is_empty() {
+    @gap_repair()
+  } else if @walls.filter(wall => not @is_held_by(site, wall)) is [wall] {
+    :wall(wall)
+  } else {
+    none
+  }
+
+  Passage { first: @pair.first, second: @pair.second, repair }
 }
+
+fn Boundary.gap_repair(self) -> Repair { :gap(@pair.first, @pair.second) }
 
 fn Boundary.gap_finding(self, loss_if_changed: Money) -> GapFinding {
   Neighbors { first, second, gap_mm } = @pair

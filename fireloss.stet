@@ -117,10 +117,11 @@ fn rank_scenarios(
   boundaries = barriers.find_boundaries(site, pairs, between, sprinklers)
   fires = groups.group_areas(site.areas.size, crossings)
   holding = barriers.find_holding(site, index, boundaries, fires)
+  crossed = barriers.group_crossed(site, boundaries, fires)
   var scenarios = List<Scenario>()
   for at, areas in fires {
     loss = losses.assess(site, index, areas)
-    breached = barriers.find_breached(site, index, boundaries, areas, loss.total)
+    breached = barriers.find_breached(site, index, crossed[at], areas, loss.total)
     scenarios.push(Scenario { areas, loss, breached, holding: holding[at] })
   }
 

@@ -258,15 +258,15 @@ fn find_walls_around(
   proved require index.is_for(site.walls), every pair in pairs { pair.first == area }
   claim are_between_each(result, site.walls, pairs)
 
-  var toward = Map<Size, List<Size>>()
+  var toward: List<List<Size>?> = List.filled(site.areas.size, none)
   for pair in pairs { toward[pair.second] = [] }
   for face in index.faces_of(area) {
     for far in face.areas_beyond(site.walls) {
-      if edit toward.get(far) is some(found) and found.last() != face.wall { found.push(face.wall) }
+      if edit toward[far] is some(found) and found.last() != face.wall { found.push(face.wall) }
     }
   }
 
-  pairs.map(pair => toward[pair.second])
+  pairs.map(pair => toward[pair.second] else panic("each pair has a list"))
 }
 
 pub spec fn are_between_each(between: [List<Size>], walls: [Wall], pairs: [Neighbors]) -> Bool {
