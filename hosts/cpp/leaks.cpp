@@ -21,4 +21,30 @@ static bool the_hostel_is_right_and_quick() {
   return leaks_are_quick("the hostel", hostel);
 }
 
-int main() { return the_hostel_is_right_and_quick() ? 0 : 1; }
+// One wall parts a row of sheds, which burns as one, from as many that stand alone.
+static Site one_long_wall(const Building &shed, std::int64_t count) {
+  Site site = shed.with_sheds(shed.without_walls(), count - 1);
+  Wall wall{"long wall", {}, {}, 240};
+  for (Position at = 0; at < count; at++) {
+    wall.one_side.push_back(at);
+    wall.other_side.push_back(count + at);
+    shed.add_room(site, 3 * at, 3);
+  }
+
+  site.walls = {wall};
+  return site;
+}
+
+// Fires of each size, parted by walls of each size, with many failures or many repairs to price.
+int main() {
+  const Building it{6, 10, 10'000};
+  bool passes = the_hostel_is_right_and_quick();
+  passes &= leaks_are_quick("half of the floors open", it.with_a_wall_for_each_pair(3));
+  passes &= leaks_are_quick("no floor open", it.with_a_wall_for_each_pair(0));
+  passes &= leaks_are_quick("a row of sheds beside it", it.with_sheds(it.with_a_wall_for_each_pair(6), 600));
+  passes &= leaks_are_quick("a wall around each room", it.with_a_wall_for_each_room(true));
+  passes &= leaks_are_quick("a wall on one side of each room", it.with_a_wall_for_each_room(false));
+  passes &= leaks_are_quick("slabs that name every room", Building{100, 2, 5'000}.with_whole_slabs(60));
+  passes &= leaks_are_quick("one long wall", one_long_wall({1, 1, 10'000}, 1'000));
+  return passes ? 0 : 1;
+}
