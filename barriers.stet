@@ -1,6 +1,7 @@
 // Finds the gaps and walls that decide the size of a fire, and prices a change to each one alone.
 
 import graph
+import ./blocks { Blocks }
 import ./groups
 import ./losses { SiteIndex }
 import ./repairs { Passage, Repair }
@@ -128,6 +129,7 @@ pub fn find_holding(
   fire_of = groups.positions_in(fires, site.areas.size)
   var holding = fires.map(_ => Findings { gaps: [], walls: [] })
   var duties = Map<Size, List<Duty>>()
+  var prices = JointPrices { fires: Blocks.of(fires), known: Map() }
   for boundary in boundaries {
     (a, b) = (fire_of[boundary.pair.first], fire_of[boundary.pair.second])
     if a == b { continue }
@@ -140,18 +142,27 @@ pub fn find_holding(
         if its_duties.last() != duty { its_duties.push(duty) }
       }
     } else if boundary.spare_mm() < site.gap_margin_mm and not boundary.is_walled_off(site) {
-      gap = boundary.gap_finding(losses.assess(site, index, fires[a] + fires[b]).total)
+      gap = boundary.gap_finding(prices.of(site, index, [a, b]))
       for fire in [a, b] { holding[fire].gaps.push(gap) }
     }
   }
 
   for wall, its_duties in duties {
-    for fire, finding in price_failure(site, index, fires, wall, its_duties) {
+    for fire, finding in price_failure(site, index, edit prices, wall, its_duties) {
       holding[fire].walls.push(finding)
     }
   }
 
   holding.map(with_highest_loss_first)
+}
+
+// What fires would cost together. Many walls may part the same two floors, so each answer is kept.
+type JointPrices { fires: Blocks, known: Map<List<Size>, Money> }
+
+fn JointPrices.of(edit self, site: Site, index: SiteIndex, joined: [Size]) -> Money {
+  proved require site.is_consistent(), index.is_for(site)
+
+  @known.get_or_insert_by(joined.sorted(), () => @fires.total(site, index, joined))
 }
 
 // Two fires that a wall keeps apart at one boundary, and the rating that it needs there.
@@ -162,7 +173,7 @@ data Duty { fires: [Size; 2], minutes: Minutes }
 fn price_failure(
   site: Site,
   index: SiteIndex,
-  fires: [List<Size>],
+  edit prices: JointPrices,
   wall: Size,
   duties: [Duty],
 ) -> Map<Size, WallFinding> {
@@ -176,7 +187,7 @@ fn price_failure(
 
   var findings = Map<Size, WallFinding>()
   for _, joined in needs.keys().group_by(fire => sets.find(fire)) {
-    loss_if_changed = losses.assess(site, index, joined.flat_map(fire => fires[fire])).total
+    loss_if_changed = prices.of(site, index, joined)
     for fire in joined {
       findings[fire] = WallFinding { wall, needed_minutes: needs[fire], loss_if_changed }
     }

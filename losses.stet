@@ -133,7 +133,7 @@ spec fn shortage_value(site: Site, shortages: [Shortage], at: Int) -> Int {
 }
 
 // What every fire on a site looks up, so it's only worked out once.
-pub type SiteIndex { supplies: SupplyIndex, leaks: LeakIndex }
+pub type SiteIndex { supplies: SupplyIndex, pub readonly leaks: LeakIndex }
 
 pub spec fn SiteIndex.is_for(self, site: Site) -> Bool {
   @supplies.is_for(site) and @leaks.is_for(site)
@@ -151,6 +151,33 @@ pub fn assess(site: Site, index: SiteIndex, burned: [Size]) -> Loss {
   claim result.adds_up()
   claim result.is_for(site, burned)
 
+  is_burned = mark(site, burned)
+  property = property_items(site, index.leaks, is_burned)
+  stopped = production_items(site, sweep.follow_shortages(site, index.supplies, is_burned))
+  property_total = property.sum(item => item.building + item.contents)
+  production_total = stopped.sum(item => item.amount)
+  total = property_total + production_total
+  Loss { property, production: stopped, property_total, production_total, total }
+}
+
+// Just the property items of `assess`.
+pub fn assess_property(site: Site, index: SiteIndex, burned: [Size]) -> List<PropertyLoss> {
+  proved require index.is_for(site)
+
+  property_items(site, index.leaks, mark(site, burned))
+}
+
+// Just its production total.
+pub fn price_production(site: Site, index: SiteIndex, burned: [Size]) -> Money {
+  proved require site.is_consistent(), index.is_for(site)
+
+  shortages = sweep.follow_shortages(site, index.supplies, mark(site, burned))
+  production_items(site, shortages).sum(item => item.amount)
+}
+
+fn mark(site: Site, burned: [Size]) -> List<Bool> {
+  claim result == range_list(0, site.areas.size).map(area => burned.has(area))
+
   var is_burned = List.filled(site.areas.size, false)
   for at, area in burned {
     invariant every i in 0..is_burned.size { is_burned[i] == burned[..at].has(i) }
@@ -158,12 +185,7 @@ pub fn assess(site: Site, index: SiteIndex, burned: [Size]) -> Loss {
     is_burned[area] = true
   }
 
-  property = property_items(site, index.leaks, is_burned)
-  stopped = production_items(site, sweep.follow_shortages(site, index.supplies, is_burned))
-  property_total = property.sum(item => item.building + item.contents)
-  production_total = stopped.sum(item => item.amount)
-  total = property_total + production_total
-  Loss { property, production: stopped, property_total, production_total, total }
+  is_burned
 }
 
 fn property_items(site: Site, leaks: LeakIndex, is_burned: [Bool]) -> List<PropertyLoss> {

@@ -42,6 +42,8 @@ pub fn LeakIndex.of(site: Site) -> LeakIndex {
   LeakIndex { walls, beside }
 }
 
+pub fn LeakIndex.count_beside(self, area: Size) -> Size { @beside.faces_of(area).size }
+
 // The faces of the leaking walls that name a burned area.
 fn LeakIndex.reached_by(self, is_burned: [Bool]) -> List<Face> {
   proved require @beside.is_for(@walls)
