@@ -5,7 +5,7 @@ import ./losses { PropertyLoss, SiteIndex }
 import ./survey { Money, Site }
 
 pub type Blocks {
-  areas: [List<Size>],
+  pub readonly areas: [List<Size>],
   // For each block that has burned so far, its property items, if they were worth keeping.
   items: Map<Size, List<PropertyLoss>?>,
 }

@@ -1,6 +1,7 @@
 // Prices each repair that would part a fire's areas, without tracing the whole fire again for each.
 
 import graph { UnionFind }
+import ./blocks { Blocks }
 import ./losses { SiteIndex }
 import ./survey { Money, Site }
 
@@ -41,10 +42,11 @@ pub fn price(
 
   trials = closed_by.map((repair, closed) => Trial { repair, closed })
   var prices = Map<Repair, Money>()
-  if not trials.is_empty() {
-    try_each(edit prices, site, index, areas, trials, always_joined)
-  }
+  if trials.is_empty() { return prices }
 
+  never_parted = areas.group_by(area => always_joined.find(area)).values()
+  var fire = Blocks.of(never_parted)
+  try_each(edit prices, site, index, edit fire, trials, always_joined)
   prices
 }
 
@@ -54,25 +56,26 @@ fn try_each(
   edit prices: Map<Repair, Money>,
   site: Site,
   index: SiteIndex,
-  areas: [Size],
+  edit fire: Blocks,
   trials: [Trial],
   take joined: UnionFind,
 ) {
   proved require site.is_consistent(), index.is_for(site)
 
   if trials is [trial] {
-    parts = areas.group_by(area => joined.find(area))
+    all: List<Size> = List.filled_by(fire.areas.size, block => block)
+    parts = all.group_by(block => joined.find(fire.areas[block][0]))
     if parts.size == 1 { return }
 
     var worst: Money = 0
-    for _, part in parts { worst = max(worst, losses.assess(site, index, part).total) }
+    for _, part in parts { worst = max(worst, fire.total(site, index, part)) }
     prices[trial.repair] = worst
     return
   }
 
   (early, late) = (trials[..trials.size / 2], trials[trials.size / 2..])
-  try_each(edit prices, site, index, areas, early, left_open(copy joined, late))
-  try_each(edit prices, site, index, areas, late, left_open(joined, early))
+  try_each(edit prices, site, index, edit fire, early, left_open(copy joined, late))
+  try_each(edit prices, site, index, edit fire, late, left_open(joined, early))
 }
 
 fn left_open(take joined: UnionFind, trials: [Trial]) -> UnionFind {
