@@ -10,6 +10,11 @@ pub spec fn Face.names(self, walls: [Wall], area: Size) -> Bool {
     and if @is_one_side { wall.one_side.has(area) } else { wall.other_side.has(area) }
 }
 
+pub spec fn Face.has_beyond(self, walls: [Wall], area: Size) -> Bool {
+  walls.get(@wall) is some(wall)
+    and if @is_one_side { wall.other_side.has(area) } else { wall.one_side.has(area) }
+}
+
 pub fn Face.areas_beyond(self, walls: [Wall]) -> [Size] {
   if @is_one_side { walls[@wall].other_side } else { walls[@wall].one_side }
 }

@@ -67,9 +67,34 @@ pub fn follow_smoke(site: Site, leaks: LeakIndex, is_burned: [Bool]) -> List<Per
   claim every area, percent in result { percent == percent_spoiled(site.walls, is_burned, area) }
 
   var percents: List<Percent> = List.filled(site.areas.size, 0)
-  for face in leaks.reached_by(is_burned) {
+  reached = leaks.reached_by(is_burned)
+  for next, face in reached {
+    invariant every area, percent in percents {
+      percent <= percent_spoiled(site.walls, is_burned, area)
+    }
+
+    invariant every done in reached[..next] {
+      every area, percent in percents {
+        if done.has_beyond(leaks.walls, area) {
+          (leaks.walls[done.wall].leak_percent else 0) <= percent
+        }
+      }
+    }
+
     percent = leaks.walls[face.wall].leak_percent else panic("the index only has walls that leak")
     raise(edit percents, face.areas_beyond(leaks.walls), percent)
+  }
+
+  prove every at, wall in leaks.walls {
+    every area, percent in percents { let_through(wall, is_burned, area) <= percent }
+  } by {
+    prove if wall.one_side.any(far => is_burned.get(far) == true) {
+      reached.has(Face { wall: at, is_one_side: true })
+    }
+
+    prove if wall.other_side.any(far => is_burned.get(far) == true) {
+      reached.has(Face { wall: at, is_one_side: false })
+    }
   }
 
   percents

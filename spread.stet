@@ -1,6 +1,6 @@
 // Decides where a fire can pass from one area to another.
 
-import ./faces { FaceIndex }
+import ./faces { Face, FaceIndex }
 import ./geometry { Bounds }
 import ./survey { Area, Hazard, Millimeters, Minutes, Separation, Site, Wall }
 
@@ -260,13 +260,43 @@ fn find_walls_around(
 
   var toward: List<List<Size>?> = List.filled(site.areas.size, none)
   for pair in pairs { toward[pair.second] = [] }
-  for face in index.faces_of(area) {
-    for far in face.areas_beyond(site.walls) {
-      if edit toward[far] is some(found) and found.last() != face.wall { found.push(face.wall) }
+  faces = index.faces_of(area)
+  for next, face in faces {
+    invariant every far, wanted in toward {
+      if wanted is some(found) {
+        every wall: Size {
+          found.has(wall)
+            == any done in faces[..next] { done.wall == wall and done.has_beyond(site.walls, far) }
+        }
+      }
     }
+
+    note_wall(edit toward, face.wall, face.areas_beyond(site.walls))
+  }
+
+  prove every at in 0..site.walls.size {
+    faces.has(Face { wall: at, is_one_side: true }) == site.walls[at].one_side.has(area)
+      and faces.has(Face { wall: at, is_one_side: false }) == site.walls[at].other_side.has(area)
   }
 
   pairs.map(pair => toward[pair.second] else panic("each pair has a list"))
+}
+
+// Adds the wall, once, for each of these areas that has a list.
+fn note_wall(edit toward: [List<Size>?], wall: Size, areas: [Size]) {
+  claim toward.size == (old toward).size
+  claim every far, wanted in toward {
+    (wanted is none) == ((old toward)[far] is none)
+      and if wanted is some(found) and (old toward)[far] is some(before) {
+        every at: Size {
+          found.has(at) == (before.has(at) or (at == wall and areas.has(far)))
+        }
+      }
+  }
+
+  for far in areas {
+    if edit toward[far] is some(found) and found.last() != wall { found.push(wall) }
+  }
 }
 
 pub spec fn are_between_each(between: [List<Size>], walls: [Wall], pairs: [Neighbors]) -> Bool {
