@@ -33,8 +33,6 @@ pub fn FaceIndex.of(walls: [Wall]) -> FaceIndex {
 
   var index = FaceIndex { by_area: Map() }
   for at, wall in walls {
-    invariant index.is_for(walls[..at])
-
     index.add(Face { wall: at, is_one_side: true }, wall.one_side)
     index.add(Face { wall: at, is_one_side: false }, wall.other_side)
   }

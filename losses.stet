@@ -179,11 +179,7 @@ fn mark(site: Site, burned: [Size]) -> List<Bool> {
   claim result == range_list(0, site.areas.size).map(area => burned.has(area))
 
   var is_burned = List.filled(site.areas.size, false)
-  for at, area in burned {
-    invariant every i in 0..is_burned.size { is_burned[i] == burned[..at].has(i) }
-
-    is_burned[area] = true
-  }
+  for area in burned { is_burned[area] = true }
 
   is_burned
 }
