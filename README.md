@@ -12,7 +12,7 @@ the survey, and returns the ranked scenarios with sprinklers working and with th
     out/demo
 
 [The demo](hosts/cpp/demo.cpp) surveys a furniture factory, and prints [this report](hosts/cpp/demo.txt).
-Build your own program in the same way. `test/hosts.sh` runs the C++ tests.
+Build your own program in the same way. `test/hosts.sh` and `test/times.sh` run the C++ tests.
 
 ```cpp
 #include <iostream>
@@ -205,11 +205,17 @@ A link is also refused for `too_little_supply`, if its regular shares total less
 at once.
 
 Time and memory grow with about the square of a site's size, and not with the number of days. On a
-grid of bays with a department in each, 100 areas took 0.008 s, 1,000 took 0.5 s, and 5,000 took 10
-to 16 s and 2.8 GB. A loop of shared links can multiply that by up to 100, since its output may fall
-a percent at a time. A leak in every wall took up to three times as long as none. Each gap that's
-reported is priced, so keep `gap_margin_mm` to a few meters. With a margin that took in the whole site,
-time grew with the cube, and 500 areas took 6 s.
+grid of bays with a department in each, 100 areas took 0.004 s, 1,000 took 0.3 s, and 5,000 took up to
+6 s and 2.8 GB. A block of 3,000 rooms on 30 floors took 1 s, with or without slabs. A leak in every wall
+takes up to three times as long as none. These can take longer:
+
+- A loop of shared links can multiply the time by up to 100, since its output may fall a percent at a time.
+- Each gap that's reported is priced, so keep `gap_margin_mm` to a few meters. With a margin that takes in
+  the whole site, time grows with the cube.
+- It also does if there are hundreds of walls that each name much of the site, and more so if they leak.
+  3,000 rooms on 120 floors took 8 s with each slab naming every room, and 2 s when recorded as above. A row
+  of 2,000 units took 3 s with each wall naming every unit, and 18 s with them all leaking. So name only
+  the areas that are near a wall, and don't give every stand-in a leak.
 
 ## What's proved, and what's tested
 The proofs begin once the C++ header has handed the survey over. The header notices which figures were
