@@ -1,9 +1,9 @@
 // Finds the gaps and walls that decide the size of a fire, and prices a change to each one alone.
 
 import graph
-import ./blocks { Blocks }
+import ./blocks { Block }
 import ./groups
-import ./losses { SiteIndex }
+import ./losses { Loss, SiteIndex }
 import ./repairs { Passage, Repair }
 import ./spread { Neighbors, Sprinklers }
 import ./survey { Millimeters, Minutes, Money, Separation, Site }
@@ -117,11 +117,13 @@ pub fn find_breached(
 
 // For each of the fires, the gaps and walls that keep it from the others, each with what the fire
 // would cost without it. A failure is priced once for all of the fires that it would join.
+// `lost` has each fire's loss as it is.
 pub fn find_holding(
   site: Site,
   index: SiteIndex,
   boundaries: [Boundary],
   fires: [List<Size>],
+  lost: [Loss],
 ) -> List<Findings> {
   proved require site.is_consistent(), index.is_for(site)
   claim result.size == fires.size, every found in result { found.has_highest_loss_first() }
@@ -129,7 +131,8 @@ pub fn find_holding(
   fire_of = groups.positions_in(fires, site.areas.size)
   var holding = fires.map(_ => Findings { gaps: [], walls: [] })
   var duties = Map<Size, List<Duty>>()
-  var prices = JointPrices { fires: Blocks.of(fires), known: Map() }
+  alone = List.filled_by(fires.size, at => Block.of(index, fires[at], lost[at].property))
+  var prices = JointPrices { fires: alone, known: Map() }
   for boundary in boundaries {
     (a, b) = (fire_of[boundary.pair.first], fire_of[boundary.pair.second])
     if a == b { continue }
@@ -157,12 +160,12 @@ pub fn find_holding(
 }
 
 // What fires would cost together. Many walls may part the same two floors, so each answer is kept.
-type JointPrices { fires: Blocks, known: Map<List<Size>, Money> }
+type JointPrices { fires: List<Block>, known: Map<List<Size>, Money> }
 
 fn JointPrices.of(edit self, site: Site, index: SiteIndex, joined: [Size]) -> Money {
   proved require site.is_consistent(), index.is_for(site)
 
-  @known.get_or_insert_by(joined.sorted(), () => @fires.total(site, index, joined))
+  @known.get_or_insert_by(joined.sorted(), () => blocks.total(site, index, @fires, joined))
 }
 
 // Two fires that a wall keeps apart at one boundary, and the rating that it needs there.

@@ -4,27 +4,33 @@
 import ./losses { PropertyLoss, SiteIndex }
 import ./survey { Money, Site }
 
-pub type Blocks {
-  pub readonly areas: [List<Size>],
-  // For each block that has burned so far, its property items, if they were worth keeping.
-  items: Map<Size, List<PropertyLoss>?>,
+// Areas that burn together, and the property items of their fire, if those are worth keeping.
+pub type Block { pub readonly areas: List<Size>, items: List<PropertyLoss>? }
+
+// About how many items can be read in the time that it takes to follow smoke through one wall.
+const items_per_wall = 16
+
+// A few long walls can give a small block an item for most of the site. It's then quicker to follow
+// them again, since that's done once for all of the blocks that share them.
+pub fn Block.of(index: SiteIndex, areas: [Size], items: [PropertyLoss]) -> Block {
+  wall_count = areas.sum(area => index.leaks.count_beside(area))
+  is_kept = items.size <= areas.size + wall_count * items_per_wall
+  Block { areas, items: if is_kept { copy items } else { none } }
 }
 
-pub fn Blocks.of(areas: [List<Size>]) -> Blocks { Blocks { areas, items: Map() } }
-
 // The total loss if the blocks at these positions burn together.
-pub fn Blocks.total(edit self, site: Site, index: SiteIndex, chosen: [Size]) -> Money {
+pub fn total(site: Site, index: SiteIndex, blocks: [Block], chosen: [Size]) -> Money {
   proved require site.is_consistent(), index.is_for(site)
 
   var lost: List<Money> = List.filled(site.areas.size, 0)
   var burned = List<Size>(), without_items = List<Size>()
-  for block in chosen {
-    areas = @areas[block]
-    burned.extend(areas)
-    if @items.get_or_insert_by(block, () => items_to_keep(site, index, areas)) is some(items) {
+  for at in chosen {
+    block = blocks[at]
+    burned.extend(block.areas)
+    if block.items is some(items) {
       raise(edit lost, items)
     } else {
-      without_items.extend(areas)
+      without_items.extend(block.areas)
     }
   }
 
@@ -40,17 +46,4 @@ fn raise(edit lost: List<Money>, items: [PropertyLoss]) {
   for item in items {
     lost[item.area] = max(lost[item.area], item.building + item.contents)
   }
-}
-
-// About how many items can be read in the time that it takes to follow smoke through one wall.
-const items_per_wall = 16
-
-// A few long walls can give a small block an item for most of the site. It's then quicker to follow
-// them again, since that's done once for all of the blocks that share them.
-fn items_to_keep(site: Site, index: SiteIndex, areas: [Size]) -> List<PropertyLoss>? {
-  proved require index.is_for(site)
-
-  items = losses.assess_property(site, index, areas)
-  wall_count = areas.sum(area => index.leaks.count_beside(area))
-  if items.size <= areas.size + wall_count * items_per_wall { items } else { none }
 }

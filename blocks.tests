@@ -2,21 +2,24 @@ import ./model { Sketch }
 import ./samples { leaking_wall, shed, site_of }
 import ./survey { Contents }
 
-type Block = Int where 0 <= it <= 3
+type Choice = Int where 0 <= it <= 3
+
+fn block(site: Site, index: SiteIndex, areas: [Size]) -> Block {
+  Block.of(index, areas, losses.assess_property(site, index, areas))
+}
 
 test "any blocks cost what a fire in all of their areas does" (
   sketch: Sketch,
-  block_of: [Block; 6],
-  fires: [List<Block>; 3],
+  block_of: [Choice; 6],
+  fires: [List<Choice>; 3],
 ) {
   site = sketch.site()
   index = SiteIndex.of(site)
   areas: List<Size> = List.filled_by(block_of.size, area => area)
-  grouped = List.filled_by(4, block => areas.filter(area => block_of[area] == block))
-  var blocks = Blocks.of(grouped)
+  blocks = List.filled_by(4, at => block(site, index, areas.filter(area => block_of[area] == at)))
   for chosen in fires {
     whole = losses.assess(site, index, areas.filter(area => chosen.has(block_of[area])))
-    expect blocks.total(site, index, chosen.map(block => Size(block))) == whole.total
+    expect total(site, index, blocks, chosen.map(at => Size(at))) == whole.total
   }
 }
 
@@ -29,10 +32,9 @@ test "blocks along a long wall cost the same, though their items aren't kept" {
   ]
 
   index = SiteIndex.of(site)
-  grouped: List<List<Size>> = [[0], [1], [2], [3]]
-  var blocks = Blocks.of(grouped)
-  expect blocks.total(site, index, [0, 1]) == 2 * 1_100 + 37 * 100
-  expect blocks.total(site, index, [0, 2]) == 2 * 1_100 + 2 * 500 + 35 * 100
-  expect blocks.total(site, index, [1, 2, 3]) == 3 * 1_100 + 500 + 36 * 100
-  expect blocks.items[0] is none and blocks.items[2] is not none
+  blocks = List.filled_by(4, area => block(site, index, [area]))
+  expect total(site, index, blocks, [0, 1]) == 2 * 1_100 + 37 * 100
+  expect total(site, index, blocks, [0, 2]) == 2 * 1_100 + 2 * 500 + 35 * 100
+  expect total(site, index, blocks, [1, 2, 3]) == 3 * 1_100 + 500 + 36 * 100
+  expect blocks[0].items is none and blocks[2].items is not none
 }

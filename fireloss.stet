@@ -116,11 +116,12 @@ fn rank_scenarios(
   crossings = spread.find_crossings(site, pairs, between, sprinklers)
   boundaries = barriers.find_boundaries(site, pairs, between, sprinklers)
   fires = groups.group_areas(site.areas.size, crossings)
-  holding = barriers.find_holding(site, index, boundaries, fires)
+  lost = fires.map(areas => losses.assess(site, index, areas))
+  holding = barriers.find_holding(site, index, boundaries, fires, lost)
   crossed = barriers.group_crossed(site, boundaries, fires)
   var scenarios = List<Scenario>()
-  for at, areas in fires {
-    loss = losses.assess(site, index, areas)
+  for at, loss in take lost {
+    areas = fires[at]
     breached = barriers.find_breached(site, index, crossed[at], areas, loss.total)
     scenarios.push(Scenario { areas, loss, breached, holding: holding[at] })
   }

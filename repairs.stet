@@ -1,7 +1,7 @@
 // Prices each repair that would part a fire's areas, without tracing the whole fire again for each.
 
 import graph { UnionFind }
-import ./blocks { Blocks }
+import ./blocks { Block }
 import ./losses { SiteIndex }
 import ./survey { Money, Site }
 
@@ -44,9 +44,12 @@ pub fn price(
   var prices = Map<Repair, Money>()
   if trials.is_empty() { return prices }
 
-  never_parted = areas.group_by(area => always_joined.find(area)).values()
-  var fire = Blocks.of(never_parted)
-  try_each(edit prices, site, index, edit fire, trials, always_joined)
+  // No one repair parts any of these blocks.
+  fire = areas.group_by(area => always_joined.find(area)).map((_, block) => {
+    Block.of(index, block, losses.assess_property(site, index, block))
+  })
+
+  try_each(edit prices, site, index, fire, trials, always_joined)
   prices
 }
 
@@ -56,26 +59,26 @@ fn try_each(
   edit prices: Map<Repair, Money>,
   site: Site,
   index: SiteIndex,
-  edit fire: Blocks,
+  fire: [Block],
   trials: [Trial],
   take joined: UnionFind,
 ) {
   proved require site.is_consistent(), index.is_for(site)
 
   if trials is [trial] {
-    all: List<Size> = List.filled_by(fire.areas.size, block => block)
-    parts = all.group_by(block => joined.find(fire.areas[block][0]))
+    all: List<Size> = List.filled_by(fire.size, block => block)
+    parts = all.group_by(block => joined.find(fire[block].areas[0]))
     if parts.size == 1 { return }
 
     var worst: Money = 0
-    for _, part in parts { worst = max(worst, fire.total(site, index, part)) }
+    for _, part in parts { worst = max(worst, blocks.total(site, index, fire, part)) }
     prices[trial.repair] = worst
     return
   }
 
   (early, late) = (trials[..trials.size / 2], trials[trials.size / 2..])
-  try_each(edit prices, site, index, edit fire, early, left_open(copy joined, late))
-  try_each(edit prices, site, index, edit fire, late, left_open(joined, early))
+  try_each(edit prices, site, index, fire, early, left_open(copy joined, late))
+  try_each(edit prices, site, index, fire, late, left_open(joined, early))
 }
 
 fn left_open(take joined: UnionFind, trials: [Trial]) -> UnionFind {
