@@ -26,7 +26,7 @@
 15. Smoke only spoils the contents of unburned areas. It stops no department, takes no days off a
     stock, and goes no further.
 16. A survey with no leak takes about as long as if smoke weren't followed at all, and one with
-    leaks takes up to three times as long. README.md gives the exception.
+    leaks takes up to three times as long. README.md gives the exceptions.
 17. With floors recorded as README.md says, a slab's price is the loss that comes of changing that one
     rating and estimating again.
 18. Time grows with about the square of a site's size, however many floors it has. README.md gives the

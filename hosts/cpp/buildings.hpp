@@ -101,12 +101,14 @@ inline double seconds_for(const Site &site) {
   return double(std::clock() - start) / CLOCKS_PER_SEC;
 }
 
-// Comparing two times leaves out the machine's speed. A busy one can slow any run, so the best of
-// three counts.
+// Comparing two times leaves out the machine's speed. A busy one can slow any run, so each site's
+// best time counts.
 inline bool takes_at_most(double most_times, const std::string &name, const Site &site, const Site &other) {
-  double times = 1e9;
-  for (int run = 0; run < 3 && times > most_times; run++) {
-    times = std::min(times, seconds_for(site) / seconds_for(other));
+  double best = 1e9, other_best = 1e9, times = 1e9;
+  for (int run = 0; run < 10 && times > most_times; run++) {
+    best = std::min(best, seconds_for(site));
+    other_best = std::min(other_best, seconds_for(other));
+    times = best / other_best;
   }
 
   std::cout << name << ": " << times << " times as long" << (times <= most_times ? "" : ", TOO SLOW") << std::endl;

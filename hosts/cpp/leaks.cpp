@@ -21,14 +21,16 @@ static bool the_hostel_is_right_and_quick() {
   return leaks_are_quick("the hostel", hostel);
 }
 
-// One wall parts a row of sheds, which burns as one, from as many that stand alone.
-static Site one_long_wall(const Building &shed, std::int64_t count) {
+// One wall parts a row of sheds, which burns as one, from a row whose sheds are this far apart.
+static Site one_long_wall(std::int64_t gap_mm) {
+  const Building shed{1, 1, 10'000};
+  const std::int64_t count = 1'000;
   Site site = shed.with_sheds(shed.without_walls(), count - 1);
   Wall wall{"long wall", {}, {}, 240};
   for (Position at = 0; at < count; at++) {
     wall.one_side.push_back(at);
     wall.other_side.push_back(count + at);
-    shed.add_room(site, 3 * at, 3);
+    shed.add_room(site, at * (1 + gap_mm / shed.room_mm), 3);
   }
 
   site.walls = {wall};
@@ -45,6 +47,10 @@ int main() {
   passes &= leaks_are_quick("a wall around each room", it.with_a_wall_for_each_room(true));
   passes &= leaks_are_quick("a wall on one side of each room", it.with_a_wall_for_each_room(false));
   passes &= leaks_are_quick("slabs that name every room", Building{100, 2, 5'000}.with_whole_slabs(60));
-  passes &= leaks_are_quick("one long wall", one_long_wall({1, 1, 10'000}, 1'000));
+  passes &= leaks_are_quick("one long wall", one_long_wall(10'000));
+
+  // Each of these sheds is a fire, so the leak adds two million items to an answer of a few thousand.
+  const Site apart = one_long_wall(20'000);
+  passes &= takes_at_most(6, "one long wall, leaking from 1,000 fires", with_leaks(apart), apart);
   return passes ? 0 : 1;
 }
