@@ -216,8 +216,8 @@ takes up to three times as long as none. These can take longer:
   3,000 rooms on 120 floors took 8 s with each slab naming every room, and 2 s when recorded as above. A row
   of 2,000 units took 3 s with each wall naming every unit, and 10 s with them all leaking. So name only
   the areas that are near a wall, and don't give every stand-in a leak.
-- Each area that smoke reaches is an item in the answer. Where one wall let each of 1,500 fires spoil 1,500
-  areas, its leak took four times as long as none.
+- Each area that smoke reaches has to be priced, in each fire and finding. Where one wall let each of 1,500
+  fires spoil 1,500 areas, its leak took three to four times as long as none.
 
 ## What's proved, and what's tested
 The proofs begin once the C++ header has handed the survey over. The header notices which figures were

@@ -26,6 +26,7 @@ static Site one_long_wall(std::int64_t gap_mm) {
   const Building shed{1, 1, 10'000};
   const std::int64_t count = 1'000;
   Site site = shed.with_sheds(shed.without_walls(), count - 1);
+  site.hazards[0].sprinklered.gap_mm = 15'000;
   Wall wall{"long wall", {}, {}, 240};
   for (Position at = 0; at < count; at++) {
     wall.one_side.push_back(at);
@@ -47,10 +48,12 @@ int main() {
   passes &= leaks_are_quick("a wall around each room", it.with_a_wall_for_each_room(true));
   passes &= leaks_are_quick("a wall on one side of each room", it.with_a_wall_for_each_room(false));
   passes &= leaks_are_quick("slabs that name every room", Building{100, 2, 5'000}.with_whole_slabs(60));
-  passes &= leaks_are_quick("one long wall", one_long_wall(10'000));
 
-  // Each of these sheds is a fire, so the leak adds two million items to an answer of a few thousand.
-  const Site apart = one_long_wall(20'000);
-  passes &= takes_at_most(6, "one long wall, leaking from 1,000 fires", with_leaks(apart), apart);
+  // README.md's exception: each of these fires and repairs has a thousand spoiled areas to price.
+  for (const std::int64_t gap_mm : {10'000, 20'000}) {
+    const Site site = one_long_wall(gap_mm);
+    passes &= takes_at_most(6, "one long wall, leaking", with_leaks(site), site);
+  }
+
   return passes ? 0 : 1;
 }
