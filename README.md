@@ -206,8 +206,8 @@ at once.
 
 Time and memory grow with about the square of a site's size, and not with the number of days. On a
 grid of bays with a department in each, 100 areas took 0.004 s, 1,000 took 0.3 s, and 5,000 took up to
-6 s and 2.8 GB. A block of 3,000 rooms on 30 floors took 1 s, with or without slabs. A leak in every wall
-takes up to three times as long as none. These can take longer:
+10 s and 3.2 GB. A block of 3,000 rooms on 30 floors took 1 to 2 s, with or without slabs. A leak in every
+wall takes up to three times as long as none. These can take longer:
 
 - A loop of shared links can multiply the time by up to 100, since its output may fall a percent at a time.
 - Each gap that's reported is priced, so keep `gap_margin_mm` to a few meters. With a margin that takes in
