@@ -1,36 +1,26 @@
 # Notes
 
-## Open questions about the spec
-- **Should a department with no areas be refused if its links can never cut its output either?** Say its
-  only supplier is itself, or an outside firm. It's accepted, since the ticket only refuses one that's the
-  customer of no link, but no fire costs it anything.
-
 ## Rules that must always hold
 1. Each area's value is counted at most once in a scenario, and the items sum to its total.
-2. A wall with no known rating offers no protection.
-3. Improving a wall, by its rating or its leak, never raises the estimated loss.
-4. Areas that a fire can cross between are in one scenario, no others are, and no area is left out.
+2. Areas that a fire can cross between are in one scenario, no others are, and no area is left out.
+   The first scenario is the worst.
+3. A wall with no known rating offers no protection.
+4. No improvement raises any fire's loss: a higher rating, a lower or sealed leak, working sprinklers,
+   one more supplier on a link, a higher share or a shorter lead time. So a new or worse leak never
+   lowers one.
 5. On each day a department loses the output that its own damage or its links force it to, and no
-   more. README.md has the four rules that say what they force.
-6. The first scenario is the worst, and working sprinklers never make it worse.
-7. A survey that makes no sense is refused, and never turned into a low estimate.
-8. Every mistake in a survey comes back as a refusal that says where it is.
-9. Leaving a figure out of a survey never lowers its estimate unnoticed.
-10. A survey that's accepted keeps its whole answer, from the same calling code, and takes about as long
-    or less, unless the owner asks for it to be refused.
-11. Adding a supplier to a link, raising a share or shortening a lead time never raises a fire's loss.
-12. Departments never wait for each other in a circle.
-13. Every amount within the limit on a site's worth is exact, and a call's time doesn't grow with the
-    number of days.
-14. Marking a wall as leaking, or raising its percent, never lowers any fire's loss.
-15. Smoke only spoils the contents of unburned areas. It stops no department, takes no days off a
-    stock, and goes no further.
-16. A survey with no leak takes about as long as if smoke weren't followed at all, and one with
-    leaks takes up to three times as long. README.md gives the exceptions.
-17. With floors recorded as README.md says, a slab's price is the loss that comes of changing that one
-    rating and estimating again.
-18. Time grows with about the square of a site's size, however many floors it has. README.md gives the
-    exceptions.
+   more, by README.md's four rules. Departments never wait for each other in a circle.
+6. Smoke only spoils the contents of unburned areas. It stops no department, takes no days off a
+   stock, and goes no further.
+7. With floors recorded as README.md says, a slab's price is the loss that comes of changing that one
+   rating and estimating again.
+8. Every amount within the limit on a site's worth is exact.
+9. A mistake in a survey comes back as a refusal that says where it is, and never as a low estimate.
+   Leaving out a figure that could lower the estimate is such a mistake. README.md gives the slips that
+   can't be noticed.
+10. Time grows with about the square of a site's size, however many floors it has, and not with the
+    number of days. Smoke adds almost none if no wall leaks, and leaks take up to three times as long.
+    README.md gives the exceptions.
 
 ## Other rules
 - Stock takes its days off the start of a link's shortage, and a department's own stoppage and a
@@ -56,8 +46,9 @@
 - A part is refused if it leaves out `building_value`, `rebuild_days`, the `value` of its contents or
   `daily_value`. A 0 that's written is accepted.
 - An area is refused if a corner's x or y is left out, so the origin is written `{0, 0}`, and not `{}`.
-- A figure that's only added to hasn't been given, so `daily_value += share` with no `daily_value = 0`
-  before it is refused as negative.
+- A figure that's only added to hasn't been given. It starts at -987,654,321,987,654, so
+  `daily_value += share` with no `daily_value = 0` before it is refused as negative, unless the sum
+  that's added reaches 987,654,321,987,654.
 - A link is refused if a supplier in its list leaves out its share or lead time, or has a share outside
   1 to 100. It's also refused if its regular shares total less than 100, if it lists a supplier twice,
   or if its customer is one of several suppliers. A customer may be its link's only supplier, which
@@ -77,8 +68,9 @@
 - A wall is refused if one side is empty, or if an area is on both sides.
 - A site is refused if it has no areas, or if all its property, plus all its production for the
   longest rebuild, wouldn't fit in a signed 64-bit number.
-- A department may have no areas, as a sister plant or an outside firm would. Only its links can then
-  cut its output, so it's refused if it has a daily value above 0 and is the customer of no link.
+- A department may have no areas, as a sister plant or an outside firm would. It's refused if it has a
+  daily value above 0 and is the customer of no link. One that's any link's customer needs no areas,
+  even if no fire can cost it anything.
 - Burned areas are rebuilt at the same time, and lost production is never made up later.
 - If a department's own damage lasts as long as any shortage of supply, its own damage is the cause.
 - Of two scenarios with equal losses, the one with the earlier area comes first.
