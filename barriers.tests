@@ -1,6 +1,7 @@
 import ./fireloss { Scenario, estimate }
 import ./model { Model, Sketch }
-import ./samples { shed, site_of, wall }
+import ./samples { leaking_wall, shed, site_of, wall }
+import ./survey { Contents }
 
 fn worst(site: Site) -> Scenario { estimate(site).sprinklers_failed[0] }
 
@@ -29,6 +30,35 @@ test "only the weak sections of a boundary are listed" {
   sections = [wall([0], [1], 240), wall([0], [1], none)]
   found = worst(site_of([shed(0), shed(10_000)], sections)).breached
   expect found.walls == [WallFinding { wall: 1, needed_minutes: 120, loss_if_changed: 100 }]
+}
+
+test "where two sections of a boundary fail, both are listed and neither repair saves anything" {
+  sections = [wall([0], [1], 60), wall([0], [1], none)]
+  var site = site_of([shed(0, value: 100), shed(10_000, value: 200)], sections)
+  for edit area in site.areas { area.has_sprinklers = true }
+
+  found = estimate(site)
+  (working, failed) = (found.sprinklers_working[0], found.sprinklers_failed[0])
+  expect working.loss.total == 300 and failed.loss.total == 300
+  expect working.breached.walls
+    == [WallFinding { wall: 1, needed_minutes: 60, loss_if_changed: 200 }]
+  expect failed.breached.walls == [
+    WallFinding { wall: 0, needed_minutes: 120, loss_if_changed: 300 },
+    WallFinding { wall: 1, needed_minutes: 120, loss_if_changed: 300 },
+  ]
+}
+
+test "a gap's repair is priced with the smoke that would still get past it" {
+  sheds = List.filled_by(5, at => shed(at * 20_000, value: 100 * (at + 1)))
+  var site = site_of(sheds, [leaking_wall([0], [4], 240, 50)])
+  site.hazards[0].unsprinklered.gap_mm = 15_000
+  for edit area in site.areas { area.contents = [Contents { name: "goods", value: 100 }] }
+
+  fire = worst(site)
+  expect fire.areas.size == 5 and fire.loss.total == 2_000
+  expect fire.breached.walls == [] and fire.holding.walls == []
+  expect fire.breached.gaps.map(gap => (gap.first, gap.loss_if_changed))
+    == [(2, 1_150), (3, 1_450), (1, 1_550), (0, 1_850)]
 }
 
 test "the walls that hold are listed, with the one that saves most first" {

@@ -74,6 +74,57 @@ static void two_floors_burn_between_two_sound_slabs() {
   EXPECT((prices(fire.holding) == Prices{{0, 3'000}, {2, 3'000}}));
 }
 
+static void a_slab_only_needs_the_rating_of_the_floors_beside_it() {
+  Stack stack = stack_of({120, 60});
+  stack.site.hazards.push_back({"heavy", {20'000, 240}, {10'000, 120}});
+  stack.site.areas[2].hazard = 1;
+  const Scenario fire = stack.estimate().sprinklers_failed[0];
+  EXPECT((fire.areas == std::vector<Position>{1, 2}) && fire.loss.total == 2'000);
+  EXPECT((prices(fire.breached) == Prices{{1, 1'000}}) && fire.breached.walls[0].needed_minutes == 240);
+  EXPECT((prices(fire.holding) == Prices{{0, 3'000}}) && fire.holding.walls[0].needed_minutes == 120);
+}
+
+enum DoubleWall { west, space, east };
+
+// Two halls, and the space inside the double wall between them.
+static Stack double_wall(std::int64_t west_minutes, std::int64_t east_minutes) {
+  const auto strip = [](std::int64_t left, std::int64_t right) {
+    return std::vector<Point>{{left, 0}, {right, 0}, {right, 20'000}, {left, 20'000}};
+  };
+
+  Stack row = stack_of({west_minutes, east_minutes});
+  row.site.areas = {{"west hall", strip(0, 20'000), 0, true, 900, {{"goods", 100}}, 10},
+                    {"space", strip(20'000, 20'300), 0, true, 0, {}, 10},
+                    {"east hall", strip(20'300, 40'300), 0, true, 1'800, {{"goods", 200}}, 10}};
+  return row;
+}
+
+static void either_half_of_a_double_wall_can_hold_a_fire() {
+  const Estimate one_weak = double_wall(240, 30).estimate(), both_weak = double_wall(30, 30).estimate();
+  for (const auto &fires : {one_weak.sprinklers_working, one_weak.sprinklers_failed}) {
+    EXPECT((fires[0].areas == std::vector<Position>{space, east}) && fires[0].loss.total == 2'000);
+    EXPECT(fires[1].areas == std::vector<Position>{west} && fires[1].loss.total == 1'000);
+  }
+
+  for (const auto &fires : {both_weak.sprinklers_working, both_weak.sprinklers_failed}) {
+    EXPECT(fires.size() == 1 && fires[0].loss.total == 3'000);
+    EXPECT((prices(fires[0].breached) == Prices{{0, 2'000}, {1, 2'000}}));
+  }
+}
+
+static void smoke_only_passes_one_half_of_a_double_wall() {
+  Stack row = double_wall(240, 240);
+  for (Wall &half : row.site.walls) half.leak = Leak{25};
+  const auto fires = row.estimate().sprinklers_failed;
+  EXPECT(fire_in(fires, east).loss.total == 2'000 && fire_in(fires, west).loss.total == 1'000);
+  EXPECT(fire_in(fires, space).loss.total == 75);
+  for (const Position hall : {west, east}) {
+    const std::vector<PropertyLoss> items = fire_in(fires, hall).loss.property;
+    const PropertyLoss &smoked = items[hall == west ? 1 : 0];
+    EXPECT(items.size() == 2 && smoked.area == space && smoked.building == 0 && smoked.contents == 0);
+  }
+}
+
 // Up to 9 floors of up to 3 touching rooms. Half of the stacks lie on their sides, as rows of narrow
 // units. Some floors are worth nothing, as the space inside a double wall is.
 static Stack random_stack(std::mt19937 &random) {
@@ -192,5 +243,8 @@ int main() {
   a_fire_is_only_held_by_the_slabs_beside_it();
   smoke_does_not_pass_a_sealed_slab();
   two_floors_burn_between_two_sound_slabs();
+  a_slab_only_needs_the_rating_of_the_floors_beside_it();
+  either_half_of_a_double_wall_can_hold_a_fire();
+  smoke_only_passes_one_half_of_a_double_wall();
   a_shaft_lets_a_fire_skip_a_floor();
 }

@@ -333,6 +333,15 @@ static void a_table_in_meters_or_hours_is_refused() {
   EXPECT(has_worst_losses(mill_with_table({1'000, 10}, {1'000, 10}), 880, 880));
 }
 
+static void a_hazard_is_checked_even_if_no_area_has_it() {
+  Site site = mill_with_table({1'500, 120}, {1'000, 60});
+  EXPECT(has_worst_losses(site, 880, 880));
+
+  site = mill_and_store();
+  site.hazards.push_back({"unused", {20, 240}, {10, 120}});
+  EXPECT(is_refused(site, "hazard 1") && error_from<Refusal>(site).fault == fireloss_Fault_wrong_unit);
+}
+
 static void a_wall_or_the_margin_may_have_a_small_figure() {
   Site site = mill_and_store();
   site.walls = {{"screen", {0}, {1}, 2}};
@@ -361,10 +370,33 @@ static void an_outside_supplier_or_customer_needs_no_areas() {
   EXPECT(has_worst_losses(site, 1'150, 1'450));
 }
 
+static void a_customer_needs_no_areas_even_if_no_fire_can_cost_it_anything() {
+  Site supplies_itself = mill_and_store();
+  supplies_itself.departments.push_back({"sales", {}, 3});
+  supplies_itself.links = {{1, 1}};
+
+  Site buys_outside = supplies_itself;
+  buys_outside.departments.push_back({"firm", {}, 0});
+  buys_outside.links = {{2, 1}};
+
+  for (const Site &site : {supplies_itself, buys_outside}) {
+    EXPECT(has_worst_losses(site, 880, 1'180));
+
+    const Estimate found = estimate(site);
+    for (const auto &fires : {found.sprinklers_working, found.sprinklers_failed}) {
+      for (const Scenario &fire : fires) {
+        for (const ProductionLoss &item : fire.loss.production) EXPECT(item.department != 1);
+      }
+    }
+  }
+}
+
 // Callers may treat figures as plain integers, and use the C names and the faults' numbers.
 static void calling_code_keeps_its_meaning() {
   static_assert(fireloss_Fault_no_areas == 0 && fireloss_Fault_unknown_department == 10);
   static_assert(fireloss_Fault_figure_left_out == 14 && fireloss_Fault_share_out_of_range == 18);
+  static_assert(fireloss_Fault_leak_out_of_range == 19 && fireloss_Fault_wrong_unit == 20);
+  static_assert(fireloss_Fault_no_fire_reaches == 21);
 
   Site site = mill_and_store();
   std::int64_t &days = site.areas[0].rebuild_days;
@@ -436,9 +468,11 @@ int main() {
   a_coordinate_that_is_left_out_is_refused();
   a_figure_that_is_written_as_0_is_accepted();
   a_table_in_meters_or_hours_is_refused();
+  a_hazard_is_checked_even_if_no_area_has_it();
   a_wall_or_the_margin_may_have_a_small_figure();
   a_department_whose_areas_are_forgotten_is_refused();
   an_outside_supplier_or_customer_needs_no_areas();
+  a_customer_needs_no_areas_even_if_no_fire_can_cost_it_anything();
   calling_code_keeps_its_meaning();
   an_item_is_still_built_from_four_values_and_taken_apart_into_them();
   a_wall_is_still_built_from_four_values_and_taken_apart_into_them();
