@@ -2,11 +2,12 @@
 
 import graph
 import ./blocks { Block }
-import ./groups
-import ./losses { Loss, SiteIndex }
+import ./boundaries { Boundary }
+import ./fires { Fires }
+import ./losses { SiteIndex }
 import ./repairs { Passage, Repair }
-import ./spread { Neighbors, Sprinklers }
-import ./survey { Millimeters, Minutes, Money, Separation, Site }
+import ./spread { Neighbors }
+import ./survey { Millimeters, Minutes, Money, Site }
 
 pub data GapFinding {
   first: Size,
@@ -44,62 +45,31 @@ pub spec fn Findings.has_highest_loss_first(self) -> Bool {
     }
 }
 
-// All that stands between two neighbors.
-pub type Boundary { pair: Neighbors, needed: Separation, walls: [Size], is_crossed: Bool }
+// For each fire, the gaps and walls that it passes through, each with the worst loss that would be
+// left among its areas if that one were made safe.
+pub fn find_breached(fires: Fires, crossed: [read Boundary]) -> List<Findings> {
+  claim result.size == fires.count(), every found in result { found.has_lowest_loss_first() }
 
-pub fn find_boundaries(
-  site: Site,
-  pairs: [Neighbors],
-  between: [List<Size>],
-  sprinklers: Sprinklers,
-) -> List<Boundary> {
-  proved require spread.are_between_each(between, site.walls, pairs)
-
-  List.filled_by(pairs.size, at => {
-    pair = pairs[at]
-    walls = between[at][..]
-    needed = spread.needed_between(site, pair, sprinklers)
-    Boundary { pair, needed, walls, is_crossed: spread.fire_crosses(site, walls, pair, sprinklers) }
-  })
+  var crossed_by = List.filled(fires.count(), List<read Boundary>())
+  for boundary in crossed { crossed_by[fires.beside(boundary)[0]].push(boundary) }
+  List.filled_by(fires.count(), fire => breached_by(fires, fire, crossed_by[fire]))
 }
 
-// For each of the fires, the boundaries that it crosses.
-pub fn group_crossed(
-  site: Site,
-  boundaries: [Boundary],
-  fires: [List<Size>],
-) -> List<List<Boundary>> {
-  fire_of = groups.positions_in(fires, site.areas.size)
-  var crossed = fires.map(_ => List<Boundary>())
-  for boundary in boundaries {
-    if boundary.is_crossed { crossed[fire_of[boundary.pair.first]].push(boundary) }
-  }
-
-  crossed
-}
-
-// The gaps and walls that the fire in these areas passes through, each with the worst loss that
-// would be left among the areas if it were made safe. `whole_loss` is the fire's as it is.
-pub fn find_breached(
-  site: Site,
-  index: SiteIndex,
-  crossed: [Boundary],
-  areas: [Size],
-  whole_loss: Money,
-) -> Findings {
-  proved require site.is_consistent(), index.is_for(site)
+fn breached_by(fires: Fires, fire: Size, crossed: [read Boundary]) -> Findings {
   claim result.has_lowest_loss_first()
 
-  prices = repairs.price(site, index, areas, crossed.map(boundary => boundary.passage(site)))
+  passages = crossed.map(boundary => passage(fires, boundary))
+  prices = repairs.price(fires.site, fires.index, fires.areas[fire], passages)
+  whole_loss = fires.lost[fire].total
   var gaps = List<GapFinding>(), needs = Map<Size, Minutes>()
   for boundary in crossed {
     if boundary.walls.is_empty() {
-      gaps.push(boundary.gap_finding(prices.get(boundary.gap_repair()) else whole_loss))
+      gaps.push(gap_finding(fires, boundary, prices.get(gap_repair(boundary)) else whole_loss))
     }
 
     for wall in boundary.walls {
-      if not boundary.is_held_by(site, wall) {
-        note_need(edit needs, wall, boundary.needed.wall_minutes)
+      if fires.is_too_weak(wall, boundary) {
+        note_need(edit needs, wall, fires.needed_at(boundary).wall_minutes)
       }
     }
   }
@@ -115,37 +85,34 @@ pub fn find_breached(
   Findings { gaps, walls }
 }
 
-// For each of the fires, the gaps and walls that keep it from the others, each with what the fire
-// would cost without it. A failure is priced once for all of the fires that it would join.
-// `lost` has each fire's loss as it is.
-pub fn find_holding(
-  site: Site,
-  index: SiteIndex,
-  boundaries: [Boundary],
-  fires: [List<Size>],
-  lost: [Loss],
-) -> List<Findings> {
-  proved require site.is_consistent(), index.is_for(site)
-  claim result.size == fires.size, every found in result { found.has_highest_loss_first() }
+// For each fire, the gaps and walls that keep it from the others, each with what the fire would
+// cost without it. A failure is priced once for all of the fires that it would join.
+pub fn find_holding(fires: Fires, boundaries: [Boundary]) -> List<Findings> {
+  claim result.size == fires.count(), every found in result { found.has_highest_loss_first() }
 
-  fire_of = groups.positions_in(fires, site.areas.size)
-  var holding = fires.map(_ => Findings { gaps: [], walls: [] })
+  site = fires.site
+  index = fires.index
+  var holding = List.filled(fires.count(), Findings { gaps: [], walls: [] })
   var duties = Map<Size, List<Duty>>()
-  alone = List.filled_by(fires.size, at => Block.of(index, fires[at], lost[at].property))
+  alone =
+    List.filled_by(fires.count(), at => Block.of(index, fires.areas[at], fires.lost[at].property))
   var prices = JointPrices { fires: alone, known: Map() }
   for boundary in boundaries {
-    (a, b) = (fire_of[boundary.pair.first], fire_of[boundary.pair.second])
+    [a, b] = fires.beside(boundary)
     if a == b { continue }
 
-    if boundary.spare_mm() < 0 {
-      duty = Duty { fires: [a, b], minutes: boundary.needed.wall_minutes }
+    needed = fires.needed_at(boundary)
+    spare_mm = boundary.pair.gap_mm - needed.gap_mm
+    if spare_mm < 0 {
+      duty = Duty { fires: [a, b], minutes: needed.wall_minutes }
       for wall in boundary.walls {
         // A slab has the same duty at room after room.
         edit its_duties = duties.get_or_insert(wall, [])
         if its_duties.last() != duty { its_duties.push(duty) }
       }
-    } else if boundary.spare_mm() < site.gap_margin_mm and not boundary.is_walled_off(site) {
-      gap = boundary.gap_finding(prices.of(site, index, [a, b]))
+    } else if spare_mm < site.gap_margin_mm
+        and not spread.is_walled_off(site.walls, boundary.walls, needed.wall_minutes) {
+      gap = gap_finding(fires, boundary, prices.of(site, index, [a, b]))
       for fire in [a, b] { holding[fire].gaps.push(gap) }
     }
   }
@@ -214,33 +181,22 @@ fn note_need(edit needs: Map<Size, Minutes>, key: Size, minutes: Minutes) {
   highest = max(highest, minutes)
 }
 
-// How much wider the gap is than it has to be. This is negative if it's too narrow.
-fn Boundary.spare_mm(self) -> Int { @pair.gap_mm - @needed.gap_mm }
-
-fn Boundary.is_walled_off(self, site: Site) -> Bool {
-  spread.is_walled_off(site.walls, @walls, @needed.wall_minutes)
-}
-
-fn Boundary.is_held_by(self, site: Site, wall: Size) -> Bool {
-  spread.withstands(site.walls[wall], @needed.wall_minutes)
-}
-
 // Where two of its walls fail, no one repair closes a boundary.
-fn Boundary.passage(self, site: Site) -> Passage {
-  repair: Repair? = if @walls.is_empty() {
-    @gap_repair()
-  } else if @walls.filter(wall => not @is_held_by(site, wall)) is [wall] {
+fn passage(fires: Fires, boundary: Boundary) -> Passage {
+  repair: Repair? = if boundary.walls.is_empty() {
+    gap_repair(boundary)
+  } else if boundary.walls.filter(wall => fires.is_too_weak(wall, boundary)) is [wall] {
     :wall(wall)
   } else {
     none
   }
 
-  Passage { first: @pair.first, second: @pair.second, repair }
+  Passage { first: boundary.pair.first, second: boundary.pair.second, repair }
 }
 
-fn Boundary.gap_repair(self) -> Repair { :gap(@pair.first, @pair.second) }
+fn gap_repair(boundary: Boundary) -> Repair { :gap(boundary.pair.first, boundary.pair.second) }
 
-fn Boundary.gap_finding(self, loss_if_changed: Money) -> GapFinding {
-  Neighbors { first, second, gap_mm } = @pair
-  GapFinding { first, second, gap_mm, safe_mm: @needed.gap_mm, loss_if_changed }
+fn gap_finding(fires: Fires, boundary: Boundary, loss_if_changed: Money) -> GapFinding {
+  Neighbors { first, second, gap_mm } = boundary.pair
+  GapFinding { first, second, gap_mm, safe_mm: fires.needed_at(boundary).gap_mm, loss_if_changed }
 }

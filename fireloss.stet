@@ -1,7 +1,9 @@
 // Estimates the largest loss that one fire could cause at a site.
 
 import ./barriers { Findings }
+import ./boundaries { Boundary }
 import ./checks { Refusal }
+import ./fires { Fires }
 import ./groups
 import ./intake
 import ./losses { Loss, SiteIndex }
@@ -59,11 +61,11 @@ pub fn estimate(site: Site) -> Estimate fails Refusal {
 
   checks.check(site)
   pairs = spread.find_neighbors(site.areas, site.hazards, site.gap_margin_mm)
-  between = spread.find_walls_between(site, pairs)
+  all = boundaries.find_boundaries(site, pairs)
   index = SiteIndex.of(site)
   Estimate {
-    sprinklers_working: rank_scenarios(site, index, pairs, between, :working),
-    sprinklers_failed: rank_scenarios(site, index, pairs, between, :failed),
+    sprinklers_working: rank_scenarios(site, index, all, :working),
+    sprinklers_failed: rank_scenarios(site, index, all, :failed),
   }
 }
 
@@ -105,25 +107,28 @@ pub spec fn is_scenario(site: Site, crossings: [Neighbors], scenario: Scenario) 
 fn rank_scenarios(
   site: Site,
   index: SiteIndex,
-  pairs: [Neighbors],
-  between: [List<Size>],
+  all: [Boundary],
   sprinklers: Sprinklers,
 ) -> List<Scenario> {
+  spec pairs = all.map(boundary => boundary.pair)
   proved require site.is_consistent(), site.areas.size > 0, spread.are_among(pairs, site.areas.size)
-  proved require index.is_for(site), spread.are_between_each(between, site.walls, pairs)
+  proved require index.is_for(site), every boundary in all { boundary.is_for(site.walls) }
   claim are_ranked(site, spread.crossings_among(site, pairs, sprinklers), result)
 
-  crossings = spread.find_crossings(site, pairs, between, sprinklers)
-  boundaries = barriers.find_boundaries(site, pairs, between, sprinklers)
-  fires = groups.group_areas(site.areas.size, crossings)
-  lost = fires.map(areas => losses.assess(site, index, areas))
-  holding = barriers.find_holding(site, index, boundaries, fires, lost)
-  crossed = barriers.group_crossed(site, boundaries, fires)
+  crossed = spread.find_crossed(site, all, sprinklers)
+  burned = groups.group_areas(site.areas.size, crossed.map(boundary => boundary.pair))
+  lost = burned.map(areas => losses.assess(site, index, areas))
+  fires = Fires.of(site, index, sprinklers, burned, lost)
+  breached = barriers.find_breached(fires, crossed)
+  holding = barriers.find_holding(fires, all)
   var scenarios = List<Scenario>()
   for at, loss in take lost {
-    areas = fires[at]
-    breached = barriers.find_breached(site, index, crossed[at], areas, loss.total)
-    scenarios.push(Scenario { areas, loss, breached, holding: holding[at] })
+    scenarios.push(Scenario {
+      areas: burned[at],
+      loss,
+      breached: breached[at],
+      holding: holding[at],
+    })
   }
 
   scenarios.sort_by(scenario => (-scenario.loss.total, scenario.areas[0]))

@@ -53,16 +53,6 @@ pub fn group_areas(area_count: Size, crossings: [Neighbors]) -> List<List<Size>>
   areas.group_by(area => leaders[area]).values()
 }
 
-// For each area that's in one of the groups, the position of that group.
-pub fn positions_in(groups: [List<Size>], area_count: Size) -> List<Size> {
-  var positions: List<Size> = List.filled(area_count, 0)
-  for at, group in groups {
-    for area in group { positions[area] = at }
-  }
-
-  positions
-}
-
 // Gives each area a number that it shares with just the areas in its group.
 fn find_leaders(area_count: Size, crossings: [Neighbors]) -> List<Size> {
   proved require spread.are_among(crossings, area_count)

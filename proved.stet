@@ -1,5 +1,6 @@
 // The rules that are about whole estimates, or that compare two of them.
 
+import ./boundaries
 import ./fireloss { Estimate, Scenario, are_ranked, estimate }
 import ./geometry
 import ./groups
@@ -183,7 +184,7 @@ pub proof fn touching_areas_need_a_rated_wall(
     geometry.are_nearer(site.areas[a].outline, site.areas[b].outline, 1)
   require every wall in site.walls {
     wall.rating_minutes is none
-      or not spread.separates(wall, Neighbors { first: a, second: b, gap_mm: 0 })
+      or not boundaries.separates(wall, Neighbors { first: a, second: b, gap_mm: 0 })
   }
 
   claim if estimate(site) returns found { burn_together(scenarios_of(found, sprinklers), a, b) }

@@ -1,6 +1,6 @@
 // Decides where a fire can pass from one area to another.
 
-import ./faces { Face, FaceIndex }
+import ./boundaries { Boundary, separates }
 import ./geometry { Bounds }
 import ./survey { Area, Hazard, Millimeters, Minutes, Separation, Site, Wall }
 
@@ -79,22 +79,22 @@ pub spec fn are_among(pairs: [Neighbors], area_count: Int) -> Bool {
   every pair in pairs { pair.first < area_count and pair.second < area_count }
 }
 
-// The neighbors that a fire can pass between. `between` has the walls between each pair.
-pub fn find_crossings(
+// The boundaries that a fire can pass.
+pub fn find_crossed(
   site: Site,
-  pairs: [Neighbors],
-  between: [List<Size>],
+  boundaries: [Boundary],
   sprinklers: Sprinklers,
-) -> List<Neighbors> {
-  proved require are_between_each(between, site.walls, pairs)
-  claim result == crossings_among(site, pairs, sprinklers)
+) -> List<read Boundary> {
+  proved require every boundary in boundaries { boundary.is_for(site.walls) }
+  claim result.map(boundary => boundary.pair)
+    == crossings_among(site, boundaries.map(boundary => boundary.pair), sprinklers)
 
-  var crossings = List<Neighbors>()
-  for at, pair in pairs {
-    if fire_crosses(site, between[at], pair, sprinklers) { crossings.push(pair) }
+  var crossed = List<read Boundary>()
+  for boundary in boundaries {
+    if fire_crosses(site, boundary, sprinklers) { crossed.push(boundary) }
   }
 
-  crossings
+  crossed
 }
 
 pub spec fn crossings_among(site: Site, pairs: [Neighbors], sprinklers: Sprinklers) -> [Neighbors] {
@@ -199,13 +199,13 @@ spec fn table_entry(site: Site, at: Size, sprinklers: Sprinklers) -> Separation?
   }
 }
 
-// `between` has the positions of the walls between the two areas.
-pub fn fire_crosses(site: Site, between: [Size], pair: Neighbors, sprinklers: Sprinklers) -> Bool {
-  proved require are_between(between, site.walls, pair)
-  claim result == is_crossing(site, pair, sprinklers)
+fn fire_crosses(site: Site, boundary: Boundary, sprinklers: Sprinklers) -> Bool {
+  proved require boundary.is_for(site.walls)
+  claim result == is_crossing(site, boundary.pair, sprinklers)
 
-  needed = needed_between(site, pair, sprinklers)
-  pair.gap_mm < needed.gap_mm and not is_walled_off(site.walls, between, needed.wall_minutes)
+  needed = needed_between(site, boundary.pair, sprinklers)
+  boundary.pair.gap_mm < needed.gap_mm
+    and not is_walled_off(site.walls, boundary.walls, needed.wall_minutes)
 }
 
 // A fire could start on either side, so the more demanding area decides.
@@ -229,97 +229,6 @@ pub fn is_walled_off(walls: [Wall], between: [Size], minutes: Minutes) -> Bool {
   }
 
   not between.is_empty() and between.all(at => withstands(walls[at], minutes))
-}
-
-// For each pair, the positions of the walls between its two areas.
-pub fn find_walls_between(site: Site, pairs: [Neighbors]) -> List<List<Size>> {
-  claim are_between_each(result, site.walls, pairs)
-
-  index = FaceIndex.of(site.walls)
-  var between = List<List<Size>>()
-  while between.size < pairs.size {
-    rest = pairs[between.size..]
-    area = rest[0].first
-    count = rest.find_where(pair => pair.first != area) else rest.size
-    between.append(find_walls_around(site, index, area, rest[..count]))
-  }
-
-  between
-}
-
-// The same, for pairs that all begin with one area. In a tall building it may have as many walls as
-// it has neighbors, so its walls are read once for all of them.
-fn find_walls_around(
-  site: Site,
-  index: FaceIndex,
-  area: Size,
-  pairs: [Neighbors],
-) -> List<List<Size>> {
-  proved require index.is_for(site.walls), every pair in pairs { pair.first == area }
-  claim are_between_each(result, site.walls, pairs)
-
-  var toward: List<List<Size>?> = List.filled(site.areas.size, none)
-  for pair in pairs { toward[pair.second] = [] }
-  faces = index.faces_of(area)
-  for next, face in faces {
-    invariant every far, wanted in toward {
-      if wanted is some(found) {
-        every wall: Size {
-          found.has(wall)
-            == any done in faces[..next] { done.wall == wall and done.has_beyond(site.walls, far) }
-        }
-      }
-    }
-
-    note_wall(edit toward, face.wall, face.areas_beyond(site.walls))
-  }
-
-  prove every at in 0..site.walls.size {
-    faces.has(Face { wall: at, is_one_side: true }) == site.walls[at].one_side.has(area)
-      and faces.has(Face { wall: at, is_one_side: false }) == site.walls[at].other_side.has(area)
-  }
-
-  pairs.map(pair => toward[pair.second] else panic("each pair has a list"))
-}
-
-// Adds the wall, once, for each of these areas that has a list.
-fn note_wall(edit toward: [List<Size>?], wall: Size, areas: [Size]) {
-  claim toward.size == (old toward).size
-  claim every far, wanted in toward {
-    (wanted is none) == ((old toward)[far] is none)
-      and if wanted is some(found) and (old toward)[far] is some(before) {
-        every at: Size {
-          found.has(at) == (before.has(at) or (at == wall and areas.has(far)))
-        }
-      }
-  }
-
-  for far in areas {
-    if edit toward[far] is some(found) and found.last() != wall { found.push(wall) }
-  }
-}
-
-pub spec fn are_between_each(between: [List<Size>], walls: [Wall], pairs: [Neighbors]) -> Bool {
-  between.size == pairs.size and every at, pair in pairs { are_between(between[at], walls, pair) }
-}
-
-// These are the positions of just the walls that stand between the two areas.
-pub spec fn are_between(between: [Size], walls: [Wall], pair: Neighbors) -> Bool {
-  (every at in between { at < walls.size and separates(walls[at], pair) })
-    and every at, wall in walls {
-      if separates(wall, pair) { between.has(at) }
-    }
-}
-
-pub fn separates(wall: Wall, pair: Neighbors) -> Bool {
-  claim result == any a in wall.one_side {
-    any b in wall.other_side {
-      (a == pair.first and b == pair.second) or (b == pair.first and a == pair.second)
-    }
-  }
-
-  (wall.one_side.has(pair.first) and wall.other_side.has(pair.second))
-    or (wall.one_side.has(pair.second) and wall.other_side.has(pair.first))
 }
 
 pub fn withstands(wall: Wall, minutes: Minutes) -> Bool {

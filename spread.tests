@@ -2,7 +2,8 @@ import ./samples { shed, site_of, wall }
 
 fn crossings_on(site: Site, sprinklers: Sprinklers = :failed) -> List<Neighbors> {
   pairs = find_neighbors(site.areas, site.hazards, site.gap_margin_mm)
-  find_crossings(site, pairs, find_walls_between(site, pairs), sprinklers)
+  all = boundaries.find_boundaries(site, pairs)
+  find_crossed(site, all, sprinklers).map(boundary => boundary.pair)
 }
 
 fn spreads(site: Site, sprinklers: Sprinklers = :failed) -> Bool {
@@ -59,10 +60,4 @@ test "a wall only protects the areas that it names" {
 
   half = crossings_on(site_of(square, [wall([0], [2], 120)]))
   expect half.size == 5
-}
-
-test "a wall is between two areas once, however often it names them" {
-  walls = [wall([0, 0], [1, 2, 1], 60), wall([2], [1], 60), wall([2, 2], [0], 60)]
-  site = site_of([shed(0), shed(0), shed(0)], walls)
-  expect find_walls_between(site, find_neighbors(site.areas, site.hazards, 0)) == [[0], [0, 2], [1]]
 }
