@@ -5,7 +5,7 @@ import ./blocks { Block }
 import ./boundaries { Boundary }
 import ./fires { Fires }
 import ./losses { SiteIndex }
-import ./repairs { Passage, Repair }
+import ./repairs { RepairPrices }
 import ./spread { Neighbors }
 import ./survey { Millimeters, Minutes, Money, Site }
 
@@ -58,15 +58,33 @@ pub fn find_breached(fires: Fires, crossed: [read Boundary]) -> List<Findings> {
 fn breached_by(fires: Fires, fire: Size, crossed: [read Boundary]) -> Findings {
   claim result.has_lowest_loss_first()
 
-  passages = crossed.map(boundary => passage(fires, boundary))
-  prices = repairs.price(fires.site, fires.index, fires.areas[fire], passages)
-  whole_loss = fires.lost[fire].total
-  var gaps = List<GapFinding>(), needs = Map<Size, Minutes>()
-  for boundary in crossed {
-    if boundary.walls.is_empty() {
-      gaps.push(gap_finding(fires, boundary, prices.get(gap_repair(boundary)) else whole_loss))
-    }
+  prices = RepairPrices.of(fires, fire, crossed)
+  var gaps = breached_gaps(fires, crossed, prices), walls = breached_walls(fires, crossed, prices)
+  gaps.sort_by(gap => gap.loss_if_changed)
+  walls.sort_by(wall => (wall.loss_if_changed, wall.wall))
+  Findings { gaps, walls }
+}
 
+// Where a fire passes through a wall, the wall is listed and not the gap.
+fn breached_gaps(fires: Fires, crossed: [read Boundary], prices: RepairPrices) -> List<GapFinding> {
+  var gaps = List<GapFinding>()
+  for boundary in crossed {
+    if not boundary.walls.is_empty() { continue }
+
+    loss_if_changed = prices.loss_after(:gap(boundary.pair.first, boundary.pair.second))
+    gaps.push(gap_finding(fires, boundary, loss_if_changed))
+  }
+
+  gaps
+}
+
+fn breached_walls(
+  fires: Fires,
+  crossed: [read Boundary],
+  prices: RepairPrices,
+) -> List<WallFinding> {
+  var needs = Map<Size, Minutes>()
+  for boundary in crossed {
     for wall in boundary.walls {
       if fires.is_too_weak(wall, boundary) {
         note_need(edit needs, wall, fires.needed_at(boundary).wall_minutes)
@@ -74,15 +92,9 @@ fn breached_by(fires: Fires, fire: Size, crossed: [read Boundary]) -> Findings {
     }
   }
 
-  var walls = List<WallFinding>()
-  for wall, needed_minutes in needs {
-    loss_if_changed = prices.get(:wall(wall)) else whole_loss
-    walls.push(WallFinding { wall, needed_minutes, loss_if_changed })
-  }
-
-  gaps.sort_by(gap => gap.loss_if_changed)
-  walls.sort_by(wall => (wall.loss_if_changed, wall.wall))
-  Findings { gaps, walls }
+  needs.map((wall, needed_minutes) => {
+    WallFinding { wall, needed_minutes, loss_if_changed: prices.loss_after(:wall(wall)) }
+  })
 }
 
 // For each fire, the gaps and walls that keep it from the others, each with what the fire would
@@ -180,21 +192,6 @@ fn note_need(edit needs: Map<Size, Minutes>, key: Size, minutes: Minutes) {
   edit highest = needs.get_or_insert(key, 0)
   highest = max(highest, minutes)
 }
-
-// Where two of its walls fail, no one repair closes a boundary.
-fn passage(fires: Fires, boundary: Boundary) -> Passage {
-  repair: Repair? = if boundary.walls.is_empty() {
-    gap_repair(boundary)
-  } else if boundary.walls.filter(wall => fires.is_too_weak(wall, boundary)) is [wall] {
-    :wall(wall)
-  } else {
-    none
-  }
-
-  Passage { first: boundary.pair.first, second: boundary.pair.second, repair }
-}
-
-fn gap_repair(boundary: Boundary) -> Repair { :gap(boundary.pair.first, boundary.pair.second) }
 
 fn gap_finding(fires: Fires, boundary: Boundary, loss_if_changed: Money) -> GapFinding {
   Neighbors { first, second, gap_mm } = boundary.pair
