@@ -1,13 +1,12 @@
 // Finds the gaps and walls that decide the size of a fire, and prices a change to each one alone.
 
 import graph
-import ./blocks { Block }
 import ./boundaries { Boundary }
+import ./failures { FailurePrices }
 import ./fires { Fires }
-import ./losses { SiteIndex }
 import ./repairs { RepairPrices }
 import ./spread { Neighbors }
-import ./survey { Millimeters, Minutes, Money, Site }
+import ./survey { Millimeters, Minutes, Money }
 
 pub data GapFinding {
   first: Size,
@@ -25,7 +24,7 @@ pub data WallFinding {
 }
 
 // Each list begins with the one whose change would make the most difference.
-pub data Findings { gaps: List<GapFinding>, walls: List<WallFinding> }
+pub data Findings { gaps: List<GapFinding> = [], walls: List<WallFinding> = [] }
 
 pub spec fn Findings.has_lowest_loss_first(self) -> Bool {
   (every j in 0..@gaps.size {
@@ -98,93 +97,73 @@ fn breached_walls(
 }
 
 // For each fire, the gaps and walls that keep it from the others, each with what the fire would
-// cost without it. A failure is priced once for all of the fires that it would join.
+// cost without it.
 pub fn find_holding(fires: Fires, boundaries: [Boundary]) -> List<Findings> {
   claim result.size == fires.count(), every found in result { found.has_highest_loss_first() }
 
-  site = fires.site
-  index = fires.index
-  var holding = List.filled(fires.count(), Findings { gaps: [], walls: [] })
-  var duties = Map<Size, List<Duty>>()
-  alone =
-    List.filled_by(fires.count(), at => Block.of(index, fires.areas[at], fires.lost[at].property))
-  var prices = JointPrices { fires: alone, known: Map() }
-  for boundary in boundaries {
-    [a, b] = fires.beside(boundary)
-    if a == b { continue }
-
-    needed = fires.needed_at(boundary)
-    spare_mm = boundary.pair.gap_mm - needed.gap_mm
-    if spare_mm < 0 {
-      duty = Duty { fires: [a, b], minutes: needed.wall_minutes }
-      for wall in boundary.walls {
-        // A slab has the same duty at room after room.
-        edit its_duties = duties.get_or_insert(wall, [])
-        if its_duties.last() != duty { its_duties.push(duty) }
-      }
-    } else if spare_mm < site.gap_margin_mm
-        and not spread.is_walled_off(site.walls, boundary.walls, needed.wall_minutes) {
-      gap = gap_finding(fires, boundary, prices.of(site, index, [a, b]))
-      for fire in [a, b] { holding[fire].gaps.push(gap) }
-    }
-  }
-
-  for wall, its_duties in duties {
-    for fire, finding in price_failure(site, index, edit prices, wall, its_duties) {
-      holding[fire].walls.push(finding)
-    }
-  }
-
-  holding.map(with_highest_loss_first)
+  var prices = FailurePrices.of(fires)
+  gaps = holding_gaps(fires, boundaries, edit prices)
+  walls = holding_walls(fires, boundaries, edit prices)
+  List.filled_by(fires.count(), fire => with_highest_loss_first(gaps[fire], walls[fire]))
 }
 
-// What fires would cost together. Many walls may part the same two floors, so each answer is kept.
-type JointPrices { fires: List<Block>, known: Map<List<Size>, Money> }
-
-fn JointPrices.of(edit self, site: Site, index: SiteIndex, joined: [Size]) -> Money {
-  proved require site.is_consistent(), index.is_for(site)
-
-  @known.get_or_insert_by(joined.sorted(), () => blocks.total(site, index, @fires, joined))
-}
-
-// Two fires that a wall keeps apart at one boundary, and the rating that it needs there.
-data Duty { fires: [Size; 2], minutes: Minutes }
-
-// The wall's finding for each fire that it stops. It fails along its whole length, so a fire may
-// pass through it more than once.
-fn price_failure(
-  site: Site,
-  index: SiteIndex,
-  edit prices: JointPrices,
-  wall: Size,
-  duties: [Duty],
-) -> Map<Size, WallFinding> {
-  proved require site.is_consistent(), index.is_for(site)
-
-  var needs = Map<Size, Minutes>(), sets = graph.UnionFind.new()
-  for duty in duties {
-    _ = sets.union(duty.fires[0], duty.fires[1])
-    for fire in duty.fires { note_need(edit needs, fire, duty.minutes) }
-  }
-
-  var findings = Map<Size, WallFinding>()
-  for _, joined in needs.keys().group_by(fire => sets.find(fire)) {
-    loss_if_changed = prices.of(site, index, joined)
-    for fire in joined {
-      findings[fire] = WallFinding { wall, needed_minutes: needs[fire], loss_if_changed }
-    }
-  }
-
-  findings
-}
-
-fn with_highest_loss_first(found: Findings) -> Findings {
+fn with_highest_loss_first(gaps: [GapFinding], walls: [WallFinding]) -> Findings {
   claim result.has_highest_loss_first()
 
   Findings {
-    gaps: found.gaps.sorted_by(gap => -gap.loss_if_changed),
-    walls: found.walls.sorted_by(wall => (-wall.loss_if_changed, wall.wall)),
+    gaps: gaps.sorted_by(gap => -gap.loss_if_changed),
+    walls: walls.sorted_by(wall => (-wall.loss_if_changed, wall.wall)),
   }
+}
+
+// A barely safe gap isn't listed if a wall would hold the fire anyway.
+fn holding_gaps(
+  fires: Fires,
+  boundaries: [Boundary],
+  edit prices: FailurePrices,
+) -> List<List<GapFinding>> {
+  var by_fire = List.filled(fires.count(), List<GapFinding>())
+  for boundary in boundaries {
+    if not fires.are_parted_at(boundary) { continue }
+
+    is_barely_safe = 0 <= fires.spare_mm(boundary) < fires.site.gap_margin_mm
+    if is_barely_safe and not fires.is_walled_off(boundary) {
+      joined = fires.beside(boundary)
+      gap = gap_finding(fires, boundary, prices.loss_from(fires, joined))
+      for fire in joined { by_fire[fire].push(gap) }
+    }
+  }
+
+  by_fire
+}
+
+// A wall fails along its whole length, so a fire may pass through it more than once.
+fn holding_walls(
+  fires: Fires,
+  boundaries: [Boundary],
+  edit prices: FailurePrices,
+) -> List<List<WallFinding>> {
+  var by_fire = List.filled(fires.count(), List<WallFinding>())
+  for wall, held in failures.find_held(fires, boundaries) {
+    if held.is_empty() { continue }
+
+    var needs = Map<Size, Minutes>(), sets = graph.UnionFind.new()
+    for boundary in held {
+      [a, b] = fires.beside(boundary)
+      _ = sets.union(a, b)
+      minutes = fires.needed_at(boundary).wall_minutes
+      for fire in [a, b] { note_need(edit needs, fire, minutes) }
+    }
+
+    for _, joined in needs.keys().group_by(fire => sets.find(fire)) {
+      loss_if_changed = prices.loss_from(fires, joined)
+      for fire in joined {
+        by_fire[fire].push(WallFinding { wall, needed_minutes: needs[fire], loss_if_changed })
+      }
+    }
+  }
+
+  by_fire
 }
 
 // Keeps the highest rating that's needed under each key.

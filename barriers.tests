@@ -1,7 +1,7 @@
 import ./fireloss { Scenario, estimate }
 import ./model { Model, Sketch }
 import ./samples { leaking_wall, shed, site_of, wall }
-import ./survey { Contents }
+import ./survey { Contents, Site }
 
 fn worst(site: Site) -> Scenario { estimate(site).sprinklers_failed[0] }
 

@@ -119,15 +119,16 @@ fn rank_scenarios(
   burned = groups.group_areas(site.areas.size, crossed.map(boundary => boundary.pair))
   lost = burned.map(areas => losses.assess(site, index, areas))
   fires = Fires.of(site, index, sprinklers, burned, lost)
-  breached = barriers.find_breached(fires, crossed)
-  holding = barriers.find_holding(fires, all)
+  var breached = barriers.find_breached(fires, crossed)
+  var holding = barriers.find_holding(fires, all)
   var scenarios = List<Scenario>()
   for at, loss in take lost {
+    // A large site has millions of items and findings, so they're moved and not copied.
     scenarios.push(Scenario {
       areas: burned[at],
       loss,
-      breached: breached[at],
-      holding: holding[at],
+      breached: replace(edit breached[at], Findings {}),
+      holding: replace(edit holding[at], Findings {}),
     })
   }
 

@@ -41,8 +41,21 @@ pub fn Fires.beside(self, boundary: Boundary) -> [Size; 2] {
   [@fire_of[boundary.pair.first], @fire_of[boundary.pair.second]]
 }
 
+pub fn Fires.are_parted_at(self, boundary: Boundary) -> Bool {
+  @fire_of[boundary.pair.first] != @fire_of[boundary.pair.second]
+}
+
 pub fn Fires.needed_at(self, boundary: Boundary) -> Separation {
   spread.needed_between(@site, boundary.pair, @sprinklers)
+}
+
+// How much wider the gap is than it has to be. This is negative if it's too narrow.
+pub fn Fires.spare_mm(self, boundary: Boundary) -> Int {
+  boundary.pair.gap_mm - @needed_at(boundary).gap_mm
+}
+
+pub fn Fires.is_walled_off(self, boundary: Boundary) -> Bool {
+  spread.is_walled_off(@site.walls, boundary.walls, @needed_at(boundary).wall_minutes)
 }
 
 // Whether the wall at this position is rated too low for the boundary, or isn't rated.
