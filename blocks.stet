@@ -7,19 +7,22 @@ import ./survey { Money, Site }
 // Areas that burn together, and the property items of their fire, if those are worth keeping.
 pub type Block { pub readonly areas: List<Size>, items: List<PropertyLoss>? }
 
+pub fn Block.of(index: SiteIndex, areas: [Size], items: [PropertyLoss]) -> Block {
+  is_kept = is_worth_keeping(items.size, areas.size, index.count_leaks_beside(areas))
+  Block { areas, items: if is_kept { copy items } else { none } }
+}
+
 // About how many items can be read in the time that it takes to follow smoke through one wall.
 const items_per_wall = 16
 
 // A few long walls can give a small block an item for most of the site. It's then quicker to follow
 // them again, since that's done once for all of the blocks that share them.
-pub fn Block.of(index: SiteIndex, areas: [Size], items: [PropertyLoss]) -> Block {
-  wall_count = areas.sum(area => index.leaks.count_beside(area))
-  is_kept = items.size <= areas.size + wall_count * items_per_wall
-  Block { areas, items: if is_kept { copy items } else { none } }
+fn is_worth_keeping(item_count: Size, area_count: Size, leak_count: Int) -> Bool {
+  item_count <= area_count + leak_count * items_per_wall
 }
 
 // The total loss if the blocks at these positions burn together.
-pub fn total(site: Site, index: SiteIndex, blocks: [Block], chosen: [Size]) -> Money {
+pub fn joint_loss(site: Site, index: SiteIndex, blocks: [Block], chosen: [Size]) -> Money {
   proved require site.is_consistent(), index.is_for(site)
 
   var lost: List<Money> = List.filled(site.areas.size, 0)

@@ -19,7 +19,7 @@ test "any blocks cost what a fire in all of their areas does" (
   blocks = List.filled_by(4, at => block(site, index, areas.filter(area => block_of[area] == at)))
   for chosen in fires {
     whole = losses.assess(site, index, areas.filter(area => chosen.has(block_of[area])))
-    expect total(site, index, blocks, chosen.map(at => Size(at))) == whole.total
+    expect joint_loss(site, index, blocks, chosen.map(at => Size(at))) == whole.total
   }
 }
 
@@ -33,8 +33,8 @@ test "blocks along a long wall cost the same, though their items aren't kept" {
 
   index = SiteIndex.of(site)
   blocks = List.filled_by(4, area => block(site, index, [area]))
-  expect total(site, index, blocks, [0, 1]) == 2 * 1_100 + 37 * 100
-  expect total(site, index, blocks, [0, 2]) == 2 * 1_100 + 2 * 500 + 35 * 100
-  expect total(site, index, blocks, [1, 2, 3]) == 3 * 1_100 + 500 + 36 * 100
+  expect joint_loss(site, index, blocks, [0, 1]) == 2 * 1_100 + 37 * 100
+  expect joint_loss(site, index, blocks, [0, 2]) == 2 * 1_100 + 2 * 500 + 35 * 100
+  expect joint_loss(site, index, blocks, [1, 2, 3]) == 3 * 1_100 + 500 + 36 * 100
   expect blocks[0].items is none and blocks[2].items is not none
 }

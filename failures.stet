@@ -1,6 +1,6 @@
 // Prices the larger fire that there would be if a gap or a wall failed to keep fires apart.
 
-import ./blocks { Block }
+import ./blocks { Block, joint_loss }
 import ./boundaries { Boundary }
 import ./fires { Fires }
 import ./survey { Money }
@@ -20,7 +20,7 @@ pub fn FailurePrices.of(fires: Fires) -> FailurePrices {
 pub fn FailurePrices.loss_from(edit self, fires: Fires, joined: [Size]) -> Money {
   @known.get_or_insert_by(
     joined.sorted(),
-    () => blocks.total(fires.site, fires.index, @blocks, joined),
+    () => joint_loss(fires.site, fires.index, @blocks, joined),
   )
 }
 

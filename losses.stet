@@ -133,7 +133,7 @@ spec fn shortage_value(site: Site, shortages: [Shortage], at: Int) -> Int {
 }
 
 // What every fire on a site looks up, so it's only worked out once.
-pub type SiteIndex { supplies: SupplyIndex, pub readonly leaks: LeakIndex }
+pub type SiteIndex { supplies: SupplyIndex, leaks: LeakIndex }
 
 pub spec fn SiteIndex.is_for(self, site: Site) -> Bool {
   @supplies.is_for(site) and @leaks.is_for(site)
@@ -143,6 +143,11 @@ pub fn SiteIndex.of(site: Site) -> SiteIndex {
   claim result.is_for(site)
 
   SiteIndex { supplies: SupplyIndex.of(site), leaks: LeakIndex.of(site) }
+}
+
+// About how many walls it takes to follow the smoke from these areas.
+pub fn SiteIndex.count_leaks_beside(self, areas: [Size]) -> Int {
+  areas.sum(area => @leaks.count_beside(area))
 }
 
 // No sum here overflows for a site that has passed its checks.

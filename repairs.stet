@@ -1,7 +1,7 @@
 // Prices each repair that would part a fire's areas, without tracing the whole fire again for each.
 
 import graph { UnionFind }
-import ./blocks { Block }
+import ./blocks { Block, joint_loss }
 import ./boundaries { Boundary }
 import ./fires { Fires }
 import ./losses
@@ -95,10 +95,10 @@ fn left_open(take joined: UnionFind, trials: [Trial]) -> UnionFind {
 }
 
 // The loss from the worst of the fires that are left, or none if the blocks still burn as one.
-fn worst_part(fires: Fires, all: [Block], take joined: UnionFind) -> Money? {
-  positions: List<Size> = List.filled_by(all.size, at => at)
-  parts = positions.group_by(at => joined.find(all[at].areas[0]))
+fn worst_part(fires: Fires, blocks: [Block], take joined: UnionFind) -> Money? {
+  positions: List<Size> = List.filled_by(blocks.size, at => at)
+  parts = positions.group_by(at => joined.find(blocks[at].areas[0]))
   if parts.size == 1 { return none }
 
-  parts.map((_, part) => blocks.total(fires.site, fires.index, all, part)).max()
+  parts.map((_, part) => joint_loss(fires.site, fires.index, blocks, part)).max()
 }
