@@ -1,7 +1,7 @@
 // Estimates the largest loss that one fire could cause at a site.
 
 import ./barriers { Findings }
-import ./boundaries { Boundary }
+import ./boundaries { Boundary, find_boundaries }
 import ./checks { Refusal }
 import ./fires { Fires }
 import ./groups
@@ -61,11 +61,11 @@ pub fn estimate(site: Site) -> Estimate fails Refusal {
 
   checks.check(site)
   pairs = spread.find_neighbors(site.areas, site.hazards, site.gap_margin_mm)
-  all = boundaries.find_boundaries(site, pairs)
+  boundaries = find_boundaries(site, pairs)
   index = SiteIndex.of(site)
   Estimate {
-    sprinklers_working: rank_scenarios(site, index, all, :working),
-    sprinklers_failed: rank_scenarios(site, index, all, :failed),
+    sprinklers_working: rank_scenarios(site, index, boundaries, :working),
+    sprinklers_failed: rank_scenarios(site, index, boundaries, :failed),
   }
 }
 
@@ -107,23 +107,43 @@ pub spec fn is_scenario(site: Site, crossings: [Neighbors], scenario: Scenario) 
 fn rank_scenarios(
   site: Site,
   index: SiteIndex,
-  all: [Boundary],
+  boundaries: [Boundary],
   sprinklers: Sprinklers,
 ) -> List<Scenario> {
-  spec pairs = all.map(boundary => boundary.pair)
+  spec pairs = boundaries.map(boundary => boundary.pair)
   proved require site.is_consistent(), site.areas.size > 0, spread.are_among(pairs, site.areas.size)
-  proved require index.is_for(site), every boundary in all { boundary.is_for(site.walls) }
+  proved require index.is_for(site), every boundary in boundaries { boundary.is_for(site.walls) }
   claim are_ranked(site, spread.crossings_among(site, pairs, sprinklers), result)
 
-  crossed = spread.find_crossed(site, all, sprinklers)
+  crossed = spread.find_crossed(site, boundaries, sprinklers)
   burned = groups.group_areas(site.areas.size, crossed.map(boundary => boundary.pair))
   lost = burned.map(areas => losses.assess(site, index, areas))
   fires = Fires.of(site, index, sprinklers, burned, lost)
-  var breached = barriers.find_breached(fires, crossed)
-  var holding = barriers.find_holding(fires, all)
+  breached = barriers.find_breached(fires, crossed)
+  holding = barriers.find_holding(fires, boundaries)
+  var scenarios = gather(burned, lost, breached, holding)
+  scenarios.sort_by(scenario => (-scenario.loss.total, scenario.areas[0]))
+  scenarios
+}
+
+// A large site has millions of items and findings, so they're moved and not copied.
+fn gather(
+  burned: [List<Size>],
+  take lost: List<Loss>,
+  take breached: List<Findings>,
+  take holding: List<Findings>,
+) -> List<Scenario> {
+  proved require burned.size == lost.size == breached.size == holding.size
+  claim result.size == burned.size
+  claim every at, scenario in result {
+    scenario.areas == burned[at]
+      and scenario.loss == (old lost)[at]
+      and scenario.breached == (old breached)[at]
+      and scenario.holding == (old holding)[at]
+  }
+
   var scenarios = List<Scenario>()
   for at, loss in take lost {
-    // A large site has millions of items and findings, so they're moved and not copied.
     scenarios.push(Scenario {
       areas: burned[at],
       loss,
@@ -132,6 +152,5 @@ fn rank_scenarios(
     })
   }
 
-  scenarios.sort_by(scenario => (-scenario.loss.total, scenario.areas[0]))
   scenarios
 }

@@ -19,7 +19,7 @@ pub fn RepairPrices.loss_after(self, repair: Repair) -> Money {
   @once_parted.get(repair) else @whole_loss
 }
 
-// A repair that may part the areas, and all the neighbors that it would close the way between.
+// A repair that may part the areas, and the neighbors between which it would stop the fire.
 data Trial { repair: Repair, closed: List<Neighbors> }
 
 // `crossed` has all of the boundaries that this fire passes.
