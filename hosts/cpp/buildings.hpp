@@ -2,7 +2,6 @@
 #pragma once
 
 #include <algorithm>
-#include <ctime>
 
 #include "testing.hpp"
 
@@ -89,28 +88,30 @@ struct Building {
     return site;
   }
 
-  void add_room(Site &site, std::int64_t column, std::int64_t row) const {
-    const std::int64_t x = column * room_mm, y = row * room_mm, right = x + room_mm, top = y + room_mm;
+  void add_room(Site &site, std::int64_t column, std::int64_t row, std::int64_t columns = 1) const {
+    const std::int64_t x = column * room_mm, y = row * room_mm, right = x + columns * room_mm, top = y + room_mm;
     site.areas.push_back({"room", {{x, y}, {right, y}, {right, top}, {x, top}}, 0, true, 1'000, {{"goods", 100}}, 10});
   }
 };
 
-inline double seconds_for(const Site &site) {
-  const std::clock_t start = std::clock();
-  estimate(site);
-  return double(std::clock() - start) / CLOCKS_PER_SEC;
-}
-
-// Comparing two times leaves out the machine's speed. A busy one can slow any run, so each site's
-// best time counts.
-inline bool takes_at_most(double most_times, const std::string &name, const Site &site, const Site &other) {
-  double best = 1e9, other_best = 1e9, times = 1e9;
-  for (int run = 0; run < 10 && times > most_times; run++) {
-    best = std::min(best, seconds_for(site));
-    other_best = std::min(other_best, seconds_for(other));
-    times = best / other_best;
+// Each area becomes a department, which supplies the one before it. The safe gap is the same with
+// sprinklers as without.
+inline Site as_production_line(Site site, std::int64_t safe_mm) {
+  site.hazards[0].unsprinklered.gap_mm = site.hazards[0].sprinklered.gap_mm = safe_mm;
+  for (Position at = 0; at < std::ssize(site.areas); at++) {
+    site.departments.push_back({"step", {at}, 1});
+    if (at > 0) site.links.push_back({at, at - 1, std::nullopt});
   }
 
-  std::cout << name << ": " << times << " times as long" << (times <= most_times ? "" : ", TOO SLOW") << std::endl;
-  return times <= most_times;
+  return site;
+}
+
+inline Site without_contents(Site site) {
+  for (Area &area : site.areas) area.contents.clear();
+  return site;
+}
+
+inline Site with_leaks(Site site, std::int64_t percent = 25) {
+  for (Wall &wall : site.walls) wall.leak = Leak{percent};
+  return site;
 }

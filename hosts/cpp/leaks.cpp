@@ -1,10 +1,6 @@
 // Tests that a leak in every wall makes a site take at most three times as long.
 #include "buildings.hpp"
-
-static Site with_leaks(Site site) {
-  for (Wall &wall : site.walls) wall.leak = Leak{25};
-  return site;
-}
+#include "timing.hpp"
 
 static bool leaks_are_quick(const std::string &name, const Site &site) {
   return takes_at_most(3, name + ", leaking", with_leaks(site), site);

@@ -1,5 +1,6 @@
 // Tests that the time for a building grows with about the square of its floors.
 #include "buildings.hpp"
+#include "timing.hpp"
 
 // With three times the floors, the square gives 9 times as long, and the cube 27.
 static bool the_block_is_right_and_quick() {

@@ -14,6 +14,11 @@
     }                                                                        \
   } while (false)
 
+inline bool has_worst_losses(const fireloss::Site &site, fireloss::Money working, fireloss::Money failed) {
+  const fireloss::Estimate found = estimate(site);
+  return found.sprinklers_working[0].loss.total == working && found.sprinklers_failed[0].loss.total == failed;
+}
+
 template <class Error>
 Error error_from(const fireloss::Site &site) {
   try {

@@ -66,12 +66,6 @@ static Site bakery(std::optional<Leak> leak) {
           .links = {}};
 }
 
-static bool has_worst_losses(const Site &site, Money working, Money failed) {
-  const Estimate found = estimate(site);
-  return found.sprinklers_working[0].loss.total == working &&
-         found.sprinklers_failed[0].loss.total == failed;
-}
-
 static void every_field_of_a_scenario_arrives() {
   const Estimate found = estimate(small_site());
   EXPECT(found.sprinklers_working.size() == 4 && found.sprinklers_failed.size() == 2);
