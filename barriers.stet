@@ -4,8 +4,8 @@ import graph
 import ./boundaries { Boundary }
 import ./failures { FailurePrices }
 import ./fires { Fires }
+import ./neighbors { Neighbors }
 import ./repairs { RepairPrices }
-import ./spread { Neighbors }
 import ./survey { Millimeters, Minutes, Money }
 
 pub data GapFinding {

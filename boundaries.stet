@@ -1,7 +1,7 @@
 // Looks up the walls that stand between each two neighbors.
 
 import ./faces { Face, FaceIndex }
-import ./spread { Neighbors }
+import ./neighbors { Neighbors }
 import ./survey { Site, Wall }
 
 // All that stands between two neighbors: their gap, and the walls at these positions.

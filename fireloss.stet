@@ -7,8 +7,9 @@ import ./fires { Fires }
 import ./groups
 import ./intake
 import ./losses { Loss, SiteIndex }
+import ./neighbors { Neighbors }
 import ./outlines
-import ./spread { Neighbors, Sprinklers }
+import ./spread { Sprinklers }
 import ./survey { Site }
 
 // A fire that starts in any of these areas, and destroys them all.
@@ -53,14 +54,14 @@ pub fn estimate(site: Site) -> Estimate fails Refusal {
     })
 
   claim if succeeds {
-    pairs = spread.find_neighbors(site.areas, site.hazards, site.gap_margin_mm)
+    pairs = neighbors.find_neighbors(site.areas, site.hazards, site.gap_margin_mm)
     site.is_consistent()
       and are_ranked(site, spread.crossings_among(site, pairs, :working), result.sprinklers_working)
       and are_ranked(site, spread.crossings_among(site, pairs, :failed), result.sprinklers_failed)
   }
 
   checks.check(site)
-  pairs = spread.find_neighbors(site.areas, site.hazards, site.gap_margin_mm)
+  pairs = neighbors.find_neighbors(site.areas, site.hazards, site.gap_margin_mm)
   boundaries = find_boundaries(site, pairs)
   index = SiteIndex.of(site)
   Estimate {
@@ -111,7 +112,9 @@ fn rank_scenarios(
   sprinklers: Sprinklers,
 ) -> List<Scenario> {
   spec pairs = boundaries.map(boundary => boundary.pair)
-  proved require site.is_consistent(), site.areas.size > 0, spread.are_among(pairs, site.areas.size)
+  proved require site.is_consistent(),
+    site.areas.size > 0,
+    neighbors.are_among(pairs, site.areas.size)
   proved require index.is_for(site), every boundary in boundaries { boundary.is_for(site.walls) }
   claim are_ranked(site, spread.crossings_among(site, pairs, sprinklers), result)
 

@@ -1,7 +1,7 @@
 // Gathers areas into the groups that would burn together.
 
 import graph
-import ./spread { Neighbors }
+import ./neighbors { Neighbors }
 
 // No crossing leads into or out of these areas.
 pub spec fn holds_fire(crossings: [Neighbors], areas: [Size]) -> Bool {
@@ -31,7 +31,7 @@ pub spec fn is_ascending(areas: [Size]) -> Bool {
 
 // Returns the groups in order of their first areas.
 pub fn group_areas(area_count: Size, crossings: [Neighbors]) -> List<List<Size>> {
-  proved require spread.are_among(crossings, area_count)
+  proved require neighbors.are_among(crossings, area_count)
   claim every area in 0..area_count {
     any group in result { group.has(area) }
   }
@@ -55,7 +55,7 @@ pub fn group_areas(area_count: Size, crossings: [Neighbors]) -> List<List<Size>>
 
 // Gives each area a number that it shares with just the areas in its group.
 fn find_leaders(area_count: Size, crossings: [Neighbors]) -> List<Size> {
-  proved require spread.are_among(crossings, area_count)
+  proved require neighbors.are_among(crossings, area_count)
   claim result.size == area_count
   claim every pair in crossings { result[pair.first] == result[pair.second] }
   claim every burned: List<Size> {

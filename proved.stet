@@ -5,10 +5,9 @@ import ./fireloss { Estimate, Scenario, are_ranked, estimate }
 import ./geometry
 import ./groups
 import ./losses { PropertyLoss }
+import ./neighbors { Neighbors, find_neighbors }
 import ./smoke
-import ./spread {
-  Neighbors, Sprinklers, can_spread, crossings_among, find_neighbors, stand_too_close,
-}
+import ./spread { Sprinklers, can_spread, crossings_among, stand_too_close }
 import ./survey { LeakPercent, Site, Wall }
 
 // Ratings may have been raised, and leaks lowered or sealed, on any number of walls.

@@ -5,7 +5,7 @@ import ./blocks { Block, joint_loss }
 import ./boundaries { Boundary }
 import ./fires { Fires }
 import ./losses
-import ./spread { Neighbors }
+import ./neighbors { Neighbors }
 import ./survey { Money }
 
 // Making safe the gap between two areas, or the wall at a position.

@@ -1,7 +1,7 @@
 import ./samples { shed, site_of, wall }
 
 fn crossings_on(site: Site, sprinklers: Sprinklers = :failed) -> List<Neighbors> {
-  pairs = find_neighbors(site.areas, site.hazards, site.gap_margin_mm)
+  pairs = neighbors.find_neighbors(site.areas, site.hazards, site.gap_margin_mm)
   all = boundaries.find_boundaries(site, pairs)
   find_crossed(site, all, sprinklers).map(boundary => boundary.pair)
 }
