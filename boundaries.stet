@@ -86,19 +86,19 @@ pub spec fn are_for(boundaries: [Boundary], walls: [Wall], pairs: [Neighbors]) -
 
 // It lists just the walls that stand between its two areas.
 pub spec fn Boundary.is_for(self, walls: [Wall]) -> Bool {
-  (every at in @walls { at < walls.size and separates(walls[at], @pair) })
+  (every at in @walls {
+    at < walls.size and separates(walls[at], @pair.first, @pair.second)
+  })
     and every at, wall in walls {
-      if separates(wall, @pair) { @walls.has(at) }
+      if separates(wall, @pair.first, @pair.second) { @walls.has(at) }
     }
 }
 
-pub fn separates(wall: Wall, pair: Neighbors) -> Bool {
+pub spec fn separates(wall: Wall, first: Size, second: Size) -> Bool {
   claim result == any a in wall.one_side {
-    any b in wall.other_side {
-      (a == pair.first and b == pair.second) or (b == pair.first and a == pair.second)
-    }
+    any b in wall.other_side { (a == first and b == second) or (b == first and a == second) }
   }
 
-  (wall.one_side.has(pair.first) and wall.other_side.has(pair.second))
-    or (wall.one_side.has(pair.second) and wall.other_side.has(pair.first))
+  (wall.one_side.has(first) and wall.other_side.has(second))
+    or (wall.one_side.has(second) and wall.other_side.has(first))
 }

@@ -182,8 +182,7 @@ pub proof fn touching_areas_need_a_rated_wall(
   require a < b < site.areas.size,
     geometry.are_nearer(site.areas[a].outline, site.areas[b].outline, 1)
   require every wall in site.walls {
-    wall.rating_minutes is none
-      or not boundaries.separates(wall, Neighbors { first: a, second: b, gap_mm: 0 })
+    wall.rating_minutes is none or not boundaries.separates(wall, a, b)
   }
 
   claim if estimate(site) returns found { burn_together(scenarios_of(found, sprinklers), a, b) }
