@@ -1,5 +1,7 @@
 // Follows a fire's smoke through the walls that leak.
 
+part proofs/smoke
+
 import ./faces { Face, FaceIndex }
 import ./survey { Money, Percent, Site, Wall }
 
@@ -136,24 +138,4 @@ pub spec fn leak_no_more(walls: [Wall], others: [Wall]) -> Bool {
       and wall.other_side == others[at].other_side
       and (wall.leak_percent else 0) <= (others[at].leak_percent else 0)
   }
-}
-
-pub proof fn less_fire_spoils_no_more(
-  walls: [Wall],
-  is_burned: [Bool],
-  others: [Wall],
-  is_more: [Bool],
-  area: Size,
-) {
-  require leak_no_more(walls, others), is_burned.size == is_more.size
-  require every at, is_alight in is_burned {
-    if is_alight { is_more[at] }
-  }
-
-  claim percent_spoiled(walls, is_burned, area) <= percent_spoiled(others, is_more, area)
-}
-
-pub proof fn a_lower_percent_spoils_no_more(contents: Int, percent: Int, higher: Int) {
-  require contents >= 0, 0 <= percent <= higher <= 100
-  claim 0 <= value_spoiled(contents, percent) <= value_spoiled(contents, higher) <= contents
 }
