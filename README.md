@@ -185,7 +185,7 @@ lasts all its days, and otherwise for a supplier whose lost output causes its la
 
 Any mistake in the survey throws a `fireloss::Refusal`. Its `subject` is the part that has the
 mistake, and `what()` is a message such as "area 1 (store) has a negative figure: its building
-value". Its `fault` is the kind of mistake. checks.stet lists them all, and these are for one value:
+value". Its `fault` is the kind of mistake. refusals.stet lists them all, and these are for one value:
 
 | `fireloss_Fault_…` | The mistake |
 |-|-|

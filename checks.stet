@@ -1,60 +1,22 @@
 // Refuses a survey that has a mistake in it, since an estimate from it could be too low.
 
 import ./outlines
-import ./survey { Area, Hazard, Link, Site, Wall }
-
-// Callers see each fault as its row's number, so a new one goes at the end.
-pub table Fault          | complaint: Str {
-  no_areas               | "has no areas"
-  too_valuable           | "is worth more than a 64-bit total can hold, so use a larger unit"
-  no_separation          | "has a safe gap or a wall rating of 0"
-  sprinklers_need_more   | "needs more separation with sprinklers than without"
-  unknown_hazard         | "refers to a hazard that isn't in the table"
-  outline_crosses_itself | "has an outline that crosses itself"
-  outline_is_flat        | "has an outline that encloses nothing"
-  unknown_area           | "refers to an area that isn't on the site"
-  empty_side             | "has no area on one of its sides"
-  area_on_both_sides     | "has the same area on both sides"
-  unknown_department     | "refers to a department that isn't on the site"
-  negative_figure        | "has a negative figure"
-  coordinate_too_far     | "has a coordinate more than 1,000 km from the origin"
-  name_not_utf8          | "has a name that isn't UTF-8"
-  figure_left_out        | "leaves out a figure"
-  too_little_supply      | "has regular shares that total less than 100"
-  supplier_listed_twice  | "lists a supplier twice"
-  supplies_itself        | "has its customer as one of several suppliers"
-  share_out_of_range     | "has a share that isn't from 1 to 100"
-  leak_out_of_range      | "has a leak whose percent isn't from 1 to 100"
-  wrong_unit             | "has a figure that seems to be in the wrong unit"
-  no_fire_reaches        | "has a daily value, but has no areas and is the customer of no link"
-}
-
-// The part of the survey that has a fault, by its position.
-pub type Subject = site | hazard(Size) | area(Size) | wall(Size) | department(Size) | link(Size)
-
-pub data Refusal { fault: Fault, subject: Subject, message: Text }
-
-// `detail` says where the fault is within the part.
-pub fn Refusal.of(subject: Subject, name: Str?, fault: Fault, detail: Str? = none) -> Refusal {
-  var message: Text = match subject {
-    :site => "the site"
-    :hazard(at) | :area(at) | :wall(at) | :department(at) | :link(at) => "{subject.name} {at}"
-  }
-
-  if name is some(text) { message.add(" ({text})") }
-  message.add(" {fault.complaint}")
-  if detail is some(text) { message.add(": {text}") }
-  Refusal { fault, subject, message }
-}
+import ./refusals { Fault, Mistake, Refusal }
+import ./survey { Area, Department, Hazard, Link, Site, Wall }
 
 // All that's asked of a survey, apart from the shapes of its outlines.
-pub spec fn makes_sense(site: Site) -> Bool {
+pub spec fn makes_sense(site: Site) -> Bool { has_sound_parts(site) and is_sound_as_a_whole(site) }
+
+spec fn has_sound_parts(site: Site) -> Bool {
   site.is_consistent()
     and site.areas.size > 0
     and (every hazard in site.hazards { is_plausible(hazard) })
     and (every wall in site.walls { has_two_sides(wall, site.areas.size) })
-    and (every link in site.links { has_distinct_suppliers(link) })
-    and (every at in 0..site.departments.size { has_nothing_out_of_reach(site, at) })
+    and every link in site.links { has_distinct_suppliers(link) }
+}
+
+spec fn is_sound_as_a_whole(site: Site) -> Bool {
+  (every at in 0..site.departments.size { has_nothing_out_of_reach(site, at) })
     and whole_value(site) <= Int.max_value()
 }
 
@@ -112,28 +74,40 @@ pub fn check(site: Site) fails Refusal {
       not outlines.crosses_itself(area.outline) and not outlines.is_flat(area.outline)
     })
 
-  if site.areas.is_empty() { fail refusal(site, :site, :no_areas) }
+  check_parts(site)
+  check_whole(site)
+}
+
+fn check_parts(site: Site) fails Refusal {
+  claim succeeds
+    == (has_sound_parts(site) and every area in site.areas {
+      not outlines.crosses_itself(area.outline) and not outlines.is_flat(area.outline)
+    })
+
+  if site.areas.is_empty() { fail Mistake { fault: :no_areas }.placed(:site) }
 
   for at, hazard in site.hazards {
     // Without this step and the two below, the proof takes about a minute.
     invariant every done in site.hazards[..at] { is_plausible(done) }
 
-    check_hazard(hazard, at)
+    check_hazard(hazard) catch mistake { fail mistake.placed(:hazard(at), hazard.name) }
   }
 
   for at, area in site.areas {
-    if area_fault(site, area) is some(fault) { fail refusal(site, :area(at), fault) }
+    check_area(site, area) catch mistake { fail mistake.placed(:area(at), area.name) }
   }
 
   for at, wall in site.walls {
     // Each wall so far is as `makes_sense` asks.
     invariant every done in site.walls[..at] { has_two_sides(done, site.areas.size) }
 
-    if wall_fault(site, wall) is some(fault) { fail refusal(site, :wall(at), fault) }
+    check_wall(site, wall) catch mistake { fail mistake.placed(:wall(at), wall.name) }
   }
 
   for at, department in site.departments {
-    if not has_areas(site, department.areas) { fail refusal(site, :department(at), :unknown_area) }
+    check_areas_exist(site, department.areas) catch mistake {
+      fail mistake.placed(:department(at), department.name)
+    }
   }
 
   for at, link in site.links {
@@ -141,29 +115,38 @@ pub fn check(site: Site) fails Refusal {
       site.is_consistent_with(done) and has_distinct_suppliers(done)
     }
 
-    if link_fault(site, link) is some(fault) { fail refusal(site, :link(at), fault) }
+    check_link(site, link) catch mistake { fail mistake.placed(:link(at)) }
   }
 
-  if find_out_of_reach(site) is some(at) {
-    advice = "its areas may be missing, and an outside supplier should have a daily value of 0"
-    fail Refusal.of(:department(at), site.departments[at].name, :no_fire_reaches, advice)
-  }
-
-  // Every position has now been looked at, so only the site's whole value is left.
+  // Every position has now been looked at.
   prove site.is_consistent()
-  if loss_ceiling(site) is none { fail refusal(site, :site, :too_valuable) }
 }
 
-fn check_hazard(hazard: Hazard, at: Size) fails Refusal {
+// These rules wait until each part is sound. A link that has the wrong customer would otherwise be
+// blamed on the department that it was meant for.
+fn check_whole(site: Site) fails Refusal {
+  claim succeeds == is_sound_as_a_whole(site)
+
+  customers = Set.of(site.links.map(link => link.customer))
+  for at, department in site.departments {
+    check_reach(department, is_customer: customers.has(at)) catch mistake {
+      fail mistake.placed(:department(at), department.name)
+    }
+  }
+
+  if loss_ceiling(site) is none { fail Mistake { fault: :too_valuable }.placed(:site) }
+}
+
+fn check_hazard(hazard: Hazard) fails Mistake {
   claim succeeds == is_plausible(hazard)
 
   (wet, dry) = (hazard.sprinklered, hazard.unsprinklered)
-  check_figure(hazard, at, :gap, dry.gap_mm, "without")
-  check_figure(hazard, at, :rating, dry.wall_minutes, "without")
-  check_figure(hazard, at, :gap, wet.gap_mm, "with")
-  check_figure(hazard, at, :rating, wet.wall_minutes, "with")
+  check_figure(:gap, dry.gap_mm, "without")
+  check_figure(:rating, dry.wall_minutes, "without")
+  check_figure(:gap, wet.gap_mm, "with")
+  check_figure(:rating, wet.wall_minutes, "with")
   if wet.gap_mm > dry.gap_mm or wet.wall_minutes > dry.wall_minutes {
-    fail Refusal.of(:hazard(at), hazard.name, :sprinklers_need_more)
+    fail Mistake { fault: :sprinklers_need_more }
   }
 }
 
@@ -174,42 +157,44 @@ table Figure | label: Str    | least: Int | unit: Str {
 
 // Insurers print their tables in meters and hours, and a 0 is what C++ leaves in a field that was
 // forgotten. Either would stop almost every fire.
-fn check_figure(hazard: Hazard, at: Size, figure: Figure, value: Int, with_or_without: Str) {
+fn check_figure(figure: Figure, value: Int, with_or_without: Str) fails Mistake {
   if value >= figure.least { return }
 
   fault: Fault = if value == 0 { :no_separation } else { :wrong_unit }
   given = "its {figure.label} {with_or_without} sprinklers is {value}"
   wanted = "in {figure.unit}, and at least {figure.least.with_commas()}"
-  fail Refusal.of(:hazard(at), hazard.name, fault, "{given}, but should be {wanted}")
+  fail Mistake { fault, detail: "{given}, but should be {wanted}" }
 }
 
-fn area_fault(site: Site, area: Area) -> Fault? {
-  claim if result is none { area.hazard < site.hazards.size and area.outline.size > 0 }
+fn check_area(site: Site, area: Area) fails Mistake {
+  claim if succeeds { area.hazard < site.hazards.size and area.outline.size > 0 }
 
-  if area.hazard >= site.hazards.size { return :unknown_hazard }
-  if outlines.crosses_itself(area.outline) { return :outline_crosses_itself }
-  if outlines.is_flat(area.outline) { return :outline_is_flat }
-  none
+  if area.hazard >= site.hazards.size { fail Mistake { fault: :unknown_hazard } }
+  if outlines.crosses_itself(area.outline) { fail Mistake { fault: :outline_crosses_itself } }
+  if outlines.is_flat(area.outline) { fail Mistake { fault: :outline_is_flat } }
 }
 
-fn wall_fault(site: Site, wall: Wall) -> Fault? {
-  claim (result is none) == has_two_sides(wall, site.areas.size)
+fn check_wall(site: Site, wall: Wall) fails Mistake {
+  claim succeeds == has_two_sides(wall, site.areas.size)
 
-  if not has_areas(site, wall.one_side + wall.other_side) { return :unknown_area }
-  if wall.one_side.is_empty() or wall.other_side.is_empty() { return :empty_side }
-  if wall.one_side.any(area => wall.other_side.has(area)) { return :area_on_both_sides }
-  none
+  check_areas_exist(site, wall.one_side + wall.other_side)
+  if wall.one_side.is_empty() or wall.other_side.is_empty() { fail Mistake { fault: :empty_side } }
+  if wall.one_side.any(area => wall.other_side.has(area)) {
+    fail Mistake { fault: :area_on_both_sides }
+  }
 }
 
-fn link_fault(site: Site, link: Link) -> Fault? {
-  claim (result is none) == (site.is_consistent_with(link) and has_distinct_suppliers(link))
+fn check_link(site: Site, link: Link) fails Mistake {
+  claim succeeds == (site.is_consistent_with(link) and has_distinct_suppliers(link))
 
   count = site.departments.size
   if link.customer >= count or link.suppliers.any(supplier => supplier.department >= count) {
-    return :unknown_department
+    fail Mistake { fault: :unknown_department }
   }
 
-  if link.stock is some(stock) and stock.area >= site.areas.size { return :unknown_area }
+  if link.stock is some(stock) and stock.area >= site.areas.size {
+    fail Mistake { fault: :unknown_area }
+  }
 
   var listed = Set<Size>()
   for at, supplier in link.suppliers {
@@ -221,32 +206,28 @@ fn link_fault(site: Site, link: Link) -> Fault? {
       every i in 0..j { link.suppliers[i].department != link.suppliers[j].department }
     }
 
-    if not listed.add(supplier.department) { return :supplier_listed_twice }
+    if not listed.add(supplier.department) { fail Mistake { fault: :supplier_listed_twice } }
   }
 
-  if link.suppliers.size > 1 and listed.has(link.customer) { return :supplies_itself }
+  if link.suppliers.size > 1 and listed.has(link.customer) {
+    fail Mistake { fault: :supplies_itself }
+  }
 
   regular = link.suppliers.sum(supplier => if supplier.lead_days == 0 { supplier.share } else { 0 })
-  if regular < 100 { return :too_little_supply }
-  none
+  if regular < 100 { fail Mistake { fault: :too_little_supply } }
 }
 
 // No fire could cost such a department anything, so its areas have surely been forgotten.
-fn find_out_of_reach(site: Site) -> Size? {
-  claim (result is none)
-    == every at in 0..site.departments.size { has_nothing_out_of_reach(site, at) }
-
-  customers = Set.of(site.links.map(link => link.customer))
-  for at, department in site.departments {
-    if department.daily_value > 0 and department.areas.is_empty() and not customers.has(at) {
-      return at
-    }
+fn check_reach(department: Department, is_customer: Bool) fails Mistake {
+  if department.daily_value > 0 and department.areas.is_empty() and not is_customer {
+    detail = "its areas may be missing, and an outside supplier should have a daily value of 0"
+    fail Mistake { fault: :no_fire_reaches, detail }
   }
-
-  none
 }
 
-fn has_areas(site: Site, areas: [Size]) -> Bool { areas.all(area => area < site.areas.size) }
+fn check_areas_exist(site: Site, areas: [Size]) fails Mistake {
+  if areas.any(area => area >= site.areas.size) { fail Mistake { fault: :unknown_area } }
+}
 
 // The loss if everything burned, and every department stopped for the longest rebuild. No scenario
 // is worse, so if this fits in an Int, so does every amount that's worked out later.
@@ -279,16 +260,4 @@ fn loss_ceiling(site: Site) -> Int? {
   }
 
   total
-}
-
-fn refusal(site: Site, subject: Subject, fault: Fault) -> Refusal {
-  name: Str? = match subject {
-    :hazard(at) => site.hazards[at].name
-    :area(at) => site.areas[at].name
-    :wall(at) => site.walls[at].name
-    :department(at) => site.departments[at].name
-    :site | :link(_) => none
-  }
-
-  Refusal.of(subject, name, fault)
 }

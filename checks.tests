@@ -129,6 +129,12 @@ test "a department with a daily value needs an area, or a link to it" {
   expect check(site) fails Refusal { fault: :no_fire_reaches, subject: :department(1), .. }
 }
 
+test "a link's mistake is named before the department that it leaves out of reach" {
+  var site = sound_site()
+  site.links[0].customer = 2
+  expect check(site) fails Refusal { fault: :unknown_department, subject: :link(0), .. }
+}
+
 test "the regular shares have to meet all of the customer's need" {
   var site = sound_site()
   site.departments.push(department([], 0))

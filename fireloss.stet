@@ -2,13 +2,14 @@
 
 import ./barriers { Findings }
 import ./boundaries { Boundary, find_boundaries }
-import ./checks { Refusal }
+import ./checks
 import ./fires { Fires }
 import ./groups
 import ./intake
 import ./losses { Loss, SiteIndex }
 import ./neighbors { Neighbors }
 import ./outlines
+import ./refusals { Refusal }
 import ./spread { Sprinklers }
 import ./survey { Site }
 

@@ -6,8 +6,8 @@
 
 part proofs/intake
 
-import ./checks { Fault, Refusal, Subject }
 import ./geometry { Coordinate }
+import ./refusals { Fault, Mistake, Refusal, Subject }
 import ./survey { LeakPercent, Share }
 
 pub data Separation { gap_mm: Int, wall_minutes: Int }
@@ -51,9 +51,6 @@ pub data Site {
   gap_margin_mm: Int,
 }
 
-// A fault that has yet to be placed, and where it is within its part.
-type Mistake { fault: Fault, detail: Text? }
-
 // Only refuses what a survey.Site can't hold. The checks look at whether it makes sense.
 pub fn read_site(written: Site) -> survey.Site fails Refusal {
   claim if succeeds { written.says(result) }
@@ -65,29 +62,35 @@ pub fn read_site(written: Site) -> survey.Site fails Refusal {
   claim never panics
 
   hazards = List.filled_by(written.hazards.size, at => {
-    read_hazard(written.hazards[at]) catch mistake { fail placed(written, :hazard(at), mistake) }
+    read_hazard(written.hazards[at]) catch mistake {
+      fail mistake.placed(:hazard(at), written.hazards[at].name.utf8())
+    }
   })
 
   areas = List.filled_by(written.areas.size, at => {
-    read_area(written.areas[at]) catch mistake { fail placed(written, :area(at), mistake) }
+    read_area(written.areas[at]) catch mistake {
+      fail mistake.placed(:area(at), written.areas[at].name.utf8())
+    }
   })
 
   walls = List.filled_by(written.walls.size, at => {
-    read_wall(written.walls[at]) catch mistake { fail placed(written, :wall(at), mistake) }
+    read_wall(written.walls[at]) catch mistake {
+      fail mistake.placed(:wall(at), written.walls[at].name.utf8())
+    }
   })
 
   departments = List.filled_by(written.departments.size, at => {
     read_department(written.departments[at]) catch mistake {
-      fail placed(written, :department(at), mistake)
+      fail mistake.placed(:department(at), written.departments[at].name.utf8())
     }
   })
 
   links = List.filled_by(written.links.size, at => {
-    read_link(written.links[at]) catch mistake { fail placed(written, :link(at), mistake) }
+    read_link(written.links[at]) catch mistake { fail mistake.placed(:link(at)) }
   })
 
   gap_margin_mm = read_figure(written.gap_margin_mm, "its gap margin") catch mistake {
-    fail placed(written, :site, mistake)
+    fail mistake.placed(:site)
   }
 
   // Without these steps, the proof takes a long search, which doesn't always succeed.
@@ -173,7 +176,7 @@ fn read_wall(wall: Wall) -> survey.Wall {
 fn read_leak(leak: Leak) -> LeakPercent {
   percent = leak.percent
     else fail Mistake { fault: :figure_left_out, detail: "the percent of its leak" }
-  LeakPercent.of(percent) else fail Mistake { fault: :leak_out_of_range, detail: none }
+  LeakPercent.of(percent) else fail Mistake { fault: :leak_out_of_range }
 }
 
 fn read_department(department: Department) -> survey.Department {
@@ -234,9 +237,7 @@ fn read_share(written: Int?, what: Str) -> Share {
   Share.of(percent) else fail Mistake { fault: :share_out_of_range, detail: what }
 }
 
-fn read_name(name: [u8]) -> Text {
-  name.utf8() else fail Mistake { fault: :name_not_utf8, detail: none }
-}
+fn read_name(name: [u8]) -> Text { name.utf8() else fail Mistake { fault: :name_not_utf8 } }
 
 fn read_figure(written: Int?, what: Str) -> Int {
   claim if succeeds { result >= 0 }
@@ -261,21 +262,8 @@ fn read_area_positions(areas: [Int]) -> List<Size> {
 // Size is refused just as the checks refuse any other that's past the end of its list.
 fn read_position(written: Int?, fault: Fault, what: Str) -> Size {
   if written is some(position) and position >= 0 {
-    return Size.of(position) else fail Mistake { fault, detail: none }
+    return Size.of(position) else fail Mistake { fault }
   }
 
   fail Mistake { fault, detail: "the position of {what} is left out or negative" }
-}
-
-// A name that isn't UTF-8 is left out of the message, which then only has the part's position.
-fn placed(written: Site, subject: Subject, mistake: Mistake) -> Refusal {
-  name = match subject {
-    :hazard(at) => written.hazards[at].name.utf8()
-    :area(at) => written.areas[at].name.utf8()
-    :wall(at) => written.walls[at].name.utf8()
-    :department(at) => written.departments[at].name.utf8()
-    :site | :link(_) => none
-  }
-
-  Refusal.of(subject, name, mistake.fault, mistake.detail)
 }

@@ -1,3 +1,5 @@
+import ./checks
+
 fn sound_survey() -> Site {
   Site {
     hazards: [
