@@ -141,29 +141,36 @@ fn check_hazard(hazard: Hazard) fails Mistake {
   claim succeeds == is_plausible(hazard)
 
   (wet, dry) = (hazard.sprinklered, hazard.unsprinklered)
-  check_figure(:gap, dry.gap_mm, "without")
-  check_figure(:rating, dry.wall_minutes, "without")
-  check_figure(:gap, wet.gap_mm, "with")
-  check_figure(:rating, wet.wall_minutes, "with")
+  check_figure(:dry_gap, dry.gap_mm)
+  check_figure(:dry_rating, dry.wall_minutes)
+  check_figure(:wet_gap, wet.gap_mm)
+  check_figure(:wet_rating, wet.wall_minutes)
   if wet.gap_mm > dry.gap_mm or wet.wall_minutes > dry.wall_minutes {
     fail Mistake { fault: :sprinklers_need_more }
   }
 }
 
-table Figure | label: Str    | least: Int | unit: Str {
-  gap        | "safe gap"    | 1_000      | "millimeters (mm)"
-  rating     | "wall rating" | 10         | "minutes"
+// A hazard's four figures, as every message names them.
+pub table Figure | label: Str                           | unit: Unit {
+  dry_gap        | "its safe gap without sprinklers"    | :millimeters
+  dry_rating     | "its wall rating without sprinklers" | :minutes
+  wet_gap        | "its safe gap with sprinklers"       | :millimeters
+  wet_rating     | "its wall rating with sprinklers"    | :minutes
+}
+
+pub table Unit | label: Str         | least: Int {
+  millimeters  | "millimeters (mm)" | 1_000
+  minutes      | "minutes"          | 10
 }
 
 // Insurers print their tables in meters and hours, and a 0 is what C++ leaves in a field that was
 // forgotten. Either would stop almost every fire.
-fn check_figure(figure: Figure, value: Int, with_or_without: Str) fails Mistake {
-  if value >= figure.least { return }
+fn check_figure(figure: Figure, value: Int) fails Mistake {
+  if value >= figure.unit.least { return }
 
   fault: Fault = if value == 0 { :no_separation } else { :wrong_unit }
-  given = "its {figure.label} {with_or_without} sprinklers is {value}"
-  wanted = "in {figure.unit}, and at least {figure.least.with_commas()}"
-  fail Mistake { fault, detail: "{given}, but should be {wanted}" }
+  wanted = "in {figure.unit.label}, and at least {figure.unit.least.with_commas()}"
+  fail Mistake { fault, detail: "{figure.label} is {value}, but should be {wanted}" }
 }
 
 fn check_area(site: Site, area: Area) fails Mistake {

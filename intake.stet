@@ -6,6 +6,7 @@
 
 part proofs/intake
 
+import ./checks { Figure }
 import ./geometry { Coordinate }
 import ./refusals { Fault, Mistake, Refusal, Subject }
 import ./survey { LeakPercent, Share }
@@ -113,12 +114,12 @@ fn read_hazard(hazard: Hazard) -> survey.Hazard {
   survey.Hazard {
     name: read_name(hazard.name),
     unsprinklered: survey.Separation {
-      gap_mm: read_figure(dry.gap_mm, "its safe gap without sprinklers"),
-      wall_minutes: read_figure(dry.wall_minutes, "its wall rating without sprinklers"),
+      gap_mm: read_figure(dry.gap_mm, Figure.dry_gap.label),
+      wall_minutes: read_figure(dry.wall_minutes, Figure.dry_rating.label),
     },
     sprinklered: survey.Separation {
-      gap_mm: read_figure(wet.gap_mm, "its safe gap with sprinklers"),
-      wall_minutes: read_figure(wet.wall_minutes, "its wall rating with sprinklers"),
+      gap_mm: read_figure(wet.gap_mm, Figure.wet_gap.label),
+      wall_minutes: read_figure(wet.wall_minutes, Figure.wet_rating.label),
     },
   }
 }
@@ -174,9 +175,8 @@ fn read_wall(wall: Wall) -> survey.Wall {
 }
 
 fn read_leak(leak: Leak) -> LeakPercent {
-  percent = leak.percent
-    else fail Mistake { fault: :figure_left_out, detail: "the percent of its leak" }
-  LeakPercent.of(percent) else fail Mistake { fault: :leak_out_of_range }
+  LeakPercent.of(given(leak.percent, "the percent of its leak"))
+    else fail Mistake { fault: :leak_out_of_range }
 }
 
 fn read_department(department: Department) -> survey.Department {
@@ -233,8 +233,7 @@ fn read_supplier(supplier: Supplier, at: Size) -> survey.Supplier {
 }
 
 fn read_share(written: Int?, what: Str) -> Share {
-  percent = written else fail Mistake { fault: :figure_left_out, detail: what }
-  Share.of(percent) else fail Mistake { fault: :share_out_of_range, detail: what }
+  Share.of(given(written, what)) else fail Mistake { fault: :share_out_of_range, detail: what }
 }
 
 fn read_name(name: [u8]) -> Text { name.utf8() else fail Mistake { fault: :name_not_utf8 } }
@@ -242,9 +241,13 @@ fn read_name(name: [u8]) -> Text { name.utf8() else fail Mistake { fault: :name_
 fn read_figure(written: Int?, what: Str) -> Int {
   claim if succeeds { result >= 0 }
 
-  figure = written else fail Mistake { fault: :figure_left_out, detail: what }
+  figure = given(written, what)
   if figure < 0 { fail Mistake { fault: :negative_figure, detail: what } }
   figure
+}
+
+fn given(written: Int?, what: Str) -> Int {
+  written else fail Mistake { fault: :figure_left_out, detail: what }
 }
 
 fn read_coordinate(written: Int?, axis: Str, corner: Size) -> Coordinate {

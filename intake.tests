@@ -1,5 +1,3 @@
-import ./checks
-
 fn sound_survey() -> Site {
   Site {
     hazards: [
