@@ -1,3 +1,4 @@
+import ./answers { scenarios_on }
 import ./fireloss { Scenario, estimate }
 import ./model { Model, Sketch }
 import ./samples { leaking_wall, shed, site_of, wall }
@@ -118,11 +119,6 @@ test "findings that make the same difference are in the order of the survey" {
   site = site_of([star[0], shed(20_000, value: 1), shed(-20_000, value: 1)])
   site.gap_margin_mm = 1
   expect worst(site).holding.gaps.map(gap => (gap.second, gap.loss_if_changed)) == [(1, 3), (2, 3)]
-}
-
-fn scenarios_on(site: Site, sprinklers_work: Bool) -> List<Scenario> {
-  found = estimate(site)
-  if sprinklers_work { found.sprinklers_working } else { found.sprinklers_failed }
 }
 
 fn modeled_worst(plan: Model, areas: [Size], sprinklers_work: Bool) -> Int {

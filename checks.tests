@@ -1,3 +1,5 @@
+import ./fireloss { estimate }
+import ./model { Sketch }
 import ./samples { department, link, shape, shared_link, shed, site_of, wall }
 import ./survey { Contents, Stock }
 
@@ -127,6 +129,32 @@ test "a department with a daily value needs an area, or a link to it" {
   var site = sound_site()
   site.links.clear()
   expect check(site) fails Refusal { fault: :no_fire_reaches, subject: :department(1), .. }
+}
+
+test "a department that's nobody's customer is refused just if no fire could cost its value" (
+  sketch: Sketch,
+  is_forgotten: [Bool; 4],
+  is_worthless: [Bool; 4],
+) {
+  var site = sketch.site()
+  for edit area in site.areas { area.rebuild_days += 1 }
+  for at in 0..4 {
+    if is_forgotten[at] { site.departments[at].areas = [] }
+    if is_worthless[at] { site.departments[at].daily_value = 0 }
+  }
+
+  outputs = model.daily_outputs(site, List.filled_by(site.areas.size, area => Int(area)))
+  never_lost = [0, 1, 2, 3].filter(at => {
+    site.departments[at].daily_value > 0
+      and outputs[at][0] == 100
+      and not site.links.any(supply => supply.customer == at)
+  })
+
+  if never_lost.is_empty() {
+    _ = estimate(site)
+  } else {
+    expect estimate(site) fails Refusal { subject: :department(at), .. } and never_lost.has(at)
+  }
 }
 
 test "a link's mistake is named before the department that it leaves out of reach" {

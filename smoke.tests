@@ -1,3 +1,4 @@
+import ./answers { fire_in }
 import ./barriers { WallFinding }
 import ./fireloss { Scenario, estimate }
 import ./model { Sketch }
@@ -34,11 +35,6 @@ fn ranking(site: Site) -> List<(Int, Int)> {
   found = estimate(site)
   expect found.sprinklers_working == found.sprinklers_failed
   found.sprinklers_failed.map(fire => (Int(fire.areas[0]), Int(fire.loss.total)))
-}
-
-fn fire_in(site: Site, area: Size) -> Scenario {
-  scenarios = estimate(site).sprinklers_failed
-  scenarios.first_where(scenario => scenario.areas.has(area)) else panic("each area has a fire")
 }
 
 // The area, the building and the contents of each property item.
