@@ -1,6 +1,6 @@
 import ./answers { scenarios_on }
 import ./fireloss { Scenario, estimate }
-import ./model { Model, Sketch }
+import ./model { Sketch }
 import ./samples { leaking_wall, shed, site_of, wall }
 import ./survey { Contents, Site }
 
@@ -121,10 +121,6 @@ test "findings that make the same difference are in the order of the survey" {
   expect worst(site).holding.gaps.map(gap => (gap.second, gap.loss_if_changed)) == [(1, 3), (2, 3)]
 }
 
-fn modeled_worst(plan: Model, areas: [Size], sprinklers_work: Bool) -> Int {
-  areas.map(area => plan.loss_from(area, sprinklers_work)).max() else panic("a fire has an area")
-}
-
 test "a repair saves what the model says it would" (sketch: Sketch, sprinklers_work: Bool) {
   plan = sketch.model()
   site = plan.site
@@ -135,13 +131,13 @@ test "a repair saves what the model says it would" (sketch: Sketch, sprinklers_w
       var repaired = copy plan
       repaired.site.walls[at].rating_minutes = finding?.needed_minutes else 1_000
       promised = finding?.loss_if_changed else scenario.loss.total
-      expect modeled_worst(repaired, scenario.areas, sprinklers_work) == promised
+      expect repaired.worst_loss_among(scenario.areas, sprinklers_work) == promised
     }
 
     for gap in scenario.breached.gaps {
       var repaired = copy plan
       repaired.site.walls.push(wall([gap.first], [gap.second], 1_000))
-      expect modeled_worst(repaired, scenario.areas, sprinklers_work) == gap.loss_if_changed
+      expect repaired.worst_loss_among(scenario.areas, sprinklers_work) == gap.loss_if_changed
     }
   }
 }
@@ -179,101 +175,12 @@ test "a wall's failure costs what the model says it would" (sketch: Sketch, spri
   }
 }
 
-// Each two areas, in order.
-fn pairs_in(plan: Model) -> List<(Int, Int)> {
-  var pairs = List<(Int, Int)>()
-  for a in 0..plan.site.areas.size {
-    for b in a + 1..plan.site.areas.size { pairs.push((a, b)) }
-  }
-
-  pairs
-}
-
-fn with_gap(plan: Model, a: Int, b: Int, gap_mm: Int) -> Model {
-  var changed = copy plan
-  changed.gaps_mm[a][b] = gap_mm
-  changed.gaps_mm[b][a] = gap_mm
-  changed
-}
-
-fn with_rating(plan: Model, wall: Int, minutes: Int?) -> Model {
-  var changed = copy plan
-  changed.site.walls[wall].rating_minutes = minutes
-  changed
-}
-
-// The highest rating that the wall needs between any of these pairs, if it's between any.
-fn most_needed(plan: Model, wall: Int, pairs: [(Int, Int)], sprinklers_work: Bool) -> Int? {
-  parted = pairs.filter(((a, b)) => plan.walls_between(a, b).has(wall))
-  parted.map(((a, b)) => Int(plan.needed(a, b, sprinklers_work).wall_minutes)).max()
-}
-
-fn modeled_breached(plan: Model, areas: [Size], sprinklers_work: Bool) -> Findings {
-  crossed = pairs_in(plan).filter(((a, b)) => areas.has(a) and plan.ignites(a, b, sprinklers_work))
-  var gaps = List<GapFinding>(), walls = List<WallFinding>()
-  for (first, second) in crossed {
-    if not plan.walls_between(first, second).is_empty() { continue }
-
-    safe_mm = plan.needed(first, second, sprinklers_work).gap_mm
-    loss_if_changed = modeled_worst(with_gap(plan, first, second, safe_mm), areas, sprinklers_work)
-    gaps.push(GapFinding {
-      first,
-      second,
-      gap_mm: plan.gaps_mm[first][second],
-      safe_mm,
-      loss_if_changed,
-    })
-  }
-
-  for wall in 0..plan.site.walls.size {
-    needed_minutes = most_needed(plan, wall, crossed, sprinklers_work) else continue
-    if plan.minutes_of(wall) >= needed_minutes { continue }
-
-    loss_if_changed = modeled_worst(with_rating(plan, wall, needed_minutes), areas, sprinklers_work)
-    walls.push(WallFinding { wall, needed_minutes, loss_if_changed })
-  }
-
-  Findings {
-    gaps: gaps.sorted_by(gap => (gap.loss_if_changed, gap.first, gap.second)),
-    walls: walls.sorted_by(wall => (wall.loss_if_changed, wall.wall)),
-  }
-}
-
-fn modeled_holding(plan: Model, areas: [Size], sprinklers_work: Bool) -> Findings {
-  var gaps = List<GapFinding>(), walls = List<WallFinding>(), too_close = List<(Int, Int)>()
-  for (first, second) in pairs_in(plan) {
-    if areas.has(first) == areas.has(second) { continue }
-
-    gap_mm = plan.gaps_mm[first][second]
-    safe_mm = plan.needed(first, second, sprinklers_work).gap_mm
-    bridged = with_gap(plan, first, second, 0)
-    if gap_mm < safe_mm {
-      too_close.push((first, second))
-    } else if gap_mm < safe_mm + plan.site.gap_margin_mm
-        and bridged.ignites(first, second, sprinklers_work) {
-      loss_if_changed = bridged.loss_from(areas[0], sprinklers_work)
-      gaps.push(GapFinding { first, second, gap_mm, safe_mm, loss_if_changed })
-    }
-  }
-
-  for wall in 0..plan.site.walls.size {
-    needed_minutes = most_needed(plan, wall, too_close, sprinklers_work) else continue
-    loss_if_changed = with_rating(plan, wall, none).loss_from(areas[0], sprinklers_work)
-    walls.push(WallFinding { wall, needed_minutes, loss_if_changed })
-  }
-
-  Findings {
-    gaps: gaps.sorted_by(gap => (-gap.loss_if_changed, gap.first, gap.second)),
-    walls: walls.sorted_by(wall => (-wall.loss_if_changed, wall.wall)),
-  }
-}
-
 test "the findings are just the model's, in its order" (sketch: Sketch) {
   plan = sketch.model()
   for sprinklers_work in [true, false] {
     for scenario in scenarios_on(plan.site, sprinklers_work) {
-      expect scenario.breached == modeled_breached(plan, scenario.areas, sprinklers_work)
-      expect scenario.holding == modeled_holding(plan, scenario.areas, sprinklers_work)
+      expect scenario.breached == plan.breached(scenario.areas, sprinklers_work)
+      expect scenario.holding == plan.holding(scenario.areas, sprinklers_work)
     }
   }
 }

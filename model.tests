@@ -1,5 +1,6 @@
 // Small generated sites, and a slow model of a fire on one that shares no code with the library.
 
+import ./barriers { Findings, GapFinding, WallFinding }
 import ./samples
 import ./shapes { Footprint, Form }
 import ./survey { Area, Contents, LeakPercent, Link, Separation, Share, Site, Stock, Wall }
@@ -264,4 +265,99 @@ pub fn Model.loss_from(self, origin: Int, sprinklers_work: Bool) -> Int {
   }
 
   total
+}
+
+pub fn Model.worst_loss_among(self, areas: [Size], sprinklers_work: Bool) -> Int {
+  areas.map(area => @loss_from(area, sprinklers_work)).max() else panic("a fire has an area")
+}
+
+// Each two areas, in order.
+fn Model.pairs(self) -> List<(Int, Int)> {
+  var pairs = List<(Int, Int)>()
+  for a in 0..@site.areas.size {
+    for b in a + 1..@site.areas.size { pairs.push((a, b)) }
+  }
+
+  pairs
+}
+
+fn Model.with_gap(self, a: Int, b: Int, gap_mm: Int) -> Model {
+  var changed = copy self
+  changed.gaps_mm[a][b] = gap_mm
+  changed.gaps_mm[b][a] = gap_mm
+  changed
+}
+
+fn Model.with_rating(self, wall: Int, minutes: Int?) -> Model {
+  var changed = copy self
+  changed.site.walls[wall].rating_minutes = minutes
+  changed
+}
+
+// The highest rating that the wall needs between any of these pairs, if it's between any.
+fn Model.most_needed(self, wall: Int, pairs: [(Int, Int)], sprinklers_work: Bool) -> Int? {
+  parted = pairs.filter(((a, b)) => @walls_between(a, b).has(wall))
+  parted.map(((a, b)) => Int(@needed(a, b, sprinklers_work).wall_minutes)).max()
+}
+
+// A fire's `breached` findings, from making each gap and wall safe in turn.
+pub fn Model.breached(self, areas: [Size], sprinklers_work: Bool) -> Findings {
+  crossed = @pairs().filter(((a, b)) => areas.has(a) and @ignites(a, b, sprinklers_work))
+  var gaps = List<GapFinding>(), walls = List<WallFinding>()
+  for (first, second) in crossed {
+    if not @walls_between(first, second).is_empty() { continue }
+
+    safe_mm = @needed(first, second, sprinklers_work).gap_mm
+    loss_if_changed = @with_gap(first, second, safe_mm).worst_loss_among(areas, sprinklers_work)
+    gaps.push(GapFinding {
+      first,
+      second,
+      gap_mm: @gaps_mm[first][second],
+      safe_mm,
+      loss_if_changed,
+    })
+  }
+
+  for wall in 0..@site.walls.size {
+    needed_minutes = @most_needed(wall, crossed, sprinklers_work) else continue
+    if @minutes_of(wall) >= needed_minutes { continue }
+
+    loss_if_changed = @with_rating(wall, needed_minutes).worst_loss_among(areas, sprinklers_work)
+    walls.push(WallFinding { wall, needed_minutes, loss_if_changed })
+  }
+
+  Findings {
+    gaps: gaps.sorted_by(gap => (gap.loss_if_changed, gap.first, gap.second)),
+    walls: walls.sorted_by(wall => (wall.loss_if_changed, wall.wall)),
+  }
+}
+
+// Its `holding` findings, from making each gap and wall fail in turn.
+pub fn Model.holding(self, areas: [Size], sprinklers_work: Bool) -> Findings {
+  var gaps = List<GapFinding>(), walls = List<WallFinding>(), too_close = List<(Int, Int)>()
+  for (first, second) in @pairs() {
+    if areas.has(first) == areas.has(second) { continue }
+
+    gap_mm = @gaps_mm[first][second]
+    safe_mm = @needed(first, second, sprinklers_work).gap_mm
+    bridged = @with_gap(first, second, 0)
+    if gap_mm < safe_mm {
+      too_close.push((first, second))
+    } else if gap_mm < safe_mm + @site.gap_margin_mm
+        and bridged.ignites(first, second, sprinklers_work) {
+      loss_if_changed = bridged.loss_from(areas[0], sprinklers_work)
+      gaps.push(GapFinding { first, second, gap_mm, safe_mm, loss_if_changed })
+    }
+  }
+
+  for wall in 0..@site.walls.size {
+    needed_minutes = @most_needed(wall, too_close, sprinklers_work) else continue
+    loss_if_changed = @with_rating(wall, none).loss_from(areas[0], sprinklers_work)
+    walls.push(WallFinding { wall, needed_minutes, loss_if_changed })
+  }
+
+  Findings {
+    gaps: gaps.sorted_by(gap => (-gap.loss_if_changed, gap.first, gap.second)),
+    walls: walls.sorted_by(wall => (-wall.loss_if_changed, wall.wall)),
+  }
 }
