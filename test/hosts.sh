@@ -6,7 +6,9 @@ out=dist/test
 . hosts/cpp/build.sh
 
 run tests
+run refusals
 run every_field
+run old_callers
 run plain_links
 
 sed -n '/^using Floors/,/^}/p' README.md > $out/readme_floors.hpp
