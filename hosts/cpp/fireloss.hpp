@@ -3,6 +3,7 @@
 #pragma once
 
 #include <concepts>
+#include <cstddef>
 #include <cstdint>
 #include <memory>
 #include <new>
@@ -33,11 +34,9 @@ inline constexpr Position not_given = -1;
 namespace detail {
 
 // What a figure is until it's given. No surveyor would write it, even as a coordinate. It's far from
-// both 0 and the end of the range, so that it's still refused if a caller adds to it or scales it.
+// both 0 and the end of the range, so that most arithmetic leaves a figure that's still refused. Some
+// doesn't, such as adding 10^15 or scaling it until it overflows: see "Limits" in README.md.
 inline constexpr std::int64_t no_figure = -987'654'321'987'654;
-
-template <class Reference, class Struct>
-concept RefersTo = std::same_as<std::remove_cvref_t<Reference>, Struct>;
 
 }  // namespace detail
 
@@ -78,14 +77,6 @@ struct Wall {
   std::vector<Position> other_side;
   std::optional<std::int64_t> rating_minutes;
   std::optional<Leak> leak = {};
-
-  // Keeps `auto [name, one_side, other_side, rating_minutes] = wall`, from before walls could leak.
-  template <std::size_t at, detail::RefersTo<Wall> Self>
-  friend auto &&get(Self &&wall) {
-    return std::get<at>(std::forward_as_tuple(
-        std::forward<Self>(wall).name, std::forward<Self>(wall).one_side,
-        std::forward<Self>(wall).other_side, std::forward<Self>(wall).rating_minutes));
-  }
 };
 
 struct Department {
@@ -111,14 +102,6 @@ struct Link {
   Position customer = not_given;
   std::optional<Stock> stock = {};
   std::vector<Supplier> suppliers = {};
-
-  // Keeps `auto [supplier, customer, stock] = link`, from before supply could be shared.
-  template <std::size_t at, detail::RefersTo<Link> Self>
-  friend auto &&get(Self &&link) {
-    return std::get<at>(std::forward_as_tuple(std::forward<Self>(link).supplier,
-                                              std::forward<Self>(link).customer,
-                                              std::forward<Self>(link).stock));
-  }
 };
 
 struct Site {
@@ -139,14 +122,6 @@ struct ProductionLoss {
   std::optional<Position> waits_for;
   Money amount;
   std::vector<Period> periods = {};
-
-  // Keeps `auto [department, days, waits_for, amount] = item`, from before there were periods.
-  template <std::size_t at, detail::RefersTo<ProductionLoss> Self>
-  friend auto &&get(Self &&item) {
-    return std::get<at>(std::forward_as_tuple(
-        std::forward<Self>(item).department, std::forward<Self>(item).days,
-        std::forward<Self>(item).waits_for, std::forward<Self>(item).amount));
-  }
 };
 
 struct Loss {
@@ -349,27 +324,42 @@ inline Estimate estimate(const Site &site) {
 // A caller may know a Point by a C name, as it may a Separation.
 using fireloss_Point = fireloss::Point;
 
-// What a structured binding finds in a struct that has its own `get`.
-template <>
-struct std::tuple_size<fireloss::Wall> : std::integral_constant<std::size_t, 4> {};
+// The rest keeps old calling code working. Three structs have each gained a last field, which a
+// structured binding leaves out, as in `auto [supplier, customer, stock] = link`.
+namespace fireloss {
+namespace detail {
 
-template <std::size_t at>
-struct std::tuple_element<at, fireloss::Wall> {
-  using type = std::remove_reference_t<decltype(get<at>(fireloss::Wall{}))>;
-};
-
-template <>
-struct std::tuple_size<fireloss::Link> : std::integral_constant<std::size_t, 3> {};
-
-template <std::size_t at>
-struct std::tuple_element<at, fireloss::Link> {
-  using type = std::remove_reference_t<decltype(get<at>(fireloss::Link{}))>;
-};
+template <class Struct>
+inline constexpr std::nullptr_t bound_fields{};
 
 template <>
-struct std::tuple_size<fireloss::ProductionLoss> : std::integral_constant<std::size_t, 4> {};
+inline constexpr std::tuple bound_fields<Wall>{&Wall::name, &Wall::one_side, &Wall::other_side,
+                                               &Wall::rating_minutes};
 
-template <std::size_t at>
-struct std::tuple_element<at, fireloss::ProductionLoss> {
-  using type = std::remove_reference_t<decltype(get<at>(fireloss::ProductionLoss{}))>;
+template <>
+inline constexpr std::tuple bound_fields<Link>{&Link::supplier, &Link::customer, &Link::stock};
+
+template <>
+inline constexpr std::tuple bound_fields<ProductionLoss>{
+    &ProductionLoss::department, &ProductionLoss::days, &ProductionLoss::waits_for,
+    &ProductionLoss::amount};
+
+template <class Struct>
+concept HasOwnBinding = !std::same_as<decltype(bound_fields<Struct>), const std::nullptr_t>;
+
+}  // namespace detail
+
+template <std::size_t at, class Self, detail::HasOwnBinding Struct = std::remove_cvref_t<Self>>
+auto &&get(Self &&self) {
+  return std::forward<Self>(self).*std::get<at>(detail::bound_fields<Struct>);
+}
+
+}  // namespace fireloss
+
+template <fireloss::detail::HasOwnBinding Struct>
+struct std::tuple_size<Struct> : std::tuple_size<decltype(fireloss::detail::bound_fields<Struct>)> {};
+
+template <std::size_t at, fireloss::detail::HasOwnBinding Struct>
+struct std::tuple_element<at, Struct> {
+  using type = std::remove_reference_t<decltype(fireloss::get<at>(std::declval<Struct>()))>;
 };

@@ -38,8 +38,30 @@ static void a_wall_is_still_built_from_four_values_and_taken_apart_into_them() {
   EXPECT(&its_rating == &wall.rating_minutes && !wall.leak);
 }
 
+static void a_link_is_still_built_from_three_values_and_taken_apart_into_them() {
+  Link link{0, 1, Stock{30, 2}};
+  auto [supplier, customer, stock] = link;
+  EXPECT(supplier == 0 && customer == 1 && stock->days == 30);
+
+  auto &[its_supplier, its_customer, its_stock] = link;
+  EXPECT(&its_stock == &link.stock && link.suppliers.empty());
+}
+
+static void a_field_is_still_reached_as_in_a_tuple() {
+  static_assert(std::tuple_size_v<Wall> == 4 && std::tuple_size_v<const Link> == 3);
+  static_assert(std::same_as<std::tuple_element_t<3, ProductionLoss>, Money>);
+  static_assert(std::same_as<std::tuple_element_t<0, const Wall>, const std::string>);
+
+  Wall wall{"party wall", {0}, {1}, 60};
+  static_assert(std::same_as<decltype(get<0>(std::as_const(wall))), const std::string &>);
+  static_assert(std::same_as<decltype(get<0>(std::move(wall))), std::string &&>);
+  EXPECT(&get<2>(wall) == &wall.other_side && get<1>(std::pair{7, 8}) == 8);
+}
+
 int main() {
   calling_code_keeps_its_meaning();
   an_item_is_still_built_from_four_values_and_taken_apart_into_them();
   a_wall_is_still_built_from_four_values_and_taken_apart_into_them();
+  a_link_is_still_built_from_three_values_and_taken_apart_into_them();
+  a_field_is_still_reached_as_in_a_tuple();
 }
