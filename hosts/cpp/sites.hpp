@@ -26,7 +26,7 @@ inline Site small_site() {
           .links = {{.supplier = 0, .customer = 1, .stock = Stock{.days = 4, .area = 3}}}};
 }
 
-// README.md's example.
+// The site in README.md's example.
 inline Site mill_and_store() {
   Site site;
   site.hazards = {{"ordinary", {15'000, 120}, {8'000, 60}}};
