@@ -153,11 +153,11 @@ These are proved of every estimate that the library returns:
 - The worst scenario is first, and equal ones are in the order of their first areas. The `breached`
   lists have the lowest `loss_if_changed` first, and the `holding` lists the highest.
 
-It's also proved that a survey is refused just when it has a mistake that NOTES.md lists. For two kinds
-of mistake, finding them is only tested: a figure that's left out, and an outline that crosses itself
-or encloses nothing. A figure that's found to be left out, a negative amount, a percent or a
-coordinate that's out of range, or a name that isn't UTF-8 always gives a `Refusal` and never `Stopped`.
-The refusal's subject is a part that has a bad value.
+It's also proved that a survey is refused just when it has one of the mistakes under
+[Refusals](#refusals). For two kinds of mistake, finding them is only tested: a figure that's left out,
+and an outline that crosses itself or encloses nothing. A figure that's found to be left out, a negative
+amount, a percent or a coordinate that's out of range, or a name that isn't UTF-8 always gives a
+`Refusal` and never `Stopped`. The refusal's subject is a part that has a bad value.
 
 The proofs stop at these, which are only tested:
 
@@ -300,33 +300,46 @@ value times the days' worth of output lost, rounded up once. It `waits_for` nobo
 lasts all its days, and otherwise for a supplier whose lost output causes its last short day.
 
 ### Refusals
-Any mistake in the survey throws a `fireloss::Refusal`. Its `subject` is the part that has the
-mistake, and `what()` is a message such as "area 1 (store) has a negative figure: its building
-value". Its `fault` is the kind of mistake. refusals.stet lists them all, and these are for one value:
+A `Refusal`'s `subject` is the part that has the mistake, and `what()` is a message such as "area 1 (store)
+has a negative figure: its building value". Its `fault` is the kind of mistake, and these are all of them:
 
 | `fireloss_Fault_…` | The mistake |
 |-|-|
 | `figure_left_out` | A building value, a value of contents, a daily value, the days to rebuild, a share, a lead time, a leak's percent, or an x or a y that's left out. A link with a `supplier` as well as `suppliers` has left out the first one's share |
-| `negative_figure` | A negative amount, number of days, gap or rating |
+| `negative_figure` | A negative amount, number of days, gap, margin or rating |
 | `unknown_hazard`, `unknown_area`, `unknown_department` | A position that's left out, negative or too large |
-| `coordinate_too_far` | An x or a y that's more than 1,000 km from the origin |
-| `share_out_of_range` | A share that isn't from 1 to 100 |
-| `leak_out_of_range` | A leak's percent that isn't from 1 to 100 |
-| `wrong_unit` | A hazard's safe gap that's from 1 to 999, or its rating that's from 1 to 9. A 0 is `no_separation` |
 | `name_not_utf8` | A name that isn't UTF-8 |
+| `no_separation` | A hazard's safe gap or rating that's 0 |
+| `wrong_unit` | A hazard's safe gap that's from 1 to 999, or its rating that's from 1 to 9, since insurers print meters and hours |
+| `sprinklers_need_more` | A hazard whose gap or rating is higher with sprinklers than without |
+| `coordinate_too_far` | An x or a y that's more than 1,000 km from the origin |
+| `outline_crosses_itself` | An outline that crosses itself. [NOTES.md](NOTES.md) says just what counts |
+| `outline_is_flat` | An outline that encloses nothing |
+| `empty_side` | A wall with no area on one of its sides |
+| `area_on_both_sides` | A wall with the same area on both sides |
+| `leak_out_of_range` | A leak's percent that isn't from 1 to 100 |
+| `share_out_of_range` | A share that isn't from 1 to 100 |
+| `too_little_supply` | A link whose regular shares total less than 100 |
+| `supplier_listed_twice` | A link that lists a supplier twice |
+| `supplies_itself` | A link whose customer is one of several suppliers |
+| `no_fire_reaches` | A department that has a daily value above 0 and no areas, and is the customer of no link |
+| `no_areas` | A site with no areas |
+| `too_valuable` | A site whose property, plus all its production for the longest rebuild, wouldn't fit in a signed 64-bit number |
 
-A link is also refused for `too_little_supply`, if its regular shares total less than 100, for
-`supplier_listed_twice`, and for `supplies_itself`, if its customer is one of several suppliers.
-
-A department with a daily value above 0 and no areas is refused, for `no_fire_reaches`, unless it's a
-link's customer. So give an outside supplier a daily value of 0. Forgotten areas aren't noticed in a
-department that's a link's customer, or that lists some of its areas.
-
-Gaps are in millimeters and ratings in minutes, though insurers print meters and hours. So a hazard is
-refused if a safe gap is under 1,000, or a rating is under 10. Other slips of unit aren't noticed, such as
-a gap in centimeters that still comes to 1,000, or a slip in an outline, a wall's own rating or the margin.
+A hazard is checked even if no area has it. Give an outside supplier a daily value of 0. A department that's
+any link's customer needs no areas, even if no fire can cost it anything.
 
 ## Limits
+### Slips that aren't noticed
+- A left-out figure may be accepted if you add 10^15 to it, scale it until it overflows, subtract it from
+  something, or take the larger of it and 1.
+- A wall that's taken apart by a structured binding and rebuilt loses its leak, since the binding only has
+  its first four fields.
+- A wrong unit is only noticed in a hazard, and only if the figure is too small. A gap in centimeters that
+  still comes to 1,000 is accepted, and so is a slip in an outline, a wall's own rating or the margin.
+- Forgotten areas aren't noticed in a department that's a link's customer, or that lists some of its areas.
+- A zero byte in a name is accepted, but cuts a refusal's message short.
+
 ### Time and memory
 Time and memory grow with about the square of a site's size, and not with the number of days. On a
 grid of bays with a department in each, 100 areas took 0.004 s, 1,000 took 0.3 s, and 5,000 took up to
@@ -334,11 +347,15 @@ grid of bays with a department in each, 100 areas took 0.004 s, 1,000 took 0.3 s
 wall takes up to three times as long as none. These can take longer:
 
 - A loop of shared links can multiply the time by up to 100, since its output may fall a percent at a time.
+- Shared supply can be costly with no loop. 2,000 departments with five suppliers each and some stock took
+  15 s and 4.5 GB.
+- Outlines of many corners can be slow. A round tower of 100 floors and 1,000 corners took 28 s, or 0.2 s
+  when begun at another corner.
 - Each gap that's reported is priced, so keep `gap_margin_mm` to a few meters. With a margin that takes in
   the whole site, time grows with the cube.
-- It also does if there are hundreds of walls that each name much of the site, and more so if they leak.
-  3,000 rooms on 120 floors took 8 s with each slab naming every room, and 2 s when recorded with stand-ins. A row
-  of 2,000 units took 3 s with each wall naming every unit, and 10 s with them all leaking. So name only
-  the areas that are near a wall, and don't give every stand-in a leak.
+- Time also grows with the cube if there are hundreds of walls that each name much of the site, and more
+  so if they leak. 3,000 rooms on 120 floors took 8 s with each slab naming every room, and 2 s when
+  recorded with stand-ins. A row of 2,000 units took 3 s with each wall naming every unit, and 10 s with
+  them all leaking. So name only the areas that are near a wall, and don't give every stand-in a leak.
 - Each area that smoke reaches has to be priced, in each fire and finding. Where one wall let each of 1,500
   fires spoil 1,500 areas, its leak took three to four times as long as none.
